@@ -1,0 +1,66 @@
+// Turns a place in the song, a bar and a step, into a time.
+
+pub type Tempo = Int where 20 <= it <= 400  // beats a minute
+pub type Beats = Int where it >= 2
+pub type Microseconds = Int where it >= 0
+
+// The percentage of a pair of notes that the first one takes. 50 is straight, 67 is close to
+// triplets, and 75 is dotted.
+pub type Swing = Int where 50 <= it <= 75
+
+// How a beat is divided. Both swung feels have four steps, and differ in which notes are paired.
+pub type Feel = eighths(Swing) | sixteenths(Swing) | triplets
+
+pub data Meter { tempo: Tempo, beats: Beats, feel: Feel }
+
+// With this many, every step of every feel falls on a whole tick.
+const ticks_per_beat = 600
+const microseconds_per_minute = 60_000_000
+
+pub fn Feel.steps_per_beat(self) -> Int {
+  if self is :triplets { 3 } else { 4 }
+}
+
+// Returns how far into its beat a step falls, in ticks.
+table ticks_into_beat(feel: Feel, step: Int) -> Int {
+  _                  | 0 => 0
+  :eighths(swing)    | 1 => 3 * swing
+  :eighths(swing)    | 2 => 6 * swing
+  :eighths(swing)    | _ => 300 + 3 * swing
+  :sixteenths(swing) | 1 => 3 * swing
+  :sixteenths(_)     | 2 => 300
+  :sixteenths(swing) | _ => 300 + 3 * swing
+  :triplets          | 1 => 200
+  :triplets          | _ => 400
+}
+
+pub fn Meter.steps_per_beat(self) -> Int { @feel.steps_per_beat() }
+pub fn Meter.steps_per_bar(self) -> Int { @beats * @steps_per_beat() }
+
+// When a metronome clicks a beat, counting from 0. It knows nothing of swing.
+pub spec fn metronome(tempo: Int, beat: Int) -> Int { beat * 60_000_000 / max(tempo, 1) }
+
+// Returns when a step of a bar is played. Both count from 0. Each time is worked out from the
+// start of the song, so rounding never adds up.
+pub fn Meter.time_of(self, bar: Size, step: Size) -> Microseconds {
+  // Swing never shifts the first beat of a bar, or any other beat.
+  claim if step == 0 { result == metronome(@tempo, bar * @beats) }
+  claim if step % @steps_per_beat() == 0 {
+    result == metronome(@tempo, bar * @beats + step / @steps_per_beat())
+  }
+
+  // Nor does it push a step out of its bar.
+  claim result >= metronome(@tempo, bar * @beats)
+  claim if step < @beats * @steps_per_beat() { result < metronome(@tempo, (bar + 1) * @beats) }
+
+  beat = bar * @beats + step / @steps_per_beat()
+  ticks = beat * ticks_per_beat + ticks_into_beat(@feel, step % @steps_per_beat())
+  ticks * (microseconds_per_minute / ticks_per_beat) / @tempo
+}
+
+// Swing never makes two steps meet or change places.
+pub proof fn steps_stay_in_order(meter: Meter, bar: Size, earlier: Size, later: Size) {
+  require earlier < later
+
+  claim meter.time_of(bar, earlier) < meter.time_of(bar, later)
+}

@@ -1,0 +1,33 @@
+// What's played: a hit on a drum, and its place in the song.
+import ./kit { Drum, Limb }
+import ./timing { Microseconds }
+
+// How a drum is struck, with the mark that stands for it in a song file and in the chart.
+pub table Touch | mark: Str {
+  ghost         | "g"
+  normal        | "x"
+  accent        | "X"
+  open          | "o"
+}
+
+pub type Role = main | ornament
+
+// The percentage of its touch's full loudness at which a hit is played.
+pub type Volume = Int where 0 <= it <= 100
+
+pub data Hit {
+  touch: Touch,
+  role: Role,
+  volume: Volume = 100,
+  // The hand that a fill was composed for. The sticking may still choose the other.
+  hand: Limb? = none,
+}
+
+// Bars count from 0 at the start of the song, and steps from 0 at the start of the bar.
+pub data Note { time: Microseconds, bar: Size, step: Size, drum: Drum, hit: Hit }
+
+pub spec fn in_time_order(notes: [Note]) -> Bool {
+  every i in 0..notes.size {
+    every j in i..notes.size { notes[i].time <= notes[j].time }
+  }
+}

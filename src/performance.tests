@@ -1,0 +1,32 @@
+import ./kit { Drum }
+import ./note { Hit }
+
+fn note_at(ms: Int, drum: Drum, role: Role = :main) -> Note {
+  Note { time: ms * 1000, bar: 0, step: 0, drum, hit: Hit { touch: :normal, role } }
+}
+
+fn all_proposed_for(limb: Limb?, notes: List<Note>) -> List<Limb?> {
+  perform(Limits {}, notes, List.filled(notes.size, limb)).limbs
+}
+
+test "a proposal that can be played is followed" {
+  notes: List<Note> = [note_at(0, :snare), note_at(100, :snare)]
+  expect all_proposed_for(:left_hand, notes) == [:left_hand, :left_hand]
+}
+
+test "the other hand steps in when there's no time to travel" {
+  expect all_proposed_for(:left_hand, [note_at(0, :snare), note_at(141, :floor)])
+    == [:left_hand, :right_hand]
+  expect all_proposed_for(:left_hand, [note_at(0, :snare), note_at(142, :floor)])
+    == [:left_hand, :left_hand]
+}
+
+test "two hands can't play three drums, and a foot doesn't help out" {
+  notes: List<Note> = [note_at(0, :snare), note_at(0, :hat), note_at(0, :floor)]
+  expect all_proposed_for(:left_foot, notes) == [:right_hand, :left_hand, none]
+}
+
+test "an ornament gives way to a main beat that comes after it" {
+  notes: List<Note> = [note_at(0, :kick, :ornament), note_at(129, :kick)]
+  expect all_proposed_for(each(none, :right_foot), notes) == [none, :right_foot]
+}

@@ -1,0 +1,152 @@
+// Searches for a good sticking. It goes through the notes in order, and keeps the cheapest way to
+// reach each position of the limbs, so it can lead with the left hand now to free the right later.
+// Its answer is only a proposal: the performance module has the last word on what can be played.
+import ./kit { Drum, Limb, Limits, can_reach, longest_travel }
+import ./note { Note }
+import ./timing { Meter }
+
+// Costs are compared field by field, so no amount of comfort is worth a note.
+data Cost { lost_main: Int = 0, lost_ornament: Int = 0, effort: Int = 0 }
+
+Cost is Ordered
+
+// The notes that a pair of limbs last played, or none for a limb that has had time to rest.
+data Stance { right: Size? = none, left: Size? = none }
+
+type Choice = right | left | drop
+
+// How a stance was reached: the candidate that it grew from, and what was done with the note.
+data Move { from: u8, choice: Choice }
+data Candidate { stance: Stance, cost: Cost, move: Move }
+data Pair { right: Limb, left: Limb }
+
+// Ordinary grooves have fewer stances than this, so the search is exact for them.
+const max_candidates = 64
+
+// A stroke with fewer microseconds than this to spare is a strain.
+const comfortable_slack = 50_000
+const effort_of_other_hand = 10
+const effort_of_crossed_arms = 30
+
+// How much a note would be missed, compared with others of its role.
+fn importance(meter: Meter, note: Note) -> Int {
+  is_background = note.drum is :hat | :ride | :pedal or note.hit.touch == :ghost
+  step = note.step % meter.steps_per_beat()
+  place = if step == 0 { 4 } else if step == 2 { 2 } else { 1 }
+  place * (if is_background { 1 } else { 8 }) * (if note.hit.touch == :accent { 2 } else { 1 })
+}
+
+// The drummer is right-handed.
+table usual_limb(drum: Drum) -> Limb {
+  :snare or :tom1                            => :left_hand
+  :crash or :ride or :hat or :tom2 or :floor => :right_hand
+  :kick                                      => :right_foot
+  :pedal                                     => :left_foot
+}
+
+// The right hand normally reaches over the left for the hi-hat, so that doesn't count.
+fn are_crossed(under_right: Drum, under_left: Drum) -> Bool {
+  under_left.right > max(under_right.right, Drum.snare.right) and under_left != :kick
+}
+
+data Search { limits: Limits, meter: Meter, pair: Pair, notes: [Note] }
+
+// Returns the effort for a limb to play a note, or none if it can't.
+fn Search.effort(self, limb: Limb, previous: Size?, note: Note) -> Int? {
+  if not can_reach(limb, note.drum) { return none }
+  habit = if limb == (note.hit.hand else usual_limb(note.drum)) { 0 } else { effort_of_other_hand }
+  last = @notes[previous else return habit]
+  slack = note.time - last.time - @limits.time_needed(limb, last.drum, note.drum)
+  if slack < 0 { return none }
+  habit + max(comfortable_slack - slack, 0) / 1000
+}
+
+// Forgets a limb's last note once it can't matter, so that more stances are the same.
+fn Search.if_recent(self, limb: Limb, previous: Size?, note: Note) -> Size? {
+  elapsed = note.time - @notes[try previous].time
+  if elapsed < @limits.repeat_time(limb) + longest_travel + comfortable_slack {
+    previous
+  } else {
+    none
+  }
+}
+
+// Returns the candidate after a move is made for one note, or none if the move is impossible.
+fn Search.extend(self, candidate: Candidate, at: Size, move: Move) -> Candidate? {
+  note = @notes[at]
+  var cost = candidate.cost
+  var stance = Stance {
+    right: @if_recent(@pair.right, candidate.stance.right, note),
+    left: @if_recent(@pair.left, candidate.stance.left, note),
+  }
+
+  match move.choice {
+    :right => {
+      cost.effort += try @effort(@pair.right, stance.right, note)
+      stance.right = at
+    }
+    :left => {
+      cost.effort += try @effort(@pair.left, stance.left, note)
+      stance.left = at
+    }
+    :drop if note.hit.role == :main => cost.lost_main += importance(@meter, note)
+    :drop => cost.lost_ornament += importance(@meter, note)
+  }
+
+  if stance.right is some(right)
+      and stance.left is some(left)
+      and are_crossed(@notes[right].drum, @notes[left].drum) {
+    cost.effort += effort_of_crossed_arms
+  }
+
+  Candidate { stance, cost, move }
+}
+
+// Returns the best way to reach each stance after one more note, cheapest first.
+fn Search.advance(self, candidates: [Candidate], at: Size) -> List<Candidate> {
+  var best = Map<Stance, Candidate>()
+  for from, candidate in candidates {
+    for choice in Choice.all {
+      next = @extend(candidate, at, Move { from: u8(from), choice }) else continue
+      edit known = best.get_or_insert(next.stance, next)
+      if next.cost < known.cost { known = next }
+    }
+  }
+
+  var ranked = best.values().sorted_by(candidate => candidate.cost)
+  ranked.truncate(max_candidates)
+  ranked
+}
+
+// Fills in the proposal for the notes that this pair of limbs can reach.
+fn Search.run(self, edit proposal: List<Limb?>) {
+  start = Candidate { stance: Stance {}, cost: Cost {}, move: Move { from: 0, choice: :drop } }
+  var candidates: List<Candidate> = [start]
+  var history = List<(Size, List<Move>)>()
+  for at, note in @notes {
+    if not can_reach(@pair.right, note.drum) and not can_reach(@pair.left, note.drum) { continue }
+    candidates = @advance(candidates, at)
+    history.push((at, candidates.map(candidate => candidate.move)))
+  }
+
+  var rank: u8 = 0
+  for (at, moves) in reverse history {
+    proposal[at] = match moves[rank].choice {
+      :right => @pair.right
+      :left => @pair.left
+      :drop => none
+    }
+
+    rank = moves[rank].from
+  }
+}
+
+// Returns a limb for each note, or none for a note that's best dropped.
+pub fn propose(limits: Limits, meter: Meter, notes: [Note]) -> List<Limb?> {
+  var proposal: List<Limb?> = List.filled(notes.size, none)
+  hands = Pair { right: :right_hand, left: :left_hand }
+  feet = Pair { right: :right_foot, left: :left_foot }
+  for pair in [hands, feet] { Search { limits, meter, pair, notes }.run(edit proposal) }
+
+  proposal
+}

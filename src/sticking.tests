@@ -1,0 +1,98 @@
+import ./note { Hit, Role }
+import ./performance { perform }
+import ./timing { Tempo }
+
+fn straight(tempo: Tempo) -> Meter { Meter { tempo, beats: 4, feel: :eighths(50) } }
+
+fn notes_of(meter: Meter, hits: [(Size, Drum, Role)]) -> List<Note> {
+  hits.map(((step, drum, role)) => {
+    Note { time: meter.time_of(0, step), bar: 0, step, drum, hit: Hit { touch: :normal, role } }
+  })
+}
+
+table letter(limb: Limb?) -> Str {
+  some(:right_hand) or some(:right_foot) => "R"
+  some(_)                                => "L"
+  none                                   => "-"
+}
+
+fn sticking(tempo: Tempo, hits: [(Size, Drum)]) -> Text {
+  notes = notes_of(straight(tempo), hits.map(((step, drum)) => (step, drum, Role.main)))
+  propose(Limits {}, straight(tempo), notes).map(limb => letter(limb)).join("")
+}
+
+fn sixteenths(drum: Drum, count: Size) -> List<(Size, Drum)> {
+  List.filled_by(count, step => (step, drum))
+}
+
+test "the right hand keeps time and the left plays the backbeat" {
+  expect sticking(120, [(0, :hat), (0, :kick), (2, :hat), (4, :hat), (4, :snare), (4, :pedal)])
+    == "RRRRLL"
+}
+
+test "slow sixteenths take one hand, and fast ones take both" {
+  expect sticking(80, sixteenths(:hat, 7)) == "RRRRRRR"
+  expect sticking(each(140, 200), sixteenths(:hat, 7)) == "RLRLRLR"
+}
+
+test "a foot that can't keep up keeps the eighths" {
+  expect sticking(160, sixteenths(:kick, 8)) == "R-R-R-R-"
+  expect sticking(160, [(3, :kick), (4, :kick), (5, :kick)]) == "-R-"
+}
+
+test "of three drums at once, the hi-hat is the one to go" {
+  expect sticking(100, [(0, :hat), (0, :snare), (0, :floor)]) == "-LR"
+}
+
+test "it looks ahead to keep the nearer hand for each drum" {
+  // Only a hand that's on the floor tom has time to reach the ride.
+  expect sticking(100, [(0, :snare), (0, :floor), (1, :ride), (1, :hat)]) == "LRRL"
+}
+
+// Returns the importance of the main beats and of the ornaments that a sticking loses.
+fn losses(meter: Meter, notes: [Note], limbs: [Limb?]) -> (Int, Int) {
+  var main = 0, ornament = 0
+  for at, note in notes {
+    if limbs[at] is not none { continue }
+    if note.hit.role == :main {
+      main += importance(meter, note)
+    } else {
+      ornament += importance(meter, note)
+    }
+  }
+
+  (main, ornament)
+}
+
+// Tries every playable way to carry on from the limbs that have been chosen so far.
+fn least_losses(meter: Meter, notes: [Note], chosen: List<Limb?>) -> (Int, Int) {
+  note = notes.get(chosen.size) else return losses(meter, notes, chosen)
+  var least = least_losses(meter, notes, chosen + [none])
+  for limb in Limb.all {
+    var is_free = can_reach(limb, note.drum)
+    for at, other in chosen {
+      needed = Limits {}.time_needed(limb, notes[at].drum, note.drum)
+      if other == limb and note.time - notes[at].time < needed { is_free = false }
+    }
+
+    if is_free {
+      least = min(least, least_losses(meter, notes, chosen + [limb]))
+    }
+  }
+
+  least
+}
+
+type EarlyStep = Int where 0 <= it <= 5
+
+test "no sticking loses less, and the proposal is played as it stands" (
+  tempo: Tempo,
+  hits: [(EarlyStep, Drum, Role); 8],
+) {
+  meter = straight(tempo)
+  notes = notes_of(meter, hits.map(((step, drum, role)) => (step, drum, role)))
+    .sorted_by(note => note.time)
+  proposal = propose(Limits {}, meter, notes)
+  expect losses(meter, notes, proposal) == least_losses(meter, notes, [])
+  expect perform(Limits {}, notes, proposal).limbs == proposal
+}

@@ -1,0 +1,22 @@
+// A bar of drums, as a grid that has room for one hit on each drum at each step.
+import ./kit { Drum }
+import ./note { Hit }
+
+pub type Bar { pub readonly steps: List<[Hit?; Drum.all.size]> }
+
+pub fn Bar.silent(size: Size) -> Bar {
+  claim result.steps.size == size
+
+  Bar { steps: List.filled(size, [none; Drum.all.size]) }
+}
+
+pub fn Bar.get(self, step: Int, drum: Drum) -> Hit? { @steps[step][Int(drum)] }
+pub fn Bar.has(self, step: Int, drum: Drum) -> Bool { @get(step, drum) is not none }
+
+pub fn Bar.set(edit self, step: Int, drum: Drum, hit: Hit?) { @steps[step][Int(drum)] = hit }
+
+// Returns one drum's marks as a song file has them, such as "x.x. X..g".
+pub fn Bar.row(self, drum: Drum, steps_per_beat: Int) -> Text {
+  marks = List.filled_by(@steps.size, step => @get(step, drum)?.touch.mark else ".")
+  marks.chunks(steps_per_beat).map(beat => beat.join("")).join(" ")
+}

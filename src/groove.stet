@@ -1,0 +1,90 @@
+// Reads the groove, which has a row such as "x.x. x.xo | x.x. x.x." for each drum. Spaces separate
+// the beats and "|" the bars, so the rows give the time signature too.
+import ./bar { Bar }
+import ./kit { Drum }
+import ./note { Hit, Touch }
+import ./timing { Beats }
+
+// Something wrong in a song file. It has no line if it's about the file as a whole.
+pub data Mistake { line: Int?, message: Text }
+
+pub data Row { line: Int, drum: Drum, marks: Str }
+pub data Groove { beats: Beats, has_triplets: Bool, bars: List<Bar> }
+
+fn Row.mistake(self, message: Str) -> Mistake { Mistake { line: @line, message } }
+
+// Returns the marks of each beat of each bar.
+fn Row.bars(self) -> List<List<Str>> {
+  @marks.trim_chars(row_edges).split('|').map(bar => bar.words().list())
+}
+
+const row_edges = ascii_set("| \t")
+
+fn Row.read_mark(self, mark: Char) -> Hit? {
+  if mark is '.' | '-' { return none }
+  touch = Touch.all.first_where(touch => touch.mark == "{mark}")
+    else fail @mistake("'{mark}' isn't a mark: use x, X, g, o or a dot")
+  if touch == :open and @drum != :hat { fail @mistake("only the hat can be open (o)") }
+  Hit { touch, role: if touch == :ghost { :ornament } else { :main } }
+}
+
+// Returns a hit or a rest for each step of a beat.
+fn Row.read_beat(self, marks: Str, steps_per_beat: Int) -> List<Hit?> {
+  hits = marks.char_list().map(mark => @read_mark(mark))
+  if hits.size > 4 {
+    fail @mistake("a beat has 1 to 4 marks: put a space between beats")
+  }
+
+  if steps_per_beat % hits.size != 0 {
+    fail @mistake("a groove with triplets can't have a beat of {hits.size} marks")
+  }
+
+  stride = steps_per_beat / hits.size
+  List.filled_by(steps_per_beat, step => if step % stride == 0 {
+    hits[step / stride]
+  } else {
+    none
+  })
+}
+
+fn Groove.add_row(edit self, row: Row) {
+  written = row.bars()
+  if @bars.size % written.size != 0 {
+    fail row.mistake("a row of {written.size} bars doesn't repeat evenly in {@bars.size}")
+  }
+
+  steps_per_beat = if @has_triplets { 3 } else { 4 }
+  for at, edit bar in @bars {
+    beats = written[at % written.size]
+    if beats.size != @beats {
+      fail row.mistake("expected {@beats} beats in each bar, but found {beats.size}")
+    }
+
+    for step, hit in beats.flat_map(marks => row.read_beat(marks, steps_per_beat)) {
+      bar.set(step, row.drum, hit)
+      if bar.get(step, :hat)?.touch == :open and bar.has(step, :pedal) {
+        fail row.mistake("the hat can't be open while the pedal closes it")
+      }
+    }
+  }
+}
+
+pub fn read(rows: [Row]) -> Groove {
+  first = rows.first() else fail Mistake {
+    line: none,
+    message: "there's no groove: add a row such as 'kick x. .. x. ..'",
+  }
+
+  beats = Beats.of(first.bars()[0].size)
+    else fail first.mistake("a bar has at least 2 beats: put a space between beats")
+  has_triplets = rows.any(row => row.bars().any(bar => bar.any(beat => beat.char_count() == 3)))
+
+  var length = 1
+  for row in rows { length = max(length, row.bars().size) }
+
+  silence = Bar.silent(beats * if has_triplets { 3 } else { 4 })
+  var groove = Groove { beats, has_triplets, bars: List.filled(length, silence) }
+  for row in rows { groove.add_row(row) }
+
+  groove
+}

@@ -1,0 +1,48 @@
+fn read_rows(rows: [(Drum, Str)]) -> Groove {
+  read(List.filled_by(rows.size, at => Row { line: at + 1, drum: rows[at].0, marks: rows[at].1 }))
+}
+
+fn complaint(rows: [(Drum, Str)]) -> Text {
+  _ = read_rows(rows) catch e { return "{e.line else 0}: {e.message}" }
+  "no complaint"
+}
+
+test "quarters and eighths are spread over the grid" {
+  groove = read_rows([(:hat, "x xo X-g. .")])
+  expect groove.beats == 4 and not groove.has_triplets
+  expect groove.bars[0].row(:hat, 4) == "x... x.o. X.g. ...."
+}
+
+test "three marks make triplets" {
+  groove = read_rows([(:kick, "x . x"), (:ride, "x x.x x.x")])
+  expect groove.beats == 3 and groove.has_triplets
+  expect groove.bars[0].row(:kick, 3) == "x.. ... x.."
+}
+
+test "a short row repeats under a long one" {
+  groove = read_rows([(:hat, "x x"), (:kick, "| x . | . x |")])
+  expect groove.bars.map(bar => bar.row(:hat, 4)) == ["x... x...", "x... x..."]
+  expect groove.bars.map(bar => bar.row(:kick, 4)) == ["x... ....", ".... x..."]
+}
+
+test "only ghost notes are ornaments" {
+  bar = read_rows([(:hat, "xXog .")]).bars[0]
+  expect List.filled_by(4, step => bar.get(step, :hat)?.role) == [:main, :main, :main, :ornament]
+}
+
+test "each mistake names its line" {
+  expect complaint([]) == "0: there's no groove: add a row such as 'kick x. .. x. ..'"
+  expect complaint([(:hat, each("", "|", "x.x.x.x."))])
+    == "1: a bar has at least 2 beats: put a space between beats"
+  expect complaint([(:hat, "x.x.x x")]) == "1: a beat has 1 to 4 marks: put a space between beats"
+  expect complaint([(:hat, "x é")]) == "1: 'é' isn't a mark: use x, X, g, o or a dot"
+  expect complaint([(:kick, "o x")]) == "1: only the hat can be open (o)"
+  expect complaint([(:hat, "xxx xx")]) == "1: a groove with triplets can't have a beat of 2 marks"
+  expect complaint([(:hat, "x x"), (:kick, "x x x")])
+    == "2: expected 2 beats in each bar, but found 3"
+  expect complaint([(:hat, "x x||x x")]) == "1: expected 2 beats in each bar, but found 0"
+  expect complaint([(:hat, "x x|x x|x x"), (:kick, "x x|x x")])
+    == "2: a row of 2 bars doesn't repeat evenly in 3"
+  expect complaint([(:hat, "o x"), (:pedal, "x x")])
+    == "2: the hat can't be open while the pedal closes it"
+}

@@ -1,0 +1,78 @@
+const smallest = "tempo 120\nkick x x x x\nsection A, 1 bar, energy 3\n"
+
+fn complaint(text: Str) -> Text {
+  _ = read(text) catch e { return "{e.line else 0}: {e.message}" }
+  "no complaint"
+}
+
+const full = """
+  # A comment
+  tempo 96  # another
+  swing 58 sixteenths
+  hand-limit 120
+  foot-limit 200
+  seed -4
+
+  kick x. .x x.
+  section Riff in F#, 8 bars, energy 2
+  section Verse 2 , 1 bar , energy 0
+  """
+
+test "reads every setting, whatever the line endings" {
+  song = read(each(full, "\u{feff}" + full.replace("\n", "\r\n")))
+  expect song.meter == Meter { tempo: 96, beats: 3, feel: :sixteenths(58) }
+  expect song.limits == Limits { hand: 120, foot: 200 } and song.seed == -4
+  expect song.groove.map(bar => bar.row(:kick, 4)) == ["x... ..x. x..."]
+  expect song.sections == [
+    Section { name: "Riff in F#", bars: 8, energy: 2 },
+    Section { name: "Verse 2", bars: 1, energy: 0 },
+  ]
+}
+
+test "swing is of the eighths unless it says otherwise" {
+  expect read(smallest).meter.feel == :eighths(50)
+  expect read(smallest + "swing 60").meter.feel == :eighths(60)
+  expect read(smallest + "swing 50\nhat xxx x x x").meter.feel == :triplets
+}
+
+test "each mistake names its line" {
+  expect complaint(each("tempo 19", "tempo 401", "tempo", "tempo 1.5"))
+    == "1: the tempo must be a whole number from 20 to 400"
+  expect complaint(each("swing 49", "swing 76", "swing"))
+    == "1: the swing must be a whole number from 50 to 75"
+  expect complaint("swing 60 hard") == "1: expected 'eighths' or 'sixteenths' after the swing"
+  expect complaint(each("hand-limit 0", "foot-limit 1001"))
+    == "1: a limit in milliseconds must be a whole number from 1 to 1000"
+  expect complaint(
+    each("section A 8 2", "section , 8 bars, energy 2", "section A, x bars, energy 2")
+  ) == "1: expected a line such as 'section Verse, 8 bars, energy 2'"
+  expect complaint("section A, 0 bars, energy 2")
+    == "1: a section has at least 1 bar, and a song at most 6 hours"
+  expect complaint("section A, 1 bar, energy 6")
+    == "1: the energy must be a whole number from 0 to 5"
+  expect complaint("section \u{1b}[2J, 1 bar, energy 1")
+    == "1: the section's name has a character that can't be printed"
+  expect complaint("\ncowbell x x")
+    .starts_with("2: 'cowbell' isn't a setting, a section or a drum (")
+  expect complaint(smallest + "kick x x x x") == "4: kick was already given on line 2"
+  expect complaint(smallest + "swing 60\nhat xxx x x x")
+    == "4: a groove in triplets can't also be swung"
+}
+
+test "a song needs a tempo and a section" {
+  expect complaint("kick x x") == "0: there's no tempo: add 'tempo 120'"
+  expect complaint("kick x x\ntempo 90").starts_with("0: there are no sections")
+}
+
+test "a song may last six hours, and no more" {
+  expect complaint(smallest + "section B, 10799 bars, energy 3") == "no complaint"
+  expect complaint(smallest + "section B, {each(10800, 1 << 56)} bars, energy 3")
+    == "0: the song is over 6 hours, too long for a WAV"
+}
+
+test "a damaged file is read or refused, without a panic" (position: u16, damage: Char?) {
+  at = Int(position) % full.size
+  _ = complaint(
+    if damage is some(char) { "{full[..at]}{char}{full[at + 1..]}" } else { full[..at] }
+  )
+}

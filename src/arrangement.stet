@@ -1,5 +1,6 @@
 // Lays the groove out over the song's sections, and has it played.
 import ./bar { Bar }
+import ./energy
 import ./kit { Drum }
 import ./note { Note, in_time_order }
 import ./performance { Performance }
@@ -13,7 +14,11 @@ pub data Passage { bars: List<Bar> }
 fn compose_passage(song: Song, section: Section) -> Passage {
   claim result.bars.size == section.bars
 
-  Passage { bars: List.filled_by(section.bars, at => song.groove[at % song.groove.size]) }
+  bars = List.filled_by(section.bars, at => {
+    energy.shape(song.meter, song.groove[at % song.groove.size], section.energy, at)
+  })
+
+  Passage { bars }
 }
 
 pub fn compose(song: Song) -> List<Passage> {

@@ -21,6 +21,12 @@ pub fn Feel.steps_per_beat(self) -> Int {
   if self is :triplets { 3 } else { 4 }
 }
 
+// Whether the feel is in threes. With eighths swung this far, the first three steps of a beat are
+// close to triplets, and the fourth is too cramped to add anything on.
+pub fn Feel.is_shuffle(self) -> Bool {
+  self is :triplets or (self is :eighths(swing) and swing >= 60)
+}
+
 // Returns how far into its beat a step falls, in ticks.
 table ticks_into_beat(feel: Feel, step: Int) -> Int {
   _                  | 0 => 0

@@ -1,0 +1,76 @@
+import ./song
+
+// Returns the rows of a groove's bar at some energy.
+fn shaped(groove: Str, energy: Energy, position: Size = 0) -> List<Text> {
+  tune = song.read("tempo 100\nsection A, 1 bar, energy 3\n{groove}")
+  bar = shape(tune.meter, tune.groove[0], energy, position)
+  Drum.all
+    .filter(drum => bar.plays(drum))
+    .map(drum => "{drum.name} {bar.row(drum, tune.meter.steps_per_beat())}")
+}
+
+const rock = "hat xx xx xx xx\nsnare . X .g.. X\nkick x..x . xx ."
+
+test "each energy has its own version of a rock beat" {
+  expect shaped(rock, 0) == ["hat X... x... x... x..."]
+  expect shaped(rock, 1)
+    == ["hat x... x... x... x...", "snare .... X... .... X...", "kick x... .... x... ...."]
+  expect shaped(rock, 2)
+    == ["hat x.x. x.x. x.x. x.x.", "snare .... X... .... X...", "kick x... .... x.x. ...."]
+  expect shaped(rock, 3)
+    == ["hat x.x. x.x. x.x. x.x.", "snare .... X... .g.. X...", "kick x..x .... x.x. ...."]
+  expect shaped(rock, 4, position: 1)
+    == ["hat x.x. x.x. x.x. x.o.", "snare .... X..g .g.. X..g", "kick x..x ..x. x.x. ...."]
+  expect shaped(rock, 5, position: 4) == [
+    "crash x... .... .... ....",
+    "ride x.x. x.x. x.x. x.x.",
+    "snare .... X..g .g.. X..g",
+    "kick x..x x.x. x.x. x...",
+    "pedal .... x... .... x...",
+  ]
+}
+
+test "thinning keeps accents, and a drum that's only off the beat" {
+  expect shaped("hat .x .x\nkick x..X .x", 1) == ["hat ..x. ..x.", "kick x..X ...."]
+}
+
+test "a shuffle's ghost notes go in the middle of the triplet" {
+  expect shaped("swing 66\nsnare . X", 4).has("snare .... Xg..")
+  expect shaped("snare ... X", 4).has("snare ... Xg.")
+}
+
+test "sixteenths stay on the hat" {
+  expect shaped("hat xxxx xxxx", 5) == ["hat xxxx xxxx", "kick x.x. x..."]
+}
+
+type Step = Int where 0 <= it <= 11
+type Level = Int where 1 <= it <= 4
+
+test "more energy never loses a stroke, and all that it adds are ornaments" (
+  hits: [(Step, Drum, Hit)],
+  has_triplets: Bool,
+  level: Level,
+  position: u8,
+) {
+  meter = if has_triplets {
+    Meter { tempo: 100, beats: 4, feel: :triplets }
+  } else {
+    Meter { tempo: 100, beats: 3, feel: :eighths(50) }
+  }
+
+  var written = Bar.silent(12)
+  for (step, drum, hit) in hits { written.set(step, drum, hit) }
+
+  less = shape(meter, written, level, position)
+  more = shape(meter, written, level + 1, position)
+  hat_moved = less.plays(:hat) and not more.plays(:hat)
+  for step in 0..12 {
+    for drum in Drum.all {
+      moved = if hat_moved and drum == :hat { Drum.ride } else { drum }
+      if less.get(step, drum) is some(hit) { expect more.get(step, moved)?.role == hit.role }
+      if more.get(step, moved)?.role == :main and not (hat_moved and drum == :ride) {
+        expect written.get(step, drum)?.role == :main
+      }
+    }
+  }
+}

@@ -1,31 +1,57 @@
 // Lays the groove out over the song's sections, and has it played.
 import ./bar { Bar }
 import ./energy
+import ./fill
 import ./kit { Drum }
 import ./note { Note, in_time_order }
 import ./performance { Performance }
-import ./song { Section, Song }
+import ./song { Song }
 import ./sticking
 import ./timing { Meter, metronome }
 
+// What a section's last bar does.
+pub type Cue = groove | fill_into(Text) | ending
+
 // The drum part of one section.
-pub data Passage { bars: List<Bar> }
+pub data Passage { bars: List<Bar>, cue: Cue }
 
-fn compose_passage(song: Song, section: Section) -> Passage {
-  claim result.bars.size == section.bars
+fn cue_after(song: Song, at: Size) -> Cue {
+  section = song.sections[at]
+  is_count_in = section.energy == 0 and section.bars == 1
+  match song.sections.get(at + 1) {
+    some(next) if not is_count_in => :fill_into(next.name)
+    none if section.energy > 0 => :ending
+    else => :groove
+  }
+}
 
-  bars = List.filled_by(section.bars, at => {
-    energy.shape(song.meter, song.groove[at % song.groove.size], section.energy, at)
+fn compose_passage(song: Song, at: Size) -> Passage {
+  claim result.bars.size == song.sections[at].bars
+
+  section = song.sections[at]
+  var bars = List.filled_by(section.bars, position => {
+    energy.shape(song.meter, song.groove[position % song.groove.size], section.energy, position)
   })
 
-  Passage { bars }
+  if at > 0 and section.energy > 0 { fill.land(edit bars[0], 0, section.energy) }
+
+  cue = cue_after(song, at)
+  edit last = bars[section.bars - 1]
+  match cue {
+    :groove => {}
+    :fill_into(_) => fill.lead_into(song, edit last, section.energy, song.sections[at + 1])
+    :ending => fill.finish(song, edit last, section.energy)
+  }
+
+  Passage { bars, cue }
 }
 
 pub fn compose(song: Song) -> List<Passage> {
+  // Fills never change a section's bar count.
   claim result.size == song.sections.size
   claim every at, section in song.sections { result[at].bars.size == section.bars }
 
-  song.sections.map(section => compose_passage(song, section))
+  List.filled_by(song.sections.size, at => compose_passage(song, at))
 }
 
 // Whether a note sounds within its own bar, and right on the bar line if it's on the first beat.

@@ -5,19 +5,37 @@ const two_bar_groove = """
   swing 75
   kick  x. .. | .x ..
   section A, 3 bars, energy 3
-  section B, 1 bar, energy 3
+  section B, 2 bars, energy 3
   """
 
 test "each section starts the groove again" {
   rows = compose(song.read(two_bar_groove))
     .map(passage => passage.bars.map(bar => bar.row(:kick, 4)).join("|"))
-  expect rows == ["x... ....|..x. ....|x... ....", "x... ...."]
+  expect rows == ["x... ....|..x. ....|x... x...", "x... ....|..x. X..."]
 }
 
 test "bars are counted through the sections, and notes are swung" {
   tune = song.read(two_bar_groove)
   played = play(tune, compose(tune))
-  expect played.notes.map(note => (note.bar, note.time / 1000))
-    == [(0, 0), (1, 2750), (2, 4000), (3, 6000)]
-  expect played.limbs.all(limb => limb == :right_foot)
+  main_beats = played.notes.filter(note => note.hit.role == :main)
+  expect main_beats.map(note => (note.bar, note.time / 1000))
+    == [(0, 0), (1, 2750), (2, 4000), (3, 6000), (4, 8750)]
+  expect played.limbs.all(limb => limb is not none)
+}
+
+test "each section leads into the next, apart from a count-in, and the last one ends the song" {
+  tune = song.read("""
+    tempo 100
+    hat x x x x
+    section Count-in, 1 bar, energy 0
+    section Verse, 2 bars, energy 2
+    section Break, 2 bars, energy 0
+    section Chorus, 1 bar, energy 4
+    """)
+  passages = compose(tune)
+  expect passages.map(passage => passage.cue)
+    == [:groove, :fill_into("Break"), :fill_into("Chorus"), :ending]
+  expect passages.map(passage => passage.bars[0].has(0, :crash)) == [false, true, false, true]
+  expect passages.flat_map(passage => passage.bars.map(bar => bar.plays(:snare)))
+    == [false, false, true, false, true, true]
 }

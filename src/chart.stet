@@ -1,5 +1,5 @@
 // Writes out a performance: each bar's pattern on the left, and its sticking on the right.
-import ./arrangement { Passage }
+import ./arrangement { Cue, Passage }
 import ./kit { Drum, Limb }
 import ./note { Note, Role }
 import ./performance { Performance }
@@ -78,14 +78,24 @@ fn name_bars(numbers: [Int]) -> Text {
   "{if numbers.size == 1 { "Bar" } else { "Bars" }} {ranges.join(", ")}"
 }
 
+fn describe_cue(cue: Cue) -> Text {
+  match cue {
+    :groove => ""
+    :fill_into(name) => ": fill into {name}"
+    :ending => ": ending"
+  }
+}
+
 // Draws a passage's bars. Those that are played the same way are drawn once.
 fn draw_passage(meter: Meter, played: Performance, first_bar: Int, passage: Passage) -> Text {
   var numbers_by_drawing = Map<Text, List<Int>>()
-  for bar in first_bar..first_bar + passage.bars.size {
+  end = first_bar + passage.bars.size
+  for bar in first_bar..end {
     from = played.notes.partition_point(note => note.bar < bar)
     to = played.notes.partition_point(note => note.bar <= bar)
     drawing = draw_bar(meter, played.notes[from..to], played.limbs[from..to])
-    numbers_by_drawing.get_or_insert("\n{drawing}", []).push(bar + 1)
+    remark = if bar == end - 1 { describe_cue(passage.cue) } else { "" }
+    numbers_by_drawing.get_or_insert("{remark}\n{drawing}", []).push(bar + 1)
   }
 
   numbers_by_drawing.map((drawing, numbers) => "  {name_bars(numbers)}{drawing}").join("")

@@ -20,11 +20,18 @@ test "prints the pattern with its sticking" with scenarios {
     R right, L left: feet on the kick and the pedal, and hands on the rest
 
     Verse: 4 bars, energy 3
-      Bars 1-4
+      Bars 1-3
                1e&a 2e&a 3e&a 4e&a   1e&a 2e&a 3e&a 4e&a
         hat    x.x. x.x. x.x. x.o.   R.R. R.R. R.R. R.R.
         snare  .... X... ...g X...   .... L... ...L L...
         kick   x... .... x.x. ....   R... .... R.R. ....
+      Bar 4: ending
+               1e&a 2e&a 3e&a 4e&a   1e&a 2e&a 3e&a 4e&a
+        crash  .... .... .... X...   .... .... .... R...
+        hat    x.x. x.x. .... ....   R.R. R.R. .... ....
+        snare  .... X... Xx.. ....   .... L... RL.. ....
+        floor  .... .... ..xx ....   .... .... ..RL ....
+        kick   x... .... x... X...   R... .... R... R...
 
     4 bars in 0:08. Dropped: 0 ornaments and 0 main beats.
 

@@ -1,0 +1,202 @@
+// Composes the flourishes that signal a change of section. A fill is written over the last beats
+// of a bar, and never adds to it.
+import random
+import ./bar { Bar }
+import ./energy
+import ./kit { Drum, Limb, can_reach }
+import ./note { Hit, Touch }
+import ./song { Energy, Section, Song }
+import ./timing { Meter }
+
+type Shape =
+  | tumble  // from the snare down the toms
+  | roll    // on the snare, and onto a low tom at the very end
+  | build   // the snare and a low tom together, and then a tumble
+  | linear  // a tumble in which the kick takes each beat's last stroke
+
+// Returns the least time that a hand has between its strokes, if the hands take turns at a rhythm.
+// A rhythm is the steps of a beat that are played.
+fn time_per_hand(meter: Meter, rhythm: [Int]) -> Int {
+  times = List.filled_by(rhythm.size + 2, at => {
+    meter.time_of(0, at / rhythm.size * meter.steps_per_beat() + rhythm[at % rhythm.size])
+  })
+
+  var least = times[2] - times[0]
+  for at in 1..rhythm.size { least = min(least, times[at + 2] - times[at]) }
+
+  least
+}
+
+fn has_time(song: Song, rhythm: [Int], from: Drum, to: Drum) -> Bool {
+  time_per_hand(song.meter, rhythm) >= song.limits.time_needed(:right_hand, from, to)
+}
+
+const in_threes: List<List<Int>> = [[0, 1, 2], [0, 2], [0, 1, 2]]
+const in_fours: List<List<Int>> = [[0, 1, 2, 3], [0, 2, 3], [0, 1, 2], [0, 1, 3]]
+
+// Returns the rhythms that the hands have time for. The busiest is first.
+fn rhythms(song: Song) -> List<List<Int>> {
+  // Leaving the ride for the snare is the longest move that a fill can't avoid.
+  busy = if song.meter.feel.is_shuffle() { in_threes } else { in_fours }
+  if has_time(song, busy[0], :ride, :snare) { return busy }
+  if has_time(song, [0, 2], :ride, :snare) { [[0, 2]] } else { [[0]] }
+}
+
+// Returns the drums that a fill runs down. A fast one stops short of the floor tom, since there
+// would be no time to get back for the crash.
+fn way_down(song: Song) -> List<Drum> {
+  var drums: List<Drum> = [:snare, :tom1, :tom2]
+  if has_time(song, rhythms(song)[0], :floor, :crash) { drums.push(:floor) }
+  drums
+}
+
+fn time_to_next_beat(meter: Meter, step: Int) -> Int {
+  meter.time_of(0, meter.steps_per_beat()) - meter.time_of(0, step)
+}
+
+// The showy shapes are saved for a lift in energy.
+fn shapes_for(song: Song, is_lift: Bool) -> List<Shape> {
+  var shapes: List<Shape> = [:tumble, :roll]
+  if not is_lift { return shapes }
+
+  // In a build, each hand plays every eighth.
+  if time_to_next_beat(song.meter, 2) >= song.limits.repeat_time(:right_hand) {
+    shapes.push(:build)
+  }
+
+  // A linear fill has a kick on each beat, and another on the stroke before it.
+  busiest = rhythms(song)[0]
+  gap = time_to_next_beat(song.meter, busiest[busiest.size - 1])
+  if busiest.size >= 3 and gap >= song.limits.repeat_time(:right_foot) { shapes.push(:linear) }
+  shapes
+}
+
+// One moment of a fill, in which several drums may be struck together.
+data Stroke { step: Int, drums: List<Drum> }
+
+// Returns the strokes of a fill that takes the beats from `first` up to `end`.
+fn invent(song: Song, edit rng: random.Rng, shape: Shape, first: Int, end: Int) -> List<Stroke> {
+  choices = rhythms(song)
+  drums = way_down(song)
+  lowest = drums[drums.size - 1]
+  var strokes = List<Stroke>(), singles = List<Int>()
+  for beat in first..end {
+    start = beat * song.meter.steps_per_beat()
+    is_last = beat == end - 1
+    if shape == :build and not is_last {
+      for step in [0, 2] {
+        strokes.push(Stroke { step: start + step, drums: [:snare, lowest] })
+      }
+
+      continue
+    }
+
+    // The last beat is the busiest, to push into the new section.
+    rhythm = choices[if is_last or shape == :linear { 0 } else { rng.below(choices.size) }]
+    for at, step in rhythm {
+      if shape == :linear and at == rhythm.size - 1 {
+        strokes.push(Stroke { step: start + step, drums: [:kick] })
+      } else {
+        singles.push(start + step)
+      }
+    }
+  }
+
+  for at, step in singles {
+    drum = if shape == :roll {
+      if at >= 2 and at >= singles.size - 2 { lowest } else { Drum.snare }
+    } else {
+      drums[at * drums.size / singles.size]
+    }
+
+    strokes.push(Stroke { step, drums: [drum] })
+  }
+
+  strokes.sorted_by(stroke => stroke.step)
+}
+
+// Takes the hands off the groove from one step on. The feet only keep the beat.
+fn make_room(edit bar: Bar, from: Int, steps_per_beat: Int) {
+  claim bar.steps.size == old bar.steps.size
+
+  for step in from..bar.steps.size {
+    for drum in Drum.all {
+      if can_reach(:right_hand, drum) or step % steps_per_beat != 0 { bar.set(step, drum, none) }
+    }
+  }
+}
+
+// Writes a fill over the beats from `first` up to `end`, moving from one energy's volume to the
+// next. The same seed and name give the same fill, so the player can learn it as a cue.
+fn write(song: Song, edit bar: Bar, first: Int, end: Int, from: Energy, to: Energy, name: Str) {
+  claim bar.steps.size == old bar.steps.size
+
+  var hash = 0
+  for byte in name.bytes { hash = hash *% 31 +% Int(byte) }
+
+  var rng = random.new(song.seed +% hash)
+  shapes = shapes_for(song, is_lift: to > from)
+  strokes = invent(song, edit rng, shapes[rng.below(shapes.size)], first, end)
+
+  per_beat = song.meter.steps_per_beat()
+  make_room(edit bar, first * per_beat, per_beat)
+
+  var hand = Limb.right_hand
+  for at, stroke in strokes {
+    volume = (energy.volume(from) * (strokes.size - at) + energy.volume(to) * at) / strokes.size
+    is_on_beat = stroke.step % per_beat == 0
+    touch = if is_on_beat { Touch.accent } else { Touch.normal }
+    is_one_hand = stroke.drums.size == 1 and stroke.drums[0] != :kick
+    hit = Hit { touch, role: :ornament, volume, hand: if is_one_hand { hand } else { none } }
+    for drum in stroke.drums { bar.set(stroke.step, drum, hit) }
+
+    if is_on_beat and not bar.has(stroke.step, :kick) {
+      bar.set(stroke.step, :kick, Hit { touch: :normal, role: :ornament, volume })
+    }
+
+    hand = if is_one_hand and hand == :right_hand { :left_hand } else { :right_hand }
+  }
+}
+
+// The bigger the lift, the longer the warning.
+fn length_in_beats(from: Energy, to: Energy) -> Int {
+  if to >= from + 2 { 3 } else if to >= from { 2 } else { 1 }
+}
+
+// Writes the fill that leads out of a section's last bar. It spares the bar's first beat.
+pub fn lead_into(song: Song, edit bar: Bar, from: Energy, next: Section) {
+  claim bar.steps.size == old bar.steps.size
+
+  beats = song.meter.beats
+  first = max(beats - length_in_beats(from, next.energy), 1)
+  write(song, edit bar, first, beats, from, next.energy, next.name)
+}
+
+// Marks an arrival with a crash and a kick. The crash stands in for the hat or the ride, and is
+// only a main beat if that was.
+pub fn land(edit bar: Bar, step: Int, level: Energy) {
+  claim bar.steps.size == old bar.steps.size
+
+  volume = energy.volume(level)
+  if not bar.has(step, :crash) {
+    cymbal = if bar.has(step, :ride) { Drum.ride } else { Drum.hat }
+    role = bar.get(step, cymbal)?.role else :ornament
+    bar.set(step, cymbal, none)
+    bar.set(step, :crash, Hit { touch: :accent, role, volume })
+  }
+
+  if not bar.has(step, :kick) {
+    bar.set(step, :kick, Hit { touch: :accent, role: :ornament, volume })
+  }
+}
+
+// Ends the song within its last bar: a beat of fill if there's room, and a crash on the last beat.
+pub fn finish(song: Song, edit bar: Bar, level: Energy) {
+  claim bar.steps.size == old bar.steps.size
+
+  last = song.meter.beats - 1
+  per_beat = song.meter.steps_per_beat()
+  if last >= 2 { write(song, edit bar, last - 1, last, level, level, "") }
+  make_room(edit bar, last * per_beat, per_beat)
+  land(edit bar, last * per_beat, level)
+}

@@ -1,0 +1,84 @@
+import ./arrangement
+import ./song
+import ./timing { Tempo }
+
+fn rock(settings: Str, from: Energy = 2, to: Energy = 5) -> Song {
+  song.read("""
+    {settings}
+    hat xx xx xx xx
+    snare . X . X
+    kick x . x .
+    section Verse, 2 bars, energy {from}
+    section Chorus, 2 bars, energy {to}
+    """)
+}
+
+fn filled(tune: Song) -> Bar {
+  var bar = copy tune.groove[0]
+  lead_into(tune, edit bar, tune.sections[0].energy, tune.sections[1])
+  bar
+}
+
+test "a bigger lift has a longer fill" {
+  expect filled(rock("tempo 100", from: 2, to: 4)).row(:hat, 4) == "x.x. .... .... ...."
+  expect filled(rock("tempo 100", from: 3, to: each(3, 4))).row(:hat, 4) == "x.x. x.x. .... ...."
+  expect filled(rock("tempo 100", from: 3, to: 2)).row(:hat, 4) == "x.x. x.x. x.x. ...."
+}
+
+test "a fill spares the bar's first beat, and has an ornament on its last" (
+  tempo: Tempo,
+  seed: Int,
+  from: Energy,
+  to: Energy,
+) {
+  row = each("x x", "xx xx xx", "xxx xxx xxx xxx", "xxxx x x x x x x")
+  tune = song.read("""
+    tempo {tempo}
+    seed {seed}
+    hat {row}
+    section A, 1 bar, energy {from}
+    section B, 1 bar, energy {to}
+    """)
+  bar = filled(tune)
+  per_beat = tune.meter.steps_per_beat()
+  expect bar.steps[..per_beat] == tune.groove[0].steps[..per_beat]
+  expect way_down(tune).any(drum => bar.get(bar.steps.size - per_beat, drum)?.role == :ornament)
+}
+
+test "the seed chooses among many fills" {
+  var seen = Set<Text>()
+  for seed in 0..40 {
+    bar = filled(rock("tempo 100\nseed {seed}"))
+    seen.add(Drum.all.map(drum => bar.row(drum, 4)).join("\n"))
+  }
+
+  expect seen.size >= 12
+}
+
+test "a shuffle's fills are in threes" (seed: Int) {
+  bar = filled(rock("tempo 100\nswing 66\nseed {seed}"))
+  expect not Drum.all.any(drum => [3, 7, 11, 15].any(step => bar.has(step, drum)))
+}
+
+test "fills suit the tempo, so that they aren't left with holes" {
+  swing = each("50", "56", "66", "58 sixteenths")
+  for tempo in 60..=220 by 8 {
+    for seed in 0..8 {
+      tune = rock("tempo {tempo}\nswing {swing}\nseed {seed}", from: 1, to: 3)
+      played = arrangement.play(tune, arrangement.compose(tune))
+      for at, note in played.notes {
+        // In a shuffle above 204 bpm, the groove's own hi-hats are too fast for one hand.
+        is_too_fast = swing == "66" and tempo > 204 and note.drum == :hat
+        expect played.limbs[at] is not none or is_too_fast
+      }
+    }
+  }
+}
+
+test "a crash takes over the hat's role, and is an ornament where there was no hat" {
+  var bar = copy rock("tempo 100").groove[0]
+  land(edit bar, 0, 3)
+  land(edit bar, 1, 3)
+  expect not bar.has(0, :hat) and bar.get(0, :crash)?.role == :main
+  expect bar.get(1, :crash)?.role == :ornament and bar.get(1, :kick)?.role == :ornament
+}

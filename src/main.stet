@@ -6,12 +6,16 @@ import ./arrangement
 import ./chart
 import ./groove { Mistake }
 import ./song
+import ./wav
 
 // Builds a song's drum part from one groove and a list of sections, and prints it with its
 // sticking.
-data Options { song: cli.File }
+data Options {
+  song: cli.File,
+  wav: cli.File?,  // also save the sound, as a WAV
+}
 
-Options is cli.Cli { song as "SONG" }
+Options is cli.Cli { song as "SONG", wav as "-o --wav FILE" }
 
 const song_is_wrong = 1
 const file_failed = 2
@@ -21,9 +25,20 @@ fn complain(exit_code: u8, message: Str) -> u8 {
 }
 
 fn run(options: Options) {
+  if options.wav is some(out) and io.is_same_file(options.song.path(), out.path()) {
+    fail cli.invalid("drummer", "the WAV would overwrite the song")
+  }
+
   tune = song.read(io.read_text(options.song.path()))
   passages = arrangement.compose(tune)
   played = arrangement.play(tune, passages)
+
+  // The sound comes first, so that it's saved even if nobody reads the chart to its end.
+  if options.wav is some(out) {
+    length = tune.meter.time_of(passages.sum(passage => passage.bars.size), 0)
+    io.save_with(out.path(), add => wav.write(played, length, add))
+  }
+
   io.with_stdout(add => add(chart.draw(tune, passages, played)))
 
   lost = chart.count_dropped(played, :main)
@@ -42,6 +57,7 @@ fn main() -> u8 {
         place = if mistake.line is some(line) { ":{line}" } else { "" }
         complain(song_is_wrong, "{options.song.text()}{place}: {mistake.message}")
       }
+      cli.Error(misuse) => cli.report(misuse)
       io.Error(failure) => complain(file_failed, "{failure}")
     }
   }

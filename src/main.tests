@@ -1,5 +1,5 @@
 // These tests run the real main on a simulated machine.
-import server/scenarios { CommandResult, run_command }
+import server/scenarios { CommandResult, read_file, read_file_bytes, run_command }
 
 fn with_song(text: Str, scene: fn()) {
   scenarios.run(main, autostart: false, files: [("song", text)], scene)
@@ -68,5 +68,20 @@ test "each failure has a message and an exit code" with scenarios {
       == CommandResult { exit_code: 2, stderr: "drummer: \"x\": no such file or folder\n" }
     expect run_command("").exit_code == 2
     expect run_command("--help").stdout.contains("usage")
+  })
+}
+
+test "saves the song's bars and three seconds of ring as a WAV" with scenarios {
+  with_song(rock, () => {
+    expect run_command("song {each("-o", "--wav")} out.wav") == run_command("song")
+    expect read_file_bytes("out.wav")?.size == 44 + (8 + 3) * 44_100 * 4
+  })
+}
+
+test "never saves over the song" with scenarios {
+  with_song(rock, () => {
+    run = run_command("song -o ./song")
+    expect run.exit_code == 2 and run.stderr.contains("the WAV would overwrite the song")
+    expect read_file("song") == rock
   })
 }

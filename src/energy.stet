@@ -6,7 +6,7 @@ import ./song { Energy }
 import ./timing { Meter }
 
 pub table volume(energy: Energy) -> Volume {
-  0 => 75
+  0 => 90
   1 => 55
   2 => 68
   3 => 80

@@ -101,7 +101,7 @@ pub fn synthesize(drum: Drum, is_open: Bool, seed: Int) -> List<F32> {
     :hat => {
       decay = if is_open { 0.26 } else { 0.03 }
       cymbal.add_metal(0.07, 3200.0, decay * 1.2)
-      sound.add_noise(0.42, 9000.0, decay)
+      sound.add_noise(0.6, 9000.0, decay)
     }
     :pedal => {
       cymbal.add_metal(0.05, 1500.0, 0.025)
@@ -110,7 +110,7 @@ pub fn synthesize(drum: Drum, is_open: Bool, seed: Int) -> List<F32> {
     :ride => {
       cymbal.add_metal(0.07, 2200.0, 0.6)
       cymbal.add_metal(0.015, 380.0, 0.7)
-      sound.add_noise(0.3, 8000.0, 0.014)
+      sound.add_noise(0.55, 7000.0, 0.02)
       sound.add_noise(0.07, 7000.0, 0.45)
     }
     :crash => {

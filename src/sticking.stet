@@ -118,30 +118,50 @@ fn Search.advance(self, candidates: [Candidate], at: Size) -> List<Candidate> {
   ranked
 }
 
-// Fills in the proposal for the notes that this pair of limbs can reach.
-fn Search.run(self, edit proposal: List<Limb?>) {
+// What a pair of limbs does with each note that was searched, by the note's position.
+data Route { cost: Cost, choices: List<(Size, Choice)> }
+
+fn Search.best_route(self, with_ornaments: Bool) -> Route {
   start = Candidate { stance: Stance {}, cost: Cost {}, move: Move { from: 0, choice: :drop } }
   var candidates: List<Candidate> = [start]
   var history = List<(Size, List<Move>)>()
   for at, note in @notes {
     if not can_reach(@pair.right, note.drum) and not can_reach(@pair.left, note.drum) { continue }
+    if note.hit.role == :ornament and not with_ornaments { continue }
     candidates = @advance(candidates, at)
     history.push((at, candidates.map(candidate => candidate.move)))
   }
 
-  var rank: u8 = 0
+  var choices = List<(Size, Choice)>(), rank: u8 = 0
   for (at, moves) in reverse history {
-    proposal[at] = match moves[rank].choice {
+    choices.push((at, moves[rank].choice))
+    rank = moves[rank].from
+  }
+
+  Route { cost: candidates[0].cost, choices }
+}
+
+// Fills in the proposal for the notes that this pair of limbs can reach.
+fn Search.run(self, edit proposal: List<Limb?>) {
+  var route = @best_route(with_ornaments: true)
+
+  // In a very dense groove, ways to play the ornaments can crowd out the candidate that would have
+  // saved a main beat. Then the main beats are planned alone, and ornaments get what's left over.
+  if route.cost.lost_main > 0 {
+    bare = @best_route(with_ornaments: false)
+    if bare.cost.lost_main < route.cost.lost_main { route = bare }
+  }
+
+  for (at, choice) in route.choices {
+    proposal[at] = match choice {
       :right => @pair.right
       :left => @pair.left
       :drop => none
     }
-
-    rank = moves[rank].from
   }
 }
 
-// Returns a limb for each note, or none for a note that's best dropped.
+// Returns a limb for each note, or none for a note that it found no room for.
 pub fn propose(limits: Limits, meter: Meter, notes: [Note]) -> List<Limb?> {
   var proposal: List<Limb?> = List.filled(notes.size, none)
   hands = Pair { right: :right_hand, left: :left_hand }

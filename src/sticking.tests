@@ -1,3 +1,4 @@
+import random
 import ./note { Hit, Role }
 import ./performance { perform }
 import ./timing { Tempo }
@@ -96,3 +97,26 @@ test "no sticking loses less, and the proposal is played as it stands" (
   expect losses(meter, notes, proposal) == least_losses(meter, notes, [])
   expect perform(Limits {}, notes, proposal).limbs == proposal
 }
+
+fn check_crowd(tempo: Tempo, seed: u16) {
+  var rng = random.new(seed), hits = List<(Size, Drum, Role)>()
+  for step in 0..16 {
+    for drum in Drum.all {
+      if rng.chance(0.8) {
+        hits.push((step, drum, if rng.chance(0.25) { :main } else { :ornament }))
+      }
+    }
+  }
+
+  meter = straight(tempo)
+  notes = notes_of(meter, hits)
+  alone = notes.filter(note => note.hit.role == :main)
+  expect losses(meter, notes, propose(Limits {}, meter, notes)).0
+    <= losses(meter, alone, propose(Limits {}, meter, alone)).0
+}
+
+test "even in a crowd, the ornaments cost no main beat" (tempo: Tempo, seed: u16) {
+  check_crowd(tempo, seed)
+}
+
+test "a crowd that once pushed a main beat out of the search" { check_crowd(101, 64959) }

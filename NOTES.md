@@ -1,15 +1,40 @@
 # Notes
 
 ## Open questions
-- The spec doesn't say what a main beat is. Here it's any stroke of the groove but a ghost note,
-  and the crash and kick that open a section or end the song. The rest are ornaments.
+- The spec doesn't say what a main beat is. Here it's any stroke that's written in the groove but a
+  ghost note, the click of energy 0, and a crash that stands in for a main beat on the hat or the
+  ride. Ghost notes and all else that the drummer adds are ornaments.
+- Does "ornaments are dropped before main beats" forbid a fill from replacing the groove? Here it
+  doesn't: a fill takes the hands off the groove for its beats, as a drummer's does, and the rule
+  settles what goes when the limbs can't play all that's been composed.
 - The spec doesn't say what happens when the main beats alone can't be played. Here some are left
-  out with a warning, and the song is still made.
+  out with a warning on standard error, and the song is still made, with exit code 0.
 
 ## Rules that must always hold
 1. No hand or foot plays two things at once.
 2. No hand or foot moves faster than its limit, counting the time to travel between drums.
-3. I never lose a main beat to make room for an ornament.
+3. When there's too much to play, I never lose a main beat to make room for an ornament.
 4. Every section has just the bars that I asked for, fill or no fill.
 5. However much I swing it, the first beat of each bar stays where a metronome puts it.
 6. What I hear is what's printed.
+
+## Other rules
+- A song lasts at most six hours, with or without `-o`, since a WAV can't hold much more.
+- A bar has at least two beats. A limb's limit is from 1 to 1,000 milliseconds.
+- A groove in triplets can't be swung, or have beats of 2 or 4 marks.
+- A short row repeats under the longest one, and has to fit it a whole number of times.
+- A groove can't have an open hat and the pedal on the same step.
+- Each section starts the groove from its first bar, and more energy is also louder.
+- Thinning leaves a drum's strokes alone if it would otherwise remove them all from the bar.
+- At energy 5, hats that are busier than eighths stay on the hat.
+- A fill takes 3 beats if the energy rises by two or more, 1 if it falls, and otherwise 2. It never
+  takes a bar's first beat, and a count-in has none.
+- Fills are slower when the hands haven't time, and in threes for triplets or eighths swung 60 or more.
+- The same change of energy into a section of the same name has the same fill, so it works as a cue.
+- Every section but the first opens with a crash and a kick, unless its energy is 0.
+- The song ends with a crash on its last beat, after a beat of fill if the bar has three beats or
+  more, unless its last energy is 0. The WAV then rings on for three seconds.
+- The drummer is right-handed, and has one kick pedal.
+- When main beats compete, the drums and the crash outrank the hat and the ride, and strokes on the
+  beat or with an accent outrank the others.
+- The WAV is 44.1 kHz, 16-bit stereo. It replaces a file of that name, but never the song file.

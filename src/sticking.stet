@@ -20,7 +20,7 @@ data Move { from: u8, choice: Choice }
 data Candidate { stance: Stance, cost: Cost, move: Move }
 data Pair { right: Limb, left: Limb }
 
-// Ordinary grooves have fewer stances than this, so the search is exact for them.
+// The search is exact until there are more stances than this, and then keeps only the cheapest.
 const max_candidates = 64
 
 // A stroke with fewer microseconds than this to spare is a strain.

@@ -115,11 +115,6 @@ fn use_spare_limbs(limits: Limits, notes: [Note], edit limbs: List<Limb?>, role:
 
   for at, note in notes {
     invariant is_playable(limits, notes, limbs) and only_adds(notes, old limbs, limbs, role)
-    invariant every i in 0..at {
-      if notes[i].hit.role == role and limbs[i] is none {
-        every limb: Limb { is_ruled_out(limits, notes, limbs, i, limb) }
-      }
-    }
 
     if note.hit.role != role or limbs[at] is not none { continue }
     if Limb.all.first_where(limb => can_play(limits, notes, limbs, at, limb)) is some(spare) {

@@ -65,10 +65,11 @@ These hold for the list of strokes that both the chart and the WAV are made from
   strokes of the groove before that.
 - Every section has exactly the bars that were asked for, and every stroke falls inside its own bar.
 - Whatever the swing, a stroke on a bar's first beat is where a metronome puts it, to the
-  microsecond, and no two steps of a bar meet or change places.
+  microsecond.
 
 ## What's only tested
 - Reading the song file, what each energy and each fill plays, and which notes count as main beats.
+- That each composed note reaches the list of strokes, in the right bar and swung by the right amount.
 - That the sticking loses as little as possible, against trying every sticking of short phrases. In
   very dense grooves the search is cut short, so it may drop more than the best sticking would.
 - That the chart shows those strokes: generated songs are printed, read back, and checked for the

@@ -2,8 +2,9 @@
 
 ## Open questions
 - The spec doesn't say what a main beat is. Here it's any stroke that's written in the groove but a
-  ghost note, the click of energy 0, and a crash that stands in for a main beat on the hat or the
-  ride. Ghost notes and all else that the drummer adds are ornaments.
+  ghost note, and the click of energy 0. Ghost notes and all else that the drummer adds are
+  ornaments. A main beat on the hat or the ride still counts as played when the drummer moves it to
+  the ride or the crash, but the move is an ornament, and goes first.
 - Does "ornaments are dropped before main beats" forbid a fill from replacing the groove? Here it
   doesn't: a fill takes the hands off the groove for its beats, as a drummer's does, and the rule
   settles what goes when the limbs can't play all that's been composed.
@@ -26,15 +27,20 @@
 - A groove can't have an open hat and the pedal on the same step.
 - Each section starts the groove from its first bar, and more energy is also louder.
 - Thinning leaves a drum's strokes alone if it would otherwise remove them all from the bar.
-- At energy 5, hats that are busier than eighths stay on the hat.
+- At energy 5, hats that are busier than eighths stay on the hat. So does a whole section, if the
+  reach to the ride would cost it a main beat.
 - A fill takes 3 beats if the energy rises by two or more, 1 if it falls, and otherwise 2. It never
   takes a bar's first beat, and a count-in has none.
 - Fills are slower when the hands haven't time, and in threes for triplets or eighths swung 60 or more.
 - The same change of energy into a section of the same name has the same fill, so it works as a cue.
-- Every section but the first opens with a crash and a kick, unless its energy is 0.
+- Every section but the first opens with a crash and a kick, unless its energy is 0. The crash takes
+  the place of the hat or the ride. If that would cost a main beat, the cymbal stays and the crash
+  needs a spare hand. A section that can have its crash or its ride, but not both, keeps the ride.
+- If holding back the sections that lose a main beat doesn't save it, the whole song stays on the
+  written cymbals, and ornaments only get the limbs that are left over.
 - The song ends with a crash on its last beat, after a beat of fill if the bar has three beats or
   more, unless its last energy is 0. The WAV then rings on for three seconds.
 - The drummer is right-handed, and has one kick pedal.
 - When main beats compete, the drums and the crash outrank the hat and the ride, and strokes on the
-  beat or with an accent outrank the others.
+  beat or with an accent outrank the others. That goes by the drum and the mark that were written.
 - The WAV is 44.1 kHz, 16-bit stereo. It replaces a file of that name, but never the song file.

@@ -12,6 +12,14 @@ import ./timing { Meter, metronome }
 // What a section's last bar does.
 pub type Cue = groove | fill_into(Text) | ending
 
+// Which of the groove's cymbal strokes a section may move to another cymbal, from most to least.
+pub table Freedom | may_ride: Bool | crash_may_stand_in: Bool {
+  full            | true           | true
+  ride_only       | true           | false
+  crash_only      | false          | true
+  as_written      | false          | false
+}
+
 // The drum part of one section.
 pub data Passage { bars: List<Bar>, cue: Cue }
 
@@ -25,15 +33,18 @@ fn cue_after(song: Song, at: Size) -> Cue {
   }
 }
 
-fn compose_passage(song: Song, at: Size) -> Passage {
+fn compose_passage(song: Song, at: Size, freedom: Freedom) -> Passage {
   claim result.bars.size == song.sections[at].bars
 
   section = song.sections[at]
   var bars = List.filled_by(section.bars, position => {
-    energy.shape(song.meter, song.groove[position % song.groove.size], section.energy, position)
+    written = song.groove[position % song.groove.size]
+    energy.shape(song.meter, written, section.energy, position, freedom.may_ride)
   })
 
-  if at > 0 and section.energy > 0 { fill.land(edit bars[0], 0, section.energy) }
+  if at > 0 and section.energy > 0 {
+    fill.land(edit bars[0], 0, section.energy, freedom.crash_may_stand_in)
+  }
 
   cue = cue_after(song, at)
   edit last = bars[section.bars - 1]
@@ -46,12 +57,14 @@ fn compose_passage(song: Song, at: Size) -> Passage {
   Passage { bars, cue }
 }
 
-pub fn compose(song: Song) -> List<Passage> {
+pub fn compose(song: Song, freedoms: [Freedom]) -> List<Passage> {
+  require freedoms.size == song.sections.size
+
   // Fills never change a section's bar count.
   claim result.size == song.sections.size
   claim every at, section in song.sections { result[at].bars.size == section.bars }
 
-  List.filled_by(song.sections.size, at => compose_passage(song, at))
+  List.filled_by(song.sections.size, at => compose_passage(song, at, freedoms[at]))
 }
 
 // Whether a note sounds within its own bar, and right on the bar line if it's on the first beat.
@@ -87,7 +100,8 @@ fn notes_of(meter: Meter, bars: [Bar]) -> List<Note> {
   notes.sorted_by(note => note.time)
 }
 
-pub fn play(song: Song, passages: [Passage]) -> Performance {
+// The sticking is planned for the notes that are wanted, and the others get any limb that's spare.
+pub fn play(song: Song, passages: [Passage], is_wanted: fn(Note) -> Bool) -> Performance {
   claim result.limits == song.limits
   claim every note in result.notes {
     note.bar < passages.sum(passage => passage.bars.size) and is_on_time(song.meter, note)
@@ -101,5 +115,9 @@ pub fn play(song: Song, passages: [Passage]) -> Performance {
   }
 
   notes = notes_of(song.meter, bars)
-  performance.perform(song.limits, notes, sticking.propose(song.limits, song.meter, notes))
+  performance.perform(
+    song.limits,
+    notes,
+    sticking.propose(song.limits, song.meter, notes, is_wanted),
+  )
 }

@@ -1,5 +1,9 @@
 import ./song
 
+fn compose_freely(tune: Song) -> List<Passage> {
+  compose(tune, List.filled(tune.sections.size, Freedom.full))
+}
+
 const two_bar_groove = """
   tempo 60
   swing 75
@@ -9,14 +13,14 @@ const two_bar_groove = """
   """
 
 test "each section starts the groove again" {
-  rows = compose(song.read(two_bar_groove))
+  rows = compose_freely(song.read(two_bar_groove))
     .map(passage => passage.bars.map(bar => bar.row(:kick, 4)).join("|"))
   expect rows == ["x... ....|..x. ....|x... x...", "x... ....|..x. X..."]
 }
 
 test "bars are counted through the sections, and notes are swung" {
   tune = song.read(two_bar_groove)
-  played = play(tune, compose(tune))
+  played = play(tune, compose_freely(tune), _ => true)
   main_beats = played.notes.filter(note => note.hit.role == :main)
   expect main_beats.map(note => (note.bar, note.time / 1000))
     == [(0, 0), (1, 2750), (2, 4000), (3, 6000), (4, 8750)]
@@ -32,7 +36,7 @@ test "each section leads into the next, apart from a count-in, and the last one 
     section Break, 2 bars, energy 0
     section Chorus, 1 bar, energy 4
     """)
-  passages = compose(tune)
+  passages = compose_freely(tune)
   expect passages.map(passage => passage.cue)
     == [:groove, :fill_into("Break"), :fill_into("Chorus"), :ending]
   expect passages.map(passage => passage.bars[0].has(0, :crash)) == [false, true, false, true]

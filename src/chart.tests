@@ -1,6 +1,6 @@
 // Checks the spec's rules on generated songs, by reading the printed chart as a drummer would.
 import random
-import ./arrangement
+import ./rehearsal
 import ./song { Energy }
 import ./timing { Swing, Tempo }
 
@@ -102,8 +102,8 @@ fn read_chart(plan: Plan, chart: Str) -> Reading {
 
 fn printed(plan: Plan) -> Reading {
   tune = song.read(plan.text())
-  passages = arrangement.compose(tune)
-  read_chart(plan, draw(tune, passages, arrangement.play(tune, passages)))
+  part = rehearsal.rehearse(tune)
+  read_chart(plan, draw(tune, part.passages, part.played))
 }
 
 test "each section has its own bars, once each" (plan: Plan) {

@@ -69,7 +69,7 @@ fn thicken(meter: Meter, edit bar: Bar, position: Size) {
 
   last = (meter.beats - 1) * per_beat + off_beat
   if position % 2 == 1 and not bar.has(last, :pedal) and bar.get(last, :hat) is some(hit) {
-    bar.set(last, :hat, Hit { ..hit, touch: :open })
+    bar.set(last, :hat, hit.changed(:hat, :open))
   }
 }
 
@@ -85,7 +85,7 @@ fn move_to_ride(meter: Meter, edit bar: Bar) {
   for step in 0..bar.steps.size {
     hit = bar.get(step, :hat) else continue
     bar.set(step, :hat, none)
-    bar.set(step, :ride, Hit { ..hit, touch: if hit.touch == :open { :accent } else { hit.touch } })
+    bar.set(step, :ride, hit.changed(:hat, if hit.touch == :open { :accent } else { hit.touch }))
   }
 
   for beat in 1..meter.beats by 2 { bar.ornament(beat * per_beat, :pedal, :normal) }
@@ -99,13 +99,19 @@ fn drive(meter: Meter, edit bar: Bar, position: Size) {
 }
 
 // Returns a bar of the groove at some energy. `position` is the bar's place in its section.
-pub fn shape(meter: Meter, written: Bar, energy: Energy, position: Size) -> Bar {
+pub fn shape(
+  meter: Meter,
+  written: Bar,
+  energy: Energy,
+  position: Size,
+  may_ride: Bool = true,
+) -> Bar {
   var bar = if energy == 0 { click(meter) } else { written }
   if energy <= 2 { thin(meter, edit bar, [0, off_beat]) }
   if energy <= 1 { thin(meter, edit bar, [0]) }
   if energy >= 4 { thicken(meter, edit bar, position) }
   if energy >= 5 {
-    move_to_ride(meter, edit bar)
+    if may_ride { move_to_ride(meter, edit bar) }
     drive(meter, edit bar, position)
   }
 

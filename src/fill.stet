@@ -172,17 +172,20 @@ pub fn lead_into(song: Song, edit bar: Bar, from: Energy, next: Section) {
   write(song, edit bar, first, beats, from, next.energy, next.name)
 }
 
-// Marks an arrival with a crash and a kick. The crash stands in for the hat or the ride, and is
-// only a main beat if that was.
-pub fn land(edit bar: Bar, step: Int, level: Energy) {
+// Marks an arrival with a crash and a kick. If the crash may stand in for the hat or the ride,
+// it takes over that stroke's role. Otherwise it's an ornament beside it.
+pub fn land(edit bar: Bar, step: Int, level: Energy, may_stand_in: Bool = true) {
   claim bar.steps.size == old bar.steps.size
 
   volume = energy.volume(level)
   if not bar.has(step, :crash) {
     cymbal = if bar.has(step, :ride) { Drum.ride } else { Drum.hat }
-    role = bar.get(step, cymbal)?.role else :ornament
-    bar.set(step, cymbal, none)
-    bar.set(step, :crash, Hit { touch: :accent, role, volume })
+    if may_stand_in and bar.get(step, cymbal) is some(hit) {
+      bar.set(step, cymbal, none)
+      bar.set(step, :crash, Hit { ..hit.changed(cymbal, :accent), volume })
+    } else {
+      bar.set(step, :crash, Hit { touch: :accent, role: :ornament, volume })
+    }
   }
 
   if not bar.has(step, :kick) {

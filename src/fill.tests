@@ -1,4 +1,4 @@
-import ./arrangement
+import ./rehearsal
 import ./song
 import ./timing { Tempo }
 
@@ -65,7 +65,7 @@ test "fills suit the tempo, so that they aren't left with holes" {
   for tempo in 60..=220 by 8 {
     for seed in 0..8 {
       tune = rock("tempo {tempo}\nswing {swing}\nseed {seed}", from: 1, to: 3)
-      played = arrangement.play(tune, arrangement.compose(tune))
+      played = rehearsal.rehearse(tune).played
       for at, note in played.notes {
         // In a shuffle above 204 bpm, the groove's own hi-hats are too fast for one hand.
         is_too_fast = swing == "66" and tempo > 204 and note.drum == :hat

@@ -2,9 +2,9 @@
 import cli
 import io
 import system
-import ./arrangement
 import ./chart
 import ./groove { Mistake }
+import ./rehearsal { Part }
 import ./song
 import ./wav
 
@@ -30,8 +30,7 @@ fn run(options: Options) {
   }
 
   tune = song.read(io.read_text(options.song.path()))
-  passages = arrangement.compose(tune)
-  played = arrangement.play(tune, passages)
+  Part { passages, played } = rehearsal.rehearse(tune)
 
   // The sound comes first, so that it's saved even if nobody reads the chart to its end.
   if options.wav is some(out) {

@@ -15,12 +15,26 @@ pub type Role = main | ornament
 // The percentage of its touch's full loudness at which a hit is played.
 pub type Volume = Int where 0 <= it <= 100
 
+// What the groove has in the place of a hit that the drummer has changed.
+pub data Original { drum: Drum, touch: Touch }
+
 pub data Hit {
   touch: Touch,
   role: Role,
   volume: Volume = 100,
   // The hand that a fill was composed for. The sticking may still choose the other.
   hand: Limb? = none,
+  original: Original? = none,
+}
+
+// Returns a hit on some drum as the groove has it, before any change of drum or touch.
+pub fn Hit.as_written(self, drum: Drum) -> Original {
+  @original else Original { drum, touch: @touch }
+}
+
+// Returns a hit on some drum with a new touch. It remembers what was written, wherever it's put.
+pub fn Hit.changed(self, drum: Drum, touch: Touch) -> Hit {
+  Hit { ..self, touch, original: @as_written(drum) }
 }
 
 // Bars count from 0 at the start of the song, and steps from 0 at the start of the bar.

@@ -28,12 +28,14 @@ const comfortable_slack = 50_000
 const effort_of_other_hand = 10
 const effort_of_crossed_arms = 30
 
-// How much a note would be missed, compared with others of its role.
+// How much a note would be missed, compared with others of its role. It goes by what was written,
+// so that a hat doesn't outrank the snare by becoming a crash.
 fn importance(meter: Meter, note: Note) -> Int {
-  is_background = note.drum is :hat | :ride | :pedal or note.hit.touch == :ghost
+  written = note.hit.as_written(note.drum)
+  is_background = written.drum is :hat | :ride | :pedal or written.touch == :ghost
   step = note.step % meter.steps_per_beat()
   place = if step == 0 { 4 } else if step == 2 { 2 } else { 1 }
-  place * (if is_background { 1 } else { 8 }) * (if note.hit.touch == :accent { 2 } else { 1 })
+  place * (if is_background { 1 } else { 8 }) * (if written.touch == :accent { 2 } else { 1 })
 }
 
 // The drummer is right-handed.
@@ -49,7 +51,7 @@ fn are_crossed(under_right: Drum, under_left: Drum) -> Bool {
   under_left.right > max(under_right.right, Drum.snare.right) and under_left != :kick
 }
 
-data Search { limits: Limits, meter: Meter, pair: Pair, notes: [Note] }
+data Search { limits: Limits, meter: Meter, pair: Pair, notes: [Note], wanted: [Bool] }
 
 // Returns the effort for a limb to play a note, or none if it can't.
 fn Search.effort(self, limb: Limb, previous: Size?, note: Note) -> Int? {
@@ -127,7 +129,7 @@ fn Search.best_route(self, with_ornaments: Bool) -> Route {
   var history = List<(Size, List<Move>)>()
   for at, note in @notes {
     if not can_reach(@pair.right, note.drum) and not can_reach(@pair.left, note.drum) { continue }
-    if note.hit.role == :ornament and not with_ornaments { continue }
+    if not @wanted[at] or (note.hit.role == :ornament and not with_ornaments) { continue }
     candidates = @advance(candidates, at)
     history.push((at, candidates.map(candidate => candidate.move)))
   }
@@ -147,7 +149,7 @@ fn Search.run(self, edit proposal: List<Limb?>) {
 
   // In a very dense groove, ways to play the ornaments can crowd out the candidate that would have
   // saved a main beat. Then the main beats are planned alone, and ornaments get what's left over.
-  if route.cost.lost_main > 0 {
+  if route.cost.lost_main > 0 and route.choices.any(((at, _)) => @notes[at].hit.role == :ornament) {
     bare = @best_route(with_ornaments: false)
     if bare.cost.lost_main < route.cost.lost_main { route = bare }
   }
@@ -161,12 +163,22 @@ fn Search.run(self, edit proposal: List<Limb?>) {
   }
 }
 
-// Returns a limb for each note, or none for a note that it found no room for.
-pub fn propose(limits: Limits, meter: Meter, notes: [Note]) -> List<Limb?> {
+pub fn every_note(_note: Note) -> Bool { true }
+
+// Returns a limb for each note, or none for one that isn't wanted or that it found no room for.
+pub fn propose(
+  limits: Limits,
+  meter: Meter,
+  notes: [Note],
+  is_wanted: fn(Note) -> Bool = every_note,
+) -> List<Limb?> {
+  wanted = notes.map(is_wanted)
   var proposal: List<Limb?> = List.filled(notes.size, none)
   hands = Pair { right: :right_hand, left: :left_hand }
   feet = Pair { right: :right_foot, left: :left_foot }
-  for pair in [hands, feet] { Search { limits, meter, pair, notes }.run(edit proposal) }
+  for pair in [hands, feet] {
+    Search { limits, meter, pair, notes, wanted }.run(edit proposal)
+  }
 
   proposal
 }

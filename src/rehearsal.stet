@@ -1,0 +1,86 @@
+// Plays the song through, and takes back whatever the drummer did that cost a written stroke. A
+// crash or a ride in place of the hat is a longer reach, and an ornament can change the sticking.
+import ./arrangement { Freedom, Passage }
+import ./kit { Drum }
+import ./note { Note }
+import ./performance { Performance }
+import ./song { Song }
+
+// A song's drum part: what was composed, and how it's played.
+pub data Part { passages: List<Passage>, played: Performance }
+
+// Names a stroke of the groove, whichever drum it ends up on.
+data Place { bar: Size, step: Size, drum: Drum }
+
+fn place_of(note: Note) -> Place {
+  Place { bar: note.bar, step: note.step, drum: note.hit.as_written(note.drum).drum }
+}
+
+fn Part.is_lost(self, at: Size) -> Bool {
+  @played.notes[at].hit.role == :main and @played.limbs[at] is none
+}
+
+fn Part.lost_beats(self) -> Set<Place> {
+  var lost = Set<Place>()
+  for at, note in @played.notes {
+    if @is_lost(at) { lost.add(place_of(note)) }
+  }
+
+  lost
+}
+
+// Returns the bars that lose a main beat other than these.
+fn Part.bars_that_lose(self, excused: Set<Place>) -> Set<Int> {
+  var bars = Set<Int>()
+  for at, note in @played.notes {
+    if @is_lost(at) and not excused.has(place_of(note)) { bars.add(note.bar) }
+  }
+
+  bars
+}
+
+// Leaves each main beat on its own drum, and plans the sticking as if there were no ornaments.
+fn play_plainly(song: Song) -> Part {
+  passages = arrangement.compose(song, List.filled(song.sections.size, Freedom.as_written))
+  played = arrangement.play(song, passages, note => note.hit.role == :main)
+  Part { passages, played }
+}
+
+// Plans for all but some main beats, so that it can't keep those at the cost of others.
+fn attempt(song: Song, freedoms: [Freedom], given_up: Set<Place>) -> Part {
+  passages = arrangement.compose(song, freedoms)
+  played = arrangement.play(song, passages, note => {
+    note.hit.role == :ornament or not given_up.has(place_of(note))
+  })
+
+  Part { passages, played }
+}
+
+// Gives a freedom to each section that has one of these bars.
+fn restrain(song: Song, edit freedoms: List<Freedom>, bars: Set<Int>, freedom: Freedom) {
+  var first = 0
+  for at, section in song.sections {
+    for bar in first..first + section.bars {
+      if bars.has(bar) { freedoms[at] = freedom }
+    }
+
+    first += section.bars
+  }
+}
+
+pub fn rehearse(song: Song) -> Part {
+  var freedoms = List.filled(song.sections.size, Freedom.full)
+  var part = attempt(song, freedoms, Set())
+  if part.bars_that_lose(Set()).is_empty() { return part }
+
+  unplayable = play_plainly(song).lost_beats()
+  for freedom in Freedom.all {
+    bars = part.bars_that_lose(unplayable)
+    if bars.is_empty() { return part }
+    if freedom == :full and unplayable.is_empty() { continue }  // That was the first attempt.
+    restrain(song, edit freedoms, bars, freedom)
+    part = attempt(song, freedoms, unplayable)
+  }
+
+  if part.bars_that_lose(unplayable).is_empty() { part } else { play_plainly(song) }
+}

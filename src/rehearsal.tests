@@ -1,4 +1,11 @@
+import ./chart
+import ./note { Hit, Touch }
+import ./performance
+import ./plans { Plan, read_chart }
 import ./song
+import ./sticking
+import ./timing { Tempo }
+import ./written { Beat, can_all_be_played, main_beats }
 
 // Returns the marks that are played on one drum in a bar, with "!" for a note that's dropped.
 fn Part.row(self, bar: Size, drum: Drum) -> Text {
@@ -73,4 +80,73 @@ test "a stroke that can't be played anyway doesn't cost the crash or the ride" {
   expect part.row(2, :kick) == "x!.. x.x. x... x..."
   expect part.row(2, :crash) == "X... .... .... ...."
   expect part.row(2, :ride) == "..x. x.x. x.x. x.x."
+}
+
+// Returns the song's main beats that its chart doesn't play. Each has to be shown, played or not.
+fn missing_from_chart(plan: Plan) -> List<Beat> {
+  tune = song.read(plan.text())
+  Part { passages, played } = rehearse(tune)
+  strokes = read_chart(plan, chart.draw(tune, passages, played)).strokes
+  shown = Map.of(strokes, stroke => ((stroke.bar, stroke.step, stroke.drum), stroke.mark))
+  beats = main_beats(plan)
+  expect played.notes.count(note => note.hit.role == :main) == beats.size
+
+  var missing = List<Beat>()
+  for beat in beats {
+    var drums: List<Drum> = [beat.drum]
+    if beat.may_ride { drums.push(:ride) }
+    if beat.may_crash { drums.push(:crash) }
+    marks = drums.filter_map(drum => shown.get((beat.bar, beat.step, drum)))
+    expect not marks.is_empty()
+    if marks[0] == '!' { missing.push(beat) }
+  }
+
+  missing
+}
+
+// Returns the plan at about the fastest tempo that leaves time for every main beat, which is where
+// anything more is likeliest to get in the way. It's none if even the slowest doesn't.
+fn at_full_stretch(plan: Plan) -> Plan? {
+  beats = main_beats(plan)
+  var best: Plan? = none, low = 20, high = 400
+  while low <= high {
+    faster = Plan { ..plan, tempo: Tempo((low + high) / 2) }
+    if can_all_be_played(faster, beats) {
+      best = faster
+      low = faster.tempo + 1
+    } else {
+      high = faster.tempo - 1
+    }
+  }
+
+  best
+}
+
+test "if the written strokes can all be played, they all are" (plan: Plan) {
+  if can_all_be_played(plan, main_beats(plan)) { expect missing_from_chart(plan) == [] }
+  if at_full_stretch(plan) is some(stretched) { expect missing_from_chart(stretched) == [] }
+}
+
+// Returns the main beats that are dropped when there's nothing else to play.
+fn missing_when_alone(plan: Plan) -> List<Beat> {
+  tune = song.read(plan.text())
+  beats = main_beats(plan)
+  notes = beats.map(beat => {
+    touch = Touch.all.first_where(touch => touch.mark[0] == beat.mark) else panic("not a mark")
+    time = plan.due(beat.bar, beat.step)
+    Note { time, bar: beat.bar, step: beat.step, drum: beat.drum, hit: Hit { touch, role: :main } }
+  })
+
+  alone = performance.perform(tune.limits, notes, sticking.propose(tune.limits, tune.meter, notes))
+  var missing = List<Beat>()
+  for at, beat in beats {
+    if alone.limbs[at] is none { missing.push(beat) }
+  }
+
+  missing
+}
+
+test "if they can't, nothing that the drummer adds or moves loses another" (plan: Plan) {
+  unplayable = Set.of(missing_when_alone(plan))
+  expect missing_from_chart(plan).filter(beat => not unplayable.has(beat)) == []
 }

@@ -1,0 +1,106 @@
+// A slow model of what a song's writer is owed, worked out from README.md and NOTES.md.
+import ./kit { Drum }
+import ./plans { Plan }
+
+// A main beat. `may_ride` and `may_crash` say where else the drummer is allowed to put it.
+pub data Beat { bar: Int, step: Int, drum: Drum, mark: u8, may_ride: Bool, may_crash: Bool }
+
+// Returns one bar of one drum without its ghost notes, and as thin as its energy asks.
+fn thinned(plan: Plan, drum: Drum, row: [u8], energy: Int) -> List<u8> {
+  per_beat = plan.marks_per_beat()
+  if energy == 0 {
+    return List.filled_by(row.size, step => {
+      if drum != :hat or step % per_beat != 0 { '.' } else if step == 0 { 'X' } else { 'x' }
+    })
+  }
+
+  var marks = row.map(mark => if mark == 'g' { u8('.') } else { mark })
+  for level in reverse energy..=2 {
+    kept: List<u8> = List.filled_by(marks.size, step => {
+      is_strong =
+        marks[step] == 'X' or step % per_beat == 0 or (level == 2 and step % per_beat == 2)
+      if is_strong { marks[step] } else { '.' }
+    })
+
+    if kept.any(mark => mark != '.') { marks = kept }
+  }
+
+  marks
+}
+
+// Returns how many beats of a section's last bar go to a fill or to the ending.
+fn beats_of_fill(plan: Plan, section: Int) -> Int {
+  (bars, energy) = plan.sections[section]
+  wanted = match plan.sections.get(section + 1) {
+    none => if energy == 0 { 0 } else { 2 }
+    some(_) if bars == 1 and energy == 0 => 0
+    some((_, next)) => if next >= energy + 2 { 3 } else if next < energy { 1 } else { 2 }
+  }
+
+  min(wanted, plan.beats() - 1)
+}
+
+// Returns the main beats that thinning and fills leave, in order.
+pub fn main_beats(plan: Plan) -> List<Beat> {
+  var beats = List<Beat>(), bar = 0
+  groove = plan.groove()
+  size = plan.marks_per_bar()
+  for section, (bars, energy) in plan.sections {
+    for position in 0..bars {
+      fill = if position == bars - 1 { beats_of_fill(plan, section) } else { 0 }
+      rows = Drum.all.map(drum => {
+        thinned(plan, drum, groove[drum][position % plan.groove_bars * size..][..size], energy)
+      })
+
+      for step in 0..size {
+        is_in_fill = step / plan.marks_per_beat() >= plan.beats() - fill
+        has = Drum.all.filter(drum => rows[Int(drum)][step] != '.')
+        opens = section > 0 and position == 0 and step == 0 and not has.has(:crash)
+        for drum in has {
+          keeps_time = drum is :kick | :pedal and step % plan.marks_per_beat() == 0
+          if is_in_fill and not keeps_time { continue }
+          is_lone_hat = drum == :hat and not has.has(:ride)
+          beats.push(Beat {
+            bar,
+            step,
+            drum,
+            mark: rows[Int(drum)][step],
+            may_ride: is_lone_hat and energy == 5,
+            may_crash: opens and energy > 0 and (is_lone_hat or drum == :ride),
+          })
+        }
+      }
+
+      bar += 1
+    }
+  }
+
+  beats
+}
+
+fn has_time(plan: Plan, last: Beat?, next: Beat) -> Bool {
+  from = last else return true
+  plan.due(next.bar, next.step) - plan.due(from.bar, from.step)
+    >= plan.time_between(from.drum, next.drum)
+}
+
+// Whether two hands and two feet can play all of these. It follows every way to share them out.
+pub fn can_all_be_played(plan: Plan, beats: [Beat]) -> Bool {
+  // One hand has always just played the latest stroke, so a way is what the other played last.
+  var latest: Beat? = none, ways: List<Beat?> = [none], feet = Map<Drum, Beat>()
+  for beat in beats {
+    if beat.drum is :kick | :pedal {
+      if not has_time(plan, feet.get(beat.drum), beat) { return false }
+      feet[beat.drum] = beat
+      continue
+    }
+
+    can_change_hands = ways.any(other => has_time(plan, other, beat))
+    if not has_time(plan, latest, beat) { ways.clear() }
+    if can_change_hands { ways.push(latest) }
+    if ways.is_empty() { return false }
+    latest = beat
+  }
+
+  true
+}

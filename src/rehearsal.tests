@@ -82,6 +82,13 @@ test "a stroke that can't be played anyway doesn't cost the crash or the ride" {
   expect part.row(2, :ride) == "..x. x.x. x.x. x.x."
 }
 
+test "of two strokes that matter as much, the ride keeps the one that the hat would" {
+  groove = "tempo 160\nhat x. ..\nsnare x.xX ..X.\ntom1 .X ..\nsection A, 2 bars, energy"
+  part = rehearse(song.read("{groove} 5"))
+  expect part.row(1, :ride) == "x.!. ...." and part.row(1, :snare) == "x.x! ...."
+  expect part.lost_beats() == rehearse(song.read("{groove} 3")).lost_beats()
+}
+
 // Returns the song's main beats that its chart doesn't play. Each has to be shown, played or not.
 fn missing_from_chart(plan: Plan) -> List<Beat> {
   tune = song.read(plan.text())
@@ -146,7 +153,26 @@ fn missing_when_alone(plan: Plan) -> List<Beat> {
   missing
 }
 
-test "if they can't, nothing that the drummer adds or moves loses another" (plan: Plan) {
+fn check_no_other_is_lost(plan: Plan) {
   unplayable = Set.of(missing_when_alone(plan))
   expect missing_from_chart(plan).filter(beat => not unplayable.has(beat)) == []
+}
+
+test "if they can't, nothing that the drummer adds or moves loses another" (plan: Plan) {
+  check_no_other_is_lost(plan)
+}
+
+test "hands so slow that one section's crash costs a stroke of the section before" {
+  check_no_other_is_lost(Plan {
+    tempo: 353,
+    swing: 50,
+    pairing: :sixteenths,
+    beats_after_first: 1,
+    groove_bars: 1,
+    style: :beat,
+    hand: 299,
+    foot: 40,
+    seed: 2,
+    sections: [(1, 0), (1, 1), (1, 1)],
+  })
 }

@@ -1,7 +1,7 @@
 // Searches for a good sticking. It goes through the notes in order, and keeps the cheapest way to
 // reach each position of the limbs, so it can lead with the left hand now to free the right later.
 // Its answer is only a proposal: the performance module has the last word on what can be played.
-import ./kit { Drum, Limb, Limits, can_reach, longest_travel }
+import ./kit { Drum, Limb, Limits, can_reach, longest_travel, travel_time }
 import ./note { Note }
 import ./timing { Meter }
 
@@ -12,6 +12,9 @@ Cost is Ordered
 
 // The notes that a pair of limbs last played, or none for a limb that has had time to rest.
 data Stance { right: Size? = none, left: Size? = none }
+
+// A pair of numbers is much quicker to hash than a pair of optionals.
+fn Stance.key(self) -> (Int, Int) { (@right else -1, @left else -1) }
 
 type Choice = right | left | drop
 
@@ -27,6 +30,9 @@ const max_candidates = 64
 const comfortable_slack = 50_000
 const effort_of_other_hand = 10
 const effort_of_crossed_arms = 30
+
+// From each drum to each drum, worked out ahead of the search's inner loop.
+const travel_times: List<Int> = Drum.all.flat_map(from => Drum.all.map(to => travel_time(from, to)))
 
 // How much a note would be missed, compared with others of its role. It goes by what was written,
 // so that a hat doesn't outrank the snare by becoming a crash.
@@ -58,7 +64,8 @@ fn Search.effort(self, limb: Limb, previous: Size?, note: Note) -> Int? {
   if not can_reach(limb, note.drum) { return none }
   habit = if limb == (note.hit.hand else usual_limb(note.drum)) { 0 } else { effort_of_other_hand }
   last = @notes[previous else return habit]
-  slack = note.time - last.time - @limits.time_needed(limb, last.drum, note.drum)
+  travel = travel_times[Int(last.drum) * Drum.all.size + Int(note.drum)]
+  slack = note.time - last.time - @limits.repeat_time(limb) - travel
   if slack < 0 { return none }
   habit + max(comfortable_slack - slack, 0) / 1000
 }
@@ -106,16 +113,17 @@ fn Search.extend(self, candidate: Candidate, at: Size, move: Move) -> Candidate?
 
 // Returns the best way to reach each stance after one more note, cheapest first.
 fn Search.advance(self, candidates: [Candidate], at: Size) -> List<Candidate> {
-  var best = Map<Stance, Candidate>()
+  var best = Map<(Int, Int), Candidate>()
   for from, candidate in candidates {
     for choice in Choice.all {
       next = @extend(candidate, at, Move { from: u8(from), choice }) else continue
-      edit known = best.get_or_insert(next.stance, next)
+      edit known = best.get_or_insert(next.stance.key(), next)
       if next.cost < known.cost { known = next }
     }
   }
 
-  var ranked = best.values().sorted_by(candidate => candidate.cost)
+  var ranked = best.values()
+  ranked.sort_with((a, b) => a.cost < b.cost)
   ranked.truncate(max_candidates)
   ranked
 }

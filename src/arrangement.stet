@@ -7,7 +7,7 @@ import ./note { Note, in_time_order }
 import ./performance { Performance }
 import ./song { Song }
 import ./sticking
-import ./timing { Meter, metronome }
+import ./timing { Meter, due, metronome, steps_stay_in_order }
 
 // What a section's last bar does.
 pub type Cue = groove | fill_into(Text) | ending
@@ -35,6 +35,7 @@ fn cue_after(song: Song, at: Size) -> Cue {
 
 fn compose_passage(song: Song, at: Size, freedom: Freedom) -> Passage {
   claim result.bars.size == song.sections[at].bars
+  claim every bar in result.bars { song.meter.fits(bar.steps.size) }
 
   section = song.sections[at]
   var bars = List.filled_by(section.bars, position => {
@@ -57,12 +58,19 @@ fn compose_passage(song: Song, at: Size, freedom: Freedom) -> Passage {
   Passage { bars, cue }
 }
 
+pub spec fn fill_the_meter(meter: Meter, passages: [Passage]) -> Bool {
+  every passage in passages {
+    every bar in passage.bars { meter.fits(bar.steps.size) }
+  }
+}
+
 pub fn compose(song: Song, freedoms: [Freedom]) -> List<Passage> {
   require freedoms.size == song.sections.size
 
   // Fills never change a section's bar count.
   claim result.size == song.sections.size
   claim every at, section in song.sections { result[at].bars.size == section.bars }
+  claim fill_the_meter(song.meter, result)
 
   List.filled_by(song.sections.size, at => compose_passage(song, at, freedoms[at]))
 }
@@ -74,42 +82,137 @@ pub spec fn is_on_time(meter: Meter, note: Note) -> Bool {
   start <= note.time < end and (note.step > 0 or note.time == start)
 }
 
-fn notes_of_bar(meter: Meter, number: Size, bar: Bar) -> List<Note> {
-  claim every note in result { note.bar == number and is_on_time(meter, note) }
+spec fn is_hit_of(bar: Bar, note: Note) -> Bool { bar.at(note.step, note.drum) == note.hit }
 
-  var notes = List<Note>()
-  for step in 0..meter.steps_per_bar() {
-    time = meter.time_of(number, step)
-    for drum in Drum.all {
-      if bar.get(step, drum) is some(hit) {
-        notes.push(Note { time, bar: number, step, drum, hit })
+spec fn has_note(notes: [Note], bar: Int, step: Int, drum: Drum) -> Bool {
+  any note in notes { note.bar == bar and note.step == step and note.drum == drum }
+}
+
+// Whether the notes go by bar, then by step and then by drum, so that no two share all three.
+pub spec fn in_chart_order(notes: [Note]) -> Bool {
+  every i in 0..notes.size {
+    every j in i + 1..notes.size {
+      a = notes[i]
+      b = notes[j]
+      a.bar < b.bar
+        or (a.bar == b.bar
+          and (a.step < b.step or (a.step == b.step and Int(a.drum) < Int(b.drum))))
+    }
+  }
+}
+
+// Whether each hit of the bars is a note, once, on its own drum, bar and step, and nothing else is.
+pub spec fn are_notes_of(meter: Meter, bars: [Bar], notes: [Note]) -> Bool {
+  in_chart_order(notes)
+    and every note in notes {
+      note.bar < bars.size
+        and is_hit_of(bars[note.bar], note)
+        and note.time == due(meter, note.bar, note.step)
+    }
+    and every number in 0..bars.size {
+      every step in 0..bars[number].steps.size {
+        every drum: Drum {
+          if bars[number].at(step, drum) is not none { has_note(notes, number, step, drum) }
+        }
       }
     }
+}
+
+pub spec fn bars_of(passages: [Passage]) -> [Bar] { passages.flat_map(passage => passage.bars) }
+
+fn notes_of_step(meter: Meter, number: Size, bar: Bar, step: Size) -> List<Note> {
+  proved require meter.fits(bar.steps.size) and step < bar.steps.size
+  claim in_chart_order(result)
+  claim every note in result {
+    note.bar == number
+      and note.step == step
+      and is_hit_of(bar, note)
+      and note.time == due(meter, number, step)
+      and is_on_time(meter, note)
+  }
+
+  claim every drum: Drum {
+    if bar.at(step, drum) is not none { has_note(result, number, step, drum) }
+  }
+
+  var notes = List<Note>()
+  time = meter.time_of(number, step)
+  for at, drum in Drum.all {
+    invariant in_chart_order(notes)
+    invariant every note in notes { Int(note.drum) < at }
+    invariant every done: Drum {
+      if Int(done) < at and bar.at(step, done) is not none { has_note(notes, number, step, done) }
+    }
+
+    if bar.get(step, drum) is some(hit) { notes.push(Note { time, bar: number, step, drum, hit }) }
+  }
+
+  notes
+}
+
+fn notes_of_bar(meter: Meter, number: Size, bar: Bar) -> List<Note> {
+  proved require meter.fits(bar.steps.size)
+  claim in_chart_order(result) and in_time_order(result)
+  claim every note in result {
+    note.bar == number
+      and is_hit_of(bar, note)
+      and note.time == due(meter, number, note.step)
+      and is_on_time(meter, note)
+  }
+
+  claim every step in 0..bar.steps.size {
+    every drum: Drum {
+      if bar.at(step, drum) is not none { has_note(result, number, step, drum) }
+    }
+  }
+
+  var notes = List<Note>()
+  for step in 0..bar.steps.size {
+    invariant in_chart_order(notes) and in_time_order(notes)
+    invariant every note in notes { note.step < step and note.time <= due(meter, number, step) }
+    invariant every done in 0..step {
+      every drum: Drum {
+        if bar.at(done, drum) is not none { has_note(notes, number, done, drum) }
+      }
+    }
+
+    proof steps_stay_in_order(meter, number, step, step + 1)
+    notes.append(notes_of_step(meter, number, bar, step))
   }
 
   notes
 }
 
 fn notes_of(meter: Meter, bars: [Bar]) -> List<Note> {
-  claim in_time_order(result)
-  claim every note in result { note.bar < bars.size and is_on_time(meter, note) }
+  proved require every bar in bars { meter.fits(bar.steps.size) }
+  claim in_time_order(result) and are_notes_of(meter, bars, result)
+  claim every note in result { is_on_time(meter, note) }
 
   var notes = List<Note>()
-  for number, bar in bars { notes.append(notes_of_bar(meter, number, bar)) }
+  for number, bar in bars {
+    invariant in_time_order(notes) and are_notes_of(meter, bars[..number], notes)
+    invariant every note in notes { note.time <= metronome(meter.tempo, number * meter.beats) }
 
-  notes.sorted_by(note => note.time)
+    notes.append(notes_of_bar(meter, number, bar))
+  }
+
+  notes
 }
 
 // The sticking is planned for the notes that are wanted, and the others get any limb that's spare.
 pub fn play(song: Song, passages: [Passage], is_wanted: fn(Note) -> Bool) -> Performance {
+  proved require fill_the_meter(song.meter, passages)
   claim result.limits == song.limits
+  claim are_notes_of(song.meter, bars_of(passages), result.notes)
   claim every note in result.notes {
     note.bar < passages.sum(passage => passage.bars.size) and is_on_time(song.meter, note)
   }
 
   var bars = List<Bar>()
   for at, passage in passages {
+    invariant bars == bars_of(passages[..at])
     invariant bars.size == passages[..at].sum(done => done.bars.size)
+    invariant every bar in bars { song.meter.fits(bar.steps.size) }
 
     bars.extend(passage.bars)
   }

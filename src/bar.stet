@@ -10,6 +10,11 @@ pub fn Bar.silent(size: Size) -> Bar {
   Bar { steps: List.filled(size, [none; Drum.all.size]) }
 }
 
+// The hit at a step, which needn't be inside the bar.
+pub spec fn Bar.at(self, step: Int, drum: Drum) -> Hit? {
+  if 0 <= step < @steps.size { @steps[step][Int(drum)] } else { none }
+}
+
 pub fn Bar.get(self, step: Int, drum: Drum) -> Hit? { @steps[step][Int(drum)] }
 pub fn Bar.has(self, step: Int, drum: Drum) -> Bool { @get(step, drum) is not none }
 

@@ -106,6 +106,9 @@ pub fn shape(
   position: Size,
   may_ride: Bool = true,
 ) -> Bar {
+  proved require meter.fits(written.steps.size)
+  claim meter.fits(result.steps.size)
+
   var bar = if energy == 0 { click(meter) } else { written }
   if energy <= 2 { thin(meter, edit bar, [0, off_beat]) }
   if energy <= 1 { thin(meter, edit bar, [0]) }

@@ -40,15 +40,38 @@ table ticks_into_beat(feel: Feel, step: Int) -> Int {
   :triplets          | _ => 400
 }
 
+// Whether a bar of this many steps fills the meter.
+pub spec fn Meter.fits(self, steps: Int) -> Bool { steps == @beats * @feel.steps_per_beat() }
+
 pub fn Meter.steps_per_beat(self) -> Int { @feel.steps_per_beat() }
 pub fn Meter.steps_per_bar(self) -> Int { @beats * @steps_per_beat() }
 
 // When a metronome clicks a beat, counting from 0. It knows nothing of swing.
 pub spec fn metronome(tempo: Int, beat: Int) -> Int { beat * 60_000_000 / max(tempo, 1) }
 
+// How far into its beat a step is due, in 1,200ths. The first note of each pair gets the swing's
+// share of the pair's time, and swung eighths are each cut evenly into sixteenths.
+spec fn share_of_beat(feel: Feel, step: Int) -> Int {
+  match feel {
+    :triplets => 400 * step
+    :eighths(swing) if step < 2 => step * 6 * swing
+    :eighths(swing) => 12 * swing + (step - 2) * 6 * (100 - swing)
+    :sixteenths(swing) => step / 2 * 600 + step % 2 * 6 * swing
+  }
+}
+
+// When a step of a bar is due, in whole microseconds.
+pub spec fn due(meter: Meter, bar: Int, step: Int) -> Int {
+  per_beat = if meter.feel is :triplets { 3 } else { 4 }
+  beat = bar * meter.beats + step / per_beat
+  (beat * 1200 + share_of_beat(meter.feel, step % per_beat)) * 50_000 / meter.tempo
+}
+
 // Returns when a step of a bar is played. Both count from 0. Each time is worked out from the
 // start of the song, so rounding never adds up.
 pub fn Meter.time_of(self, bar: Size, step: Size) -> Microseconds {
+  claim result == due(self, bar, step)
+
   // Swing never shifts the first beat of a bar, or any other beat.
   claim if step == 0 { result == metronome(@tempo, bar * @beats) }
   claim if step % @steps_per_beat() == 0 {
@@ -68,5 +91,5 @@ pub fn Meter.time_of(self, bar: Size, step: Size) -> Microseconds {
 pub proof fn steps_stay_in_order(meter: Meter, bar: Size, earlier: Size, later: Size) {
   require earlier < later
 
-  claim meter.time_of(bar, earlier) < meter.time_of(bar, later)
+  claim due(meter, bar, earlier) < due(meter, bar, later)
 }

@@ -15,6 +15,64 @@ pub spec fn Bar.at(self, step: Int, drum: Drum) -> Hit? {
   if 0 <= step < @steps.size { @steps[step][Int(drum)] } else { none }
 }
 
+// The drum that a main beat was written for. It's none for an ornament or a rest.
+pub spec fn Bar.main_beat(self, step: Int, drum: Drum) -> Drum? {
+  hit = @at(step, drum) else return none
+  if hit.role == :main { hit.original?.drum else drum } else { none }
+}
+
+// Whether a main beat is played on its own drum or on a cymbal that stands in for it.
+pub spec fn Bar.has_main_beat(self, step: Int, drum: Drum) -> Bool {
+  @main_beat(step, drum) == drum
+    or @main_beat(step, :ride) == drum
+    or @main_beat(step, :crash) == drum
+}
+
+pub spec fn same_main_beats(before: Bar, after: Bar) -> Bool {
+  after.steps.size == before.steps.size and every step in 0..before.steps.size {
+    every drum: Drum { after.main_beat(step, drum) == before.main_beat(step, drum) }
+  }
+}
+
+// Whether no main beat was added or moved, and those before a step are all still there.
+pub spec fn only_loses_from(before: Bar, after: Bar, from: Int) -> Bool {
+  after.steps.size == before.steps.size and every step in 0..before.steps.size {
+    every drum: Drum {
+      after.main_beat(step, drum) == before.main_beat(step, drum)
+        or (step >= from and after.main_beat(step, drum) is none)
+    }
+  }
+}
+
+// Whether a step's main beats are the same, except that one may have moved to a drum that had none.
+pub spec fn only_moves(before: Bar, after: Bar, step: Int, from: Drum, to: Drum) -> Bool {
+  every drum: Drum { after.main_beat(step, drum) == before.main_beat(step, drum) }
+    or (before.main_beat(step, to) is none
+      and after.main_beat(step, to) == before.main_beat(step, from)
+      and after.main_beat(step, from) is none
+      and every drum: Drum {
+        if drum != from and drum != to {
+          after.main_beat(step, drum) == before.main_beat(step, drum)
+        }
+      })
+}
+
+// Whether the hits are as a song file gives them, with every stroke but a ghost note a main beat.
+pub fn Bar.is_as_written(self) -> Bool {
+  claim result == every step in 0..@steps.size {
+    every drum: Drum {
+      if @at(step, drum) is some(hit) {
+        hit.original is none and (hit.role == :main) == (hit.touch != :ghost)
+      }
+    }
+  }
+
+  @steps.all(hits => hits.all(slot => {
+    hit = slot else return true
+    hit.original is none and (hit.role == :main) == (hit.touch != :ghost)
+  }))
+}
+
 pub fn Bar.get(self, step: Int, drum: Drum) -> Hit? { @steps[step][Int(drum)] }
 pub fn Bar.has(self, step: Int, drum: Drum) -> Bool { @get(step, drum) is not none }
 
@@ -24,10 +82,14 @@ pub fn Bar.plays(self, drum: Drum) -> Bool { @steps.any(hits => hits[Int(drum)] 
 
 // Adds an ornament, unless the drum already has a hit there.
 pub fn Bar.ornament(edit self, step: Int, drum: Drum, touch: Touch) {
+  claim same_main_beats(old self, self)
+
   if not @has(step, drum) { @set(step, drum, Hit { touch, role: :ornament }) }
 }
 
 pub fn Bar.set_volume(edit self, volume: Volume) {
+  claim same_main_beats(old self, self)
+
   for edit hits in @steps {
     for edit slot in hits {
       if edit slot is some(hit) { hit.volume = volume }

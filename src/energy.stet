@@ -1,5 +1,5 @@
 // Thins or thickens a bar of the groove to suit its section's energy.
-import ./bar { Bar }
+import ./bar { Bar, only_loses_from, only_moves, same_main_beats }
 import ./kit { Drum }
 import ./note { Hit, Touch, Volume }
 import ./song { Energy }
@@ -27,12 +27,39 @@ fn click(meter: Meter) -> Bar {
   bar
 }
 
+// Whether a stroke is accented or on a beat, and isn't a ghost note.
+spec fn is_strong(meter: Meter, bar: Bar, step: Int, drum: Drum) -> Bool {
+  bar.at(step, drum) is some(hit)
+    and hit.touch != :ghost
+    and (hit.touch == :accent or step % meter.steps_per_beat() == 0)
+}
+
+spec fn keeps_the_strong(meter: Meter, before: Bar, after: Bar) -> Bool {
+  every step in 0..before.steps.size {
+    every drum: Drum {
+      if is_strong(meter, before, step, drum) { after.at(step, drum) == before.at(step, drum) }
+    }
+  }
+}
+
 // Removes the ghost notes, and the strokes that are neither accented nor on the given steps of a
 // beat. A drum that this would silence keeps its strokes, as off-beat hi-hats have to.
 fn thin(meter: Meter, edit bar: Bar, kept_steps: [Int]) {
+  claim only_loses_from(old bar, bar, 0)
+  claim if kept_steps.has(0) { keeps_the_strong(meter, old bar, bar) }
+
   for drum in Drum.all {
+    invariant only_loses_from(old bar, bar, 0)
+    invariant if kept_steps.has(0) { keeps_the_strong(meter, old bar, bar) }
+
     var weak = List<Int>(), has_strong = false
     for step in 0..bar.steps.size {
+      invariant only_loses_from(old bar, bar, 0)
+      invariant if kept_steps.has(0) { keeps_the_strong(meter, old bar, bar) }
+      invariant if kept_steps.has(0) {
+        every other in weak { not is_strong(meter, old bar, other, drum) }
+      }
+
       hit = bar.get(step, drum) else continue
       if hit.touch == :ghost {
         bar.set(step, drum, none)
@@ -44,16 +71,25 @@ fn thin(meter: Meter, edit bar: Bar, kept_steps: [Int]) {
     }
 
     if has_strong {
-      for step in weak { bar.set(step, drum, none) }
+      for step in weak {
+        invariant only_loses_from(old bar, bar, 0)
+        invariant if kept_steps.has(0) { keeps_the_strong(meter, old bar, bar) }
+
+        bar.set(step, drum, none)
+      }
     }
   }
 }
 
 // Fills the cymbal out to eighths, and adds ghost notes, a kick, and an open hat every other bar.
 fn thicken(meter: Meter, edit bar: Bar, position: Size) {
+  claim same_main_beats(old bar, bar)
+
   per_beat = meter.steps_per_beat()
   cymbal = [Drum.ride, Drum.hat].first_where(drum => bar.plays(drum))
   for beat in 0..meter.beats {
+    invariant same_main_beats(old bar, bar)
+
     start = beat * per_beat
     if cymbal is some(drum) {
       bar.ornament(start, drum, :normal)
@@ -76,6 +112,9 @@ fn thicken(meter: Meter, edit bar: Bar, position: Size) {
 // Moves the hat to the ride, and gives the freed hi-hat to the left foot. Hats that are busier than
 // eighths stay, since they may take both hands and the ride is too far from the snare for that.
 fn move_to_ride(meter: Meter, edit bar: Bar) {
+  claim bar.steps.size == old bar.steps.size
+  claim every step in 0..bar.steps.size { only_moves(old bar, bar, step, :hat, :ride) }
+
   per_beat = meter.steps_per_beat()
   if bar.plays(:ride) or not bar.plays(:hat) { return }
   for step in 0..bar.steps.size {
@@ -83,19 +122,66 @@ fn move_to_ride(meter: Meter, edit bar: Bar) {
   }
 
   for step in 0..bar.steps.size {
+    invariant bar.steps.size == old bar.steps.size
+    invariant every done in 0..step { only_moves(old bar, bar, done, :hat, :ride) }
+    invariant every later in step..bar.steps.size { bar.steps[later] == (old bar).steps[later] }
+
     hit = bar.get(step, :hat) else continue
     bar.set(step, :hat, none)
     bar.set(step, :ride, hit.changed(:hat, if hit.touch == :open { :accent } else { hit.touch }))
   }
 
-  for beat in 1..meter.beats by 2 { bar.ornament(beat * per_beat, :pedal, :normal) }
+  spec moved = bar
+  for beat in 1..meter.beats by 2 {
+    invariant same_main_beats(moved, bar)
+
+    bar.ornament(beat * per_beat, :pedal, :normal)
+  }
 }
 
 // Puts a kick on every beat, and a crash on every fourth bar after the first.
 fn drive(meter: Meter, edit bar: Bar, position: Size) {
-  for beat in 0..meter.beats { bar.ornament(beat * meter.steps_per_beat(), :kick, :normal) }
+  claim same_main_beats(old bar, bar)
+
+  for beat in 0..meter.beats {
+    invariant same_main_beats(old bar, bar)
+
+    bar.ornament(beat * meter.steps_per_beat(), :kick, :normal)
+  }
 
   if position > 0 and position % 4 == 0 { bar.ornament(0, :crash, :normal) }
+}
+
+// Whether the groove has a stroke that isn't a ghost note.
+pub spec fn is_written(written: Bar, step: Int, drum: Drum) -> Bool {
+  written.at(step, drum) is some(hit) and hit.touch != :ghost
+}
+
+// Whether each main beat is a written stroke, on its own drum or on a cymbal that may stand in.
+pub spec fn adds_no_main_beat(written: Bar, bar: Bar, may_ride: Bool, may_crash: Bool) -> Bool {
+  every step in 0..bar.steps.size {
+    every drum: Drum {
+      if bar.main_beat(step, drum) is some(own) {
+        is_written(written, step, own)
+          and (drum == own
+            or (may_ride and drum == :ride and own == :hat)
+            or (may_crash and drum == :crash and own is :hat | :ride))
+      }
+    }
+  }
+}
+
+// Whether each written stroke before the step `end` is a main beat. Below energy 3, that's only
+// asked of the accents and the strokes on a beat.
+pub spec fn keeps_main_beats(meter: Meter, written: Bar, bar: Bar, energy: Int, end: Int) -> Bool {
+  every step in 0..end {
+    every drum: Drum {
+      if is_written(written, step, drum)
+          and (energy >= 3 or is_strong(meter, written, step, drum)) {
+        bar.has_main_beat(step, drum)
+      }
+    }
+  }
 }
 
 // Returns a bar of the groove at some energy. `position` is the bar's place in its section.
@@ -108,6 +194,10 @@ pub fn shape(
 ) -> Bar {
   proved require meter.fits(written.steps.size)
   claim meter.fits(result.steps.size)
+  claim if energy > 0 and written.is_as_written() {
+    adds_no_main_beat(written, result, may_ride, false)
+      and keeps_main_beats(meter, written, result, energy, written.steps.size)
+  }
 
   var bar = if energy == 0 { click(meter) } else { written }
   if energy <= 2 { thin(meter, edit bar, [0, off_beat]) }

@@ -16,7 +16,7 @@ pub data Song {
   seed: Int,
   groove: List<Bar>,
   sections: List<Section>,
-} where groove.all(bar => bar.steps.size == meter.steps_per_bar())
+} where groove.all(bar => bar.steps.size == meter.steps_per_bar() and bar.is_as_written())
 
 // A WAV file can't pass 4 GiB, which is a little over six and a half hours.
 const max_hours = 6

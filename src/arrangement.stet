@@ -33,9 +33,31 @@ fn cue_after(song: Song, at: Size) -> Cue {
   }
 }
 
+// Whether a section's main beats are just the written strokes that its energy and its fill leave.
+pub spec fn follows_the_groove(song: Song, level: Int, bars: [Bar], freedom: Freedom) -> Bool {
+  song.groove.size > 0 and every position in 0..bars.size {
+    written = song.groove[position % song.groove.size]
+    end = if position == bars.size - 1 {
+      fill.earliest_step(song.meter)
+    } else {
+      written.steps.size
+    }
+
+    energy.adds_no_main_beat(
+      written,
+      bars[position],
+      freedom.may_ride,
+      freedom.crash_may_stand_in and position == 0,
+    ) and energy.keeps_main_beats(song.meter, written, bars[position], level, end)
+  }
+}
+
 fn compose_passage(song: Song, at: Size, freedom: Freedom) -> Passage {
   claim result.bars.size == song.sections[at].bars
   claim every bar in result.bars { song.meter.fits(bar.steps.size) }
+  claim if song.sections[at].energy > 0 {
+    follows_the_groove(song, song.sections[at].energy, result.bars, freedom)
+  }
 
   section = song.sections[at]
   var bars = List.filled_by(section.bars, position => {
@@ -71,6 +93,11 @@ pub fn compose(song: Song, freedoms: [Freedom]) -> List<Passage> {
   claim result.size == song.sections.size
   claim every at, section in song.sections { result[at].bars.size == section.bars }
   claim fill_the_meter(song.meter, result)
+  claim every at, section in song.sections {
+    if section.energy > 0 {
+      follows_the_groove(song, section.energy, result[at].bars, freedoms[at])
+    }
+  }
 
   List.filled_by(song.sections.size, at => compose_passage(song, at, freedoms[at]))
 }

@@ -1,7 +1,7 @@
 // Composes the flourishes that signal a change of section. A fill is written over the last beats
 // of a bar, and never adds to it.
 import random
-import ./bar { Bar }
+import ./bar { Bar, only_loses_from, only_moves, same_main_beats }
 import ./energy
 import ./kit { Drum, Limb, can_reach }
 import ./note { Hit, Touch }
@@ -16,7 +16,7 @@ type Shape =
 
 // Returns the least time that a hand has between its strokes, if the hands take turns at a rhythm.
 // A rhythm is the steps of a beat that are played.
-fn time_per_hand(meter: Meter, rhythm: [Int]) -> Int {
+fn time_per_hand(meter: Meter, rhythm: [Size]) -> Int {
   times = List.filled_by(rhythm.size + 2, at => {
     meter.time_of(0, at / rhythm.size * meter.steps_per_beat() + rhythm[at % rhythm.size])
   })
@@ -27,15 +27,15 @@ fn time_per_hand(meter: Meter, rhythm: [Int]) -> Int {
   least
 }
 
-fn has_time(song: Song, rhythm: [Int], from: Drum, to: Drum) -> Bool {
+fn has_time(song: Song, rhythm: [Size], from: Drum, to: Drum) -> Bool {
   time_per_hand(song.meter, rhythm) >= song.limits.time_needed(:right_hand, from, to)
 }
 
-const in_threes: List<List<Int>> = [[0, 1, 2], [0, 2], [0, 1, 2]]
-const in_fours: List<List<Int>> = [[0, 1, 2, 3], [0, 2, 3], [0, 1, 2], [0, 1, 3]]
+const in_threes: List<List<Size>> = [[0, 1, 2], [0, 2], [0, 1, 2]]
+const in_fours: List<List<Size>> = [[0, 1, 2, 3], [0, 2, 3], [0, 1, 2], [0, 1, 3]]
 
 // Returns the rhythms that the hands have time for. The busiest is first.
-fn rhythms(song: Song) -> List<List<Int>> {
+fn rhythms(song: Song) -> List<List<Size>> {
   // Leaving the ride for the snare is the longest move that a fill can't avoid.
   busy = if song.meter.feel.is_shuffle() { in_threes } else { in_fours }
   if has_time(song, busy[0], :ride, :snare) { return busy }
@@ -76,12 +76,19 @@ data Stroke { step: Int, drums: List<Drum> }
 
 // Returns the strokes of a fill that takes the beats from `first` up to `end`.
 fn invent(song: Song, edit rng: random.Rng, shape: Shape, first: Int, end: Int) -> List<Stroke> {
+  claim every stroke in result { stroke.step >= first * song.meter.steps_per_beat() }
+
   choices = rhythms(song)
   drums = way_down(song)
   lowest = drums[drums.size - 1]
   var strokes = List<Stroke>(), singles = List<Int>()
+  spec earliest = first * song.meter.steps_per_beat()
   for beat in first..end {
+    invariant every stroke in strokes { stroke.step >= earliest }
+    invariant every step in singles { step >= earliest }
+
     start = beat * song.meter.steps_per_beat()
+    prove start >= earliest
     is_last = beat == end - 1
     if shape == :build and not is_last {
       for step in [0, 2] {
@@ -103,6 +110,8 @@ fn invent(song: Song, edit rng: random.Rng, shape: Shape, first: Int, end: Int) 
   }
 
   for at, step in singles {
+    invariant every stroke in strokes { stroke.step >= earliest }
+
     drum = if shape == :roll {
       if at >= 2 and at >= singles.size - 2 { lowest } else { Drum.snare }
     } else {
@@ -117,10 +126,14 @@ fn invent(song: Song, edit rng: random.Rng, shape: Shape, first: Int, end: Int) 
 
 // Takes the hands off the groove from one step on. The feet only keep the beat.
 fn make_room(edit bar: Bar, from: Int, steps_per_beat: Int) {
-  claim bar.steps.size == old bar.steps.size
+  claim only_loses_from(old bar, bar, from)
 
   for step in from..bar.steps.size {
+    invariant only_loses_from(old bar, bar, from)
+
     for drum in Drum.all {
+      invariant only_loses_from(old bar, bar, from)
+
       if can_reach(:right_hand, drum) or step % steps_per_beat != 0 { bar.set(step, drum, none) }
     }
   }
@@ -129,7 +142,7 @@ fn make_room(edit bar: Bar, from: Int, steps_per_beat: Int) {
 // Writes a fill over the beats from `first` up to `end`, moving from one energy's volume to the
 // next. The same seed and name give the same fill, so the player can learn it as a cue.
 fn write(song: Song, edit bar: Bar, first: Int, end: Int, from: Energy, to: Energy, name: Str) {
-  claim bar.steps.size == old bar.steps.size
+  claim only_loses_from(old bar, bar, first * song.meter.steps_per_beat())
 
   var hash = 0
   for byte in name.bytes { hash = hash *% 31 +% Int(byte) }
@@ -143,12 +156,18 @@ fn write(song: Song, edit bar: Bar, first: Int, end: Int, from: Energy, to: Ener
 
   var hand = Limb.right_hand
   for at, stroke in strokes {
+    invariant only_loses_from(old bar, bar, first * per_beat)
+
     volume = (energy.volume(from) * (strokes.size - at) + energy.volume(to) * at) / strokes.size
     is_on_beat = stroke.step % per_beat == 0
     touch = if is_on_beat { Touch.accent } else { Touch.normal }
     is_one_hand = stroke.drums.size == 1 and stroke.drums[0] != :kick
     hit = Hit { touch, role: :ornament, volume, hand: if is_one_hand { hand } else { none } }
-    for drum in stroke.drums { bar.set(stroke.step, drum, hit) }
+    for drum in stroke.drums {
+      invariant only_loses_from(old bar, bar, first * per_beat)
+
+      bar.set(stroke.step, drum, hit)
+    }
 
     if is_on_beat and not bar.has(stroke.step, :kick) {
       bar.set(stroke.step, :kick, Hit { touch: :normal, role: :ornament, volume })
@@ -163,9 +182,12 @@ fn length_in_beats(from: Energy, to: Energy) -> Int {
   if to >= from + 2 { 3 } else if to >= from { 2 } else { 1 }
 }
 
+// No fill starts before this: it takes at most three beats, and never the first.
+pub spec fn earliest_step(meter: Meter) -> Int { max(meter.beats - 3, 1) * meter.steps_per_beat() }
+
 // Writes the fill that leads out of a section's last bar. It spares the bar's first beat.
 pub fn lead_into(song: Song, edit bar: Bar, from: Energy, next: Section) {
-  claim bar.steps.size == old bar.steps.size
+  claim only_loses_from(old bar, bar, earliest_step(song.meter))
 
   beats = song.meter.beats
   first = max(beats - length_in_beats(from, next.energy), 1)
@@ -176,6 +198,12 @@ pub fn lead_into(song: Song, edit bar: Bar, from: Energy, next: Section) {
 // it takes over that stroke's role. Otherwise it's an ornament beside it.
 pub fn land(edit bar: Bar, step: Int, level: Energy, may_stand_in: Bool = true) {
   claim bar.steps.size == old bar.steps.size
+  claim if not may_stand_in { same_main_beats(old bar, bar) }
+  claim only_moves(old bar, bar, step, :hat, :crash)
+    or only_moves(old bar, bar, step, :ride, :crash)
+  claim every other in 0..bar.steps.size {
+    if other != step { bar.steps[other] == (old bar).steps[other] }
+  }
 
   volume = energy.volume(level)
   if not bar.has(step, :crash) {
@@ -195,11 +223,11 @@ pub fn land(edit bar: Bar, step: Int, level: Energy, may_stand_in: Bool = true) 
 
 // Ends the song within its last bar: a beat of fill if there's room, and a crash on the last beat.
 pub fn finish(song: Song, edit bar: Bar, level: Energy) {
-  claim bar.steps.size == old bar.steps.size
+  claim only_loses_from(old bar, bar, earliest_step(song.meter))
 
   last = song.meter.beats - 1
   per_beat = song.meter.steps_per_beat()
   if last >= 2 { write(song, edit bar, last - 1, last, level, level, "") }
   make_room(edit bar, last * per_beat, per_beat)
-  land(edit bar, last * per_beat, level)
+  land(edit bar, last * per_beat, level, may_stand_in: false)
 }

@@ -1,6 +1,6 @@
 // Plays the song through, and takes back whatever the drummer did that cost a written stroke. A
 // crash or a ride in place of the hat is a longer reach, and an ornament can change the sticking.
-import ./arrangement { Freedom, Passage }
+import ./arrangement { Freedom, Passage, are_notes_of, bars_of, follows_the_groove, is_on_time }
 import ./kit { Drum }
 import ./note { Note }
 import ./performance { Performance }
@@ -10,7 +10,32 @@ import ./song { Song }
 pub data Part { passages: List<Passage>, played: Performance }
 
 // Names a stroke of the groove, whichever drum it ends up on.
-data Place { bar: Size, step: Size, drum: Drum }
+pub data Place { bar: Size, step: Size, drum: Drum }
+
+// Whether the part is the song: its sections, its groove within some freedom, and all of its notes.
+pub spec fn Part.is_true_to(self, song: Song, freedom: Freedom) -> Bool {
+  @passages.size == song.sections.size
+    and every at, section in song.sections {
+      bars = @passages[at].bars
+      bars.size == section.bars
+        and (section.energy == 0 or follows_the_groove(song, section.energy, bars, freedom))
+    }
+    and are_notes_of(song.meter, bars_of(@passages), @played.notes)
+    and every note in @played.notes { is_on_time(song.meter, note) }
+    and @played.limits == song.limits
+}
+
+// Whether no limb plays the main beat that was written at some place.
+pub spec fn Part.drops(self, place: Place) -> Bool {
+  any at in 0..@played.notes.size {
+    note = @played.notes[at]
+    note.hit.role == :main
+      and @played.limbs[at] is none
+      and note.bar == place.bar
+      and note.step == place.step
+      and (note.hit.original?.drum else note.drum) == place.drum
+  }
+}
 
 fn place_of(note: Note) -> Place {
   Place { bar: note.bar, step: note.step, drum: note.hit.as_written(note.drum).drum }
@@ -21,6 +46,8 @@ fn Part.is_lost(self, at: Size) -> Bool {
 }
 
 fn Part.lost_beats(self) -> Set<Place> {
+  claim every place in result { @drops(place) }
+
   var lost = Set<Place>()
   for at, note in @played.notes {
     if @is_lost(at) { lost.add(place_of(note)) }
@@ -31,6 +58,12 @@ fn Part.lost_beats(self) -> Set<Place> {
 
 // Returns the bars that lose a main beat other than these.
 fn Part.bars_that_lose(self, excused: Set<Place>) -> Set<Int> {
+  claim if result.is_empty() {
+    every at, note in @played.notes {
+      if @is_lost(at) { excused.has(place_of(note)) }
+    }
+  }
+
   var bars = Set<Int>()
   for at, note in @played.notes {
     if @is_lost(at) and not excused.has(place_of(note)) { bars.add(note.bar) }
@@ -40,7 +73,9 @@ fn Part.bars_that_lose(self, excused: Set<Place>) -> Set<Int> {
 }
 
 // Leaves each main beat on its own drum, and plans the sticking as if there were no ornaments.
-fn play_plainly(song: Song) -> Part {
+pub fn play_plainly(song: Song) -> Part {
+  claim result.is_true_to(song, :as_written) and result.is_true_to(song, :full)
+
   passages = arrangement.compose(song, List.filled(song.sections.size, Freedom.as_written))
   played = arrangement.play(song, passages, note => note.hit.role == :main)
   Part { passages, played }
@@ -48,6 +83,8 @@ fn play_plainly(song: Song) -> Part {
 
 // Plans for all but some main beats, so that it can't keep those at the cost of others.
 fn attempt(song: Song, freedoms: [Freedom], given_up: Set<Place>) -> Part {
+  claim result.is_true_to(song, :full)
+
   passages = arrangement.compose(song, freedoms)
   played = arrangement.play(song, passages, note => {
     note.hit.role == :ornament or not given_up.has(place_of(note))
@@ -69,12 +106,21 @@ fn restrain(song: Song, edit freedoms: List<Freedom>, bars: Set<Int>, freedom: F
 }
 
 pub fn rehearse(song: Song) -> Part {
+  claim result.is_true_to(song, :full)
+
+  // A main beat is only lost if it's also lost when the song is played plainly.
+  claim every place: Place {
+    if result.drops(place) { play_plainly(song).drops(place) }
+  }
+
   var freedoms = List.filled(song.sections.size, Freedom.full)
   var part = attempt(song, freedoms, Set())
   if part.bars_that_lose(Set()).is_empty() { return part }
 
   unplayable = play_plainly(song).lost_beats()
   for freedom in Freedom.all {
+    invariant part.is_true_to(song, :full)
+
     bars = part.bars_that_lose(unplayable)
     if bars.is_empty() { return part }
     if freedom == :full and unplayable.is_empty() { continue }  // That was the first attempt.

@@ -1,5 +1,8 @@
 // These tests run the real main on a simulated machine.
 import server/scenarios { CommandResult, read_file, read_file_bytes, run_command }
+import ./kit { Drum }
+import ./listener
+import ./plans { Plan, read_chart }
 
 fn with_song(text: Str, scene: fn()) {
   scenarios.run(main, autostart: false, files: [("song", text)], scene)
@@ -84,4 +87,64 @@ test "never saves over the song" with scenarios {
     expect run.exit_code == 2 and run.stderr.contains("the WAV would overwrite the song")
     expect read_file("song") == rock
   })
+}
+
+// Runs the command, checks its WAV against its chart, and returns the chart.
+fn listen_to(plan: Plan, text: Str) -> Text {
+  notes = rehearsal.rehearse(song.read(text)).played.notes
+  volumes = Map.of(notes, note => ((note.bar, note.step, note.drum), note.hit.volume))
+  var printed = ""
+  with_song(text, () => {
+    printed = run_command("song -o out.wav").stdout
+    listener.expect_to_hear(
+      plan,
+      read_chart(plan, printed).played(),
+      stroke => volumes[(stroke.bar, stroke.step, stroke.drum)],
+      read_file_bytes("out.wav") else panic("no WAV was saved"),
+    )
+  })
+
+  printed
+}
+
+// Slower songs would only take longer to mix. test/listen.py has one.
+type Brisk = Int where 120 <= it <= 400
+
+test "the WAV has each printed stroke, on its drum, and nothing else" (plan: Plan, tempo: Brisk)
+    with scenarios {
+  set_time_limit(120s)
+  brisk = Plan { ..plan, tempo }
+  _ = listen_to(brisk, brisk.text())
+}
+
+test "so it does with every drum and mark, and with bars that are drawn once for several"
+    with scenarios {
+  plan = Plan {
+    tempo: 150,
+    swing: 58,
+    pairing: :sixteenths,
+    beats_after_first: 2,
+    groove_bars: 2,
+    style: :scatter,
+    hand: 60,
+    foot: 130,
+    seed: 1,
+    sections: [(5, 3), (1, 0), (5, 5)],
+  }
+
+  printed = listen_to(plan, plan.text_with("""
+    crash x . .     | . . .
+    ride  . . .     | x X g
+    hat   . o. xo   | . . .
+    tom1  . . x     | . . .
+    tom2  . . .     | .X . .
+    floor . . .     | . .x .
+    snare . X..g .  | . . X
+    kick  xx.. . x  | X . .
+    pedal . .x .    | x . .
+    """))
+  strokes = read_chart(plan, printed).strokes
+  expect printed.contains("Bars 1, 3") and printed.contains("Bars 2, 4")
+  expect Drum.all.all(drum => strokes.any(stroke => stroke.drum == drum and stroke.mark != '!'))
+  expect "xXgo!".bytes.all(mark => strokes.any(stroke => stroke.mark == mark))
 }

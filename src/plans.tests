@@ -71,16 +71,21 @@ pub fn Plan.groove(self) -> Map<Drum, List<u8>> {
 }
 
 pub fn Plan.text(self) -> Text {
-  var text = "tempo {@tempo}\nhand-limit {@hand}\nfoot-limit {@foot}\nseed {@seed}\n"
-  if @pairing != :triplets { text.add("swing {@swing} {@pairing.name}\n") }
-
-  for drum, row in @groove() {
+  rows = @groove().map((drum, row) => {
     bars = row.chunks(@marks_per_bar()).map(bar => {
       bar.chunks(@marks_per_beat()).map(beat => beat.utf8_lossy()).join(" ")
     })
 
-    text.add("{drum.name} {bars.join(" | ")}\n")
-  }
+    "{drum.name} {bars.join(" | ")}"
+  })
+
+  @text_with(rows.join("\n"))
+}
+
+// Returns the song file, with the given rows as its groove.
+pub fn Plan.text_with(self, rows: Str) -> Text {
+  var text = "tempo {@tempo}\nhand-limit {@hand}\nfoot-limit {@foot}\nseed {@seed}\n{rows}\n"
+  if @pairing != :triplets { text.add("swing {@swing} {@pairing.name}\n") }
 
   for (bars, energy) in @sections { text.add("section Part, {bars} bars, energy {energy}\n") }
 

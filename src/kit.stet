@@ -42,10 +42,18 @@ const microseconds_per_centimeter = 1000
 // No limb needs more microseconds than this to get from one drum to another.
 pub const longest_travel = 100_000
 
+// Whether two drums are this many whole centimeters apart.
+pub spec fn is_distance(a: Drum, b: Drum, centimeters: Int) -> Bool {
+  squared =
+    (a.right - b.right) * (a.right - b.right) + (a.forward - b.forward) * (a.forward - b.forward)
+  centimeters >= 0 and centimeters * centimeters <= squared < (centimeters + 1) * (centimeters + 1)
+}
+
 // Returns the microseconds that a limb needs to get from one drum to another.
 pub fn travel_time(from: Drum, to: Drum) -> Int {
   claim 0 <= result <= longest_travel
   claim (result == 0) == (from == to)
+  claim is_distance(from, to, result / 1000) and result % 1000 == 0
 
   across = from.right - to.right
   along = from.forward - to.forward

@@ -1,6 +1,6 @@
 // Gives notes to limbs. This is the only way to make a Performance, which is what the chart and the
 // sound are made from, so its claims hold whatever is composed and whatever sticking is proposed.
-import ./kit { Limb, Limits, can_reach, longest_travel }
+import ./kit { Limb, Limits, can_reach, is_distance, longest_travel }
 import ./note { Note, Role, in_time_order }
 
 pub type Performance {
@@ -158,7 +158,8 @@ pub fn perform(limits: Limits, take notes: List<Note>, proposal: [Limb?]) -> Per
   Performance { limits, notes, limbs }
 }
 
-// No limb plays two things at once or twice within its limit, and a change of drum takes longer.
+// No limb plays two things at once or twice within its limit, and a change of drum takes a
+// millisecond more for each centimeter.
 pub proof fn no_limb_is_rushed(performance: Performance, i: Size, j: Size, limb: Limb) {
   require i < j < performance.notes.size
   require performance.limbs[i] == limb and performance.limbs[j] == limb
@@ -173,4 +174,9 @@ pub proof fn no_limb_is_rushed(performance: Performance, i: Size, j: Size, limb:
 
   claim gap > 0 and gap >= limit
   claim if performance.notes[i].drum != performance.notes[j].drum { gap > limit }
+  claim every centimeters in 0..=200 {
+    if is_distance(performance.notes[i].drum, performance.notes[j].drum, centimeters) {
+      gap >= limit + 1000 * centimeters
+    }
+  }
 }

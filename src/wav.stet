@@ -108,19 +108,48 @@ fn Mixer.mix(edit self, from: Int, to: Int) -> List<u8> {
   bytes
 }
 
+// How many of the first `count` notes a limb plays.
+spec fn count_played(played: Performance, count: Int) -> Int {
+  played.limbs[..max(0, min(count, played.limbs.size))].count(limb => limb is not none)
+}
+
 // Passes `add` the WAV of a song that lasts for `length`, piece by piece.
 pub fn write<E>(played: Performance, length: Microseconds, add: fn([u8]) fails E) {
+  // The mixer is given just the notes that a limb plays, once each and in order.
+  claim before Mixer.strike(_, note) {
+    any at in 0..played.notes.size {
+      played.notes[at] == note
+        and played.limbs[at] is not none
+        and count_played(played, at) == Mixer.strike.calls.size
+    }
+  }
+
+  claim if succeeds and every note in played.notes { note.time <= length } {
+    Mixer.strike.calls.size == count_played(played, played.notes.size)
+  }
+
   frames = frame_at(length) + ring_out
   add(header(frames))
 
   var mixer = Mixer {}, next = 0
-  for from in 0..frames by frames_per_block {
+  var from = 0
+  while from < frames {
+    invariant 0 <= next <= played.notes.size and from <= frames
+    invariant Mixer.strike.calls.size == count_played(played, next)
+    invariant if next < played.notes.size {
+      played.notes[next].time * sample_rate / 1_000_000 >= from
+    }
+
     to = min(from + frames_per_block, frames)
     while played.notes.get(next) is some(note) and frame_at(note.time) < to {
+      invariant 0 <= next <= played.notes.size
+      invariant Mixer.strike.calls.size == count_played(played, next)
+
       if played.limbs[next] is not none { mixer.strike(note) }
       next += 1
     }
 
     add(mixer.mix(from, to))
+    from = to
   }
 }

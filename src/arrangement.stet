@@ -7,7 +7,7 @@ import ./note { Note, in_time_order }
 import ./performance { Performance }
 import ./song { Song }
 import ./sticking
-import ./timing { Meter, due, metronome, steps_stay_in_order }
+import ./timing { Meter, Microseconds, due, metronome, steps_stay_in_order }
 
 // What a section's last bar does.
 pub type Cue = groove | fill_into(Text) | ending
@@ -107,6 +107,17 @@ pub spec fn is_on_time(meter: Meter, note: Note) -> Bool {
   start = metronome(meter.tempo, note.bar * meter.beats)
   end = metronome(meter.tempo, (note.bar + 1) * meter.beats)
   start <= note.time < end and (note.step > 0 or note.time == start)
+}
+
+// Returns when the last bar ends.
+pub fn length_of(meter: Meter, passages: [Passage]) -> Microseconds {
+  claim every note: Note {
+    if note.bar < passages.sum(passage => passage.bars.size) and is_on_time(meter, note) {
+      note.time < result
+    }
+  }
+
+  meter.time_of(passages.sum(passage => passage.bars.size), 0)
 }
 
 spec fn is_hit_of(bar: Bar, note: Note) -> Bool { bar.at(note.step, note.drum) == note.hit }

@@ -2,6 +2,7 @@
 import cli
 import io
 import system
+import ./arrangement
 import ./chart
 import ./groove { Mistake }
 import ./rehearsal { Part }
@@ -25,6 +26,16 @@ fn complain(exit_code: u8, message: Str) -> u8 {
 }
 
 fn run(options: Options) {
+  // The sound and the chart are both made from the one part that was rehearsed.
+  claim rehearsal.rehearse.calls.size <= 1
+  claim before wav.write(heard, _, _) {
+    last rehearsal.rehearse returned part and identical(part.played, heard)
+  }
+
+  claim before chart.draw(_, _, printed) {
+    last rehearsal.rehearse returned part and identical(part.played, printed)
+  }
+
   if options.wav is some(out) and io.is_same_file(options.song.path(), out.path()) {
     fail cli.invalid("drummer", "the WAV would overwrite the song")
   }
@@ -34,7 +45,7 @@ fn run(options: Options) {
 
   // The sound comes first, so that it's saved even if nobody reads the chart to its end.
   if options.wav is some(out) {
-    length = tune.meter.time_of(passages.sum(passage => passage.bars.size), 0)
+    length = arrangement.length_of(tune.meter, passages)
     io.save_with(out.path(), add => wav.write(played, length, add))
   }
 

@@ -21,7 +21,9 @@ pub spec fn Part.is_true_to(self, song: Song, freedom: Freedom) -> Bool {
         and (section.energy == 0 or follows_the_groove(song, section.energy, bars, freedom))
     }
     and are_notes_of(song.meter, bars_of(@passages), @played.notes)
-    and every note in @played.notes { is_on_time(song.meter, note) }
+    and every note in @played.notes {
+      note.bar < @passages.sum(passage => passage.bars.size) and is_on_time(song.meter, note)
+    }
     and @played.limits == song.limits
 }
 

@@ -115,6 +115,8 @@ spec fn count_played(played: Performance, count: Int) -> Int {
 
 // Passes `add` the WAV of a song that lasts for `length`, piece by piece.
 pub fn write<E>(played: Performance, length: Microseconds, add: fn([u8]) fails E) {
+  proved require every note in played.notes { note.time <= length }
+
   // The mixer is given just the notes that a limb plays, once each and in order.
   claim before Mixer.strike(_, note) {
     any at in 0..played.notes.size {
@@ -124,15 +126,14 @@ pub fn write<E>(played: Performance, length: Microseconds, add: fn([u8]) fails E
     }
   }
 
-  claim if succeeds and every note in played.notes { note.time <= length } {
+  claim if succeeds {
     Mixer.strike.calls.size == count_played(played, played.notes.size)
   }
 
   frames = frame_at(length) + ring_out
   add(header(frames))
 
-  var mixer = Mixer {}, next = 0
-  var from = 0
+  var mixer = Mixer {}, next = 0, from = 0
   while from < frames {
     invariant 0 <= next <= played.notes.size and from <= frames
     invariant Mixer.strike.calls.size == count_played(played, next)

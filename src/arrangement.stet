@@ -177,7 +177,6 @@ fn notes_of_step(meter: Meter, number: Size, bar: Bar, step: Size) -> List<Note>
   time = meter.time_of(number, step)
   for at, drum in Drum.all {
     invariant in_chart_order(notes)
-    invariant every note in notes { Int(note.drum) < at }
     invariant every done: Drum {
       if Int(done) < at and bar.at(step, done) is not none { has_note(notes, number, step, done) }
     }
@@ -206,14 +205,6 @@ fn notes_of_bar(meter: Meter, number: Size, bar: Bar) -> List<Note> {
 
   var notes = List<Note>()
   for step in 0..bar.steps.size {
-    invariant in_chart_order(notes) and in_time_order(notes)
-    invariant every note in notes { note.step < step and note.time <= due(meter, number, step) }
-    invariant every done in 0..step {
-      every drum: Drum {
-        if bar.at(done, drum) is not none { has_note(notes, number, done, drum) }
-      }
-    }
-
     proof steps_stay_in_order(meter, number, step, step + 1)
     notes.append(notes_of_step(meter, number, bar, step))
   }
@@ -228,6 +219,7 @@ fn notes_of(meter: Meter, bars: [Bar]) -> List<Note> {
 
   var notes = List<Note>()
   for number, bar in bars {
+    // The notes so far are those of the earlier bars, and none is past this bar line.
     invariant in_time_order(notes) and are_notes_of(meter, bars[..number], notes)
     invariant every note in notes { note.time <= metronome(meter.tempo, number * meter.beats) }
 
@@ -250,7 +242,6 @@ pub fn play(song: Song, passages: [Passage], is_wanted: fn(Note) -> Bool) -> Per
   for at, passage in passages {
     invariant bars == bars_of(passages[..at])
     invariant bars.size == passages[..at].sum(done => done.bars.size)
-    invariant every bar in bars { song.meter.fits(bar.steps.size) }
 
     bars.extend(passage.bars)
   }

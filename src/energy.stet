@@ -49,12 +49,10 @@ fn thin(meter: Meter, edit bar: Bar, kept_steps: [Int]) {
   claim if kept_steps.has(0) { keeps_the_strong(meter, old bar, bar) }
 
   for drum in Drum.all {
-    invariant only_loses_from(old bar, bar, 0)
     invariant if kept_steps.has(0) { keeps_the_strong(meter, old bar, bar) }
 
     var weak = List<Int>(), has_strong = false
     for step in 0..bar.steps.size {
-      invariant only_loses_from(old bar, bar, 0)
       invariant if kept_steps.has(0) { keeps_the_strong(meter, old bar, bar) }
       invariant if kept_steps.has(0) {
         every other in weak { not is_strong(meter, old bar, other, drum) }
@@ -71,12 +69,7 @@ fn thin(meter: Meter, edit bar: Bar, kept_steps: [Int]) {
     }
 
     if has_strong {
-      for step in weak {
-        invariant only_loses_from(old bar, bar, 0)
-        invariant if kept_steps.has(0) { keeps_the_strong(meter, old bar, bar) }
-
-        bar.set(step, drum, none)
-      }
+      for step in weak { bar.set(step, drum, none) }
     }
   }
 }
@@ -122,32 +115,21 @@ fn move_to_ride(meter: Meter, edit bar: Bar) {
   }
 
   for step in 0..bar.steps.size {
-    invariant bar.steps.size == old bar.steps.size
     invariant every done in 0..step { only_moves(old bar, bar, done, :hat, :ride) }
-    invariant every later in step..bar.steps.size { bar.steps[later] == (old bar).steps[later] }
 
     hit = bar.get(step, :hat) else continue
     bar.set(step, :hat, none)
     bar.set(step, :ride, hit.changed(:hat, if hit.touch == :open { :accent } else { hit.touch }))
   }
 
-  spec moved = bar
-  for beat in 1..meter.beats by 2 {
-    invariant same_main_beats(moved, bar)
-
-    bar.ornament(beat * per_beat, :pedal, :normal)
-  }
+  for beat in 1..meter.beats by 2 { bar.ornament(beat * per_beat, :pedal, :normal) }
 }
 
 // Puts a kick on every beat, and a crash on every fourth bar after the first.
 fn drive(meter: Meter, edit bar: Bar, position: Size) {
   claim same_main_beats(old bar, bar)
 
-  for beat in 0..meter.beats {
-    invariant same_main_beats(old bar, bar)
-
-    bar.ornament(beat * meter.steps_per_beat(), :kick, :normal)
-  }
+  for beat in 0..meter.beats { bar.ornament(beat * meter.steps_per_beat(), :kick, :normal) }
 
   if position > 0 and position % 4 == 0 { bar.ornament(0, :crash, :normal) }
 }

@@ -88,7 +88,6 @@ fn invent(song: Song, edit rng: random.Rng, shape: Shape, first: Int, end: Int) 
     invariant every step in singles { step >= earliest }
 
     start = beat * song.meter.steps_per_beat()
-    prove start >= earliest
     is_last = beat == end - 1
     if shape == :build and not is_last {
       for step in [0, 2] {
@@ -110,8 +109,6 @@ fn invent(song: Song, edit rng: random.Rng, shape: Shape, first: Int, end: Int) 
   }
 
   for at, step in singles {
-    invariant every stroke in strokes { stroke.step >= earliest }
-
     drum = if shape == :roll {
       if at >= 2 and at >= singles.size - 2 { lowest } else { Drum.snare }
     } else {
@@ -132,8 +129,6 @@ fn make_room(edit bar: Bar, from: Int, steps_per_beat: Int) {
     invariant only_loses_from(old bar, bar, from)
 
     for drum in Drum.all {
-      invariant only_loses_from(old bar, bar, from)
-
       if can_reach(:right_hand, drum) or step % steps_per_beat != 0 { bar.set(step, drum, none) }
     }
   }
@@ -156,18 +151,12 @@ fn write(song: Song, edit bar: Bar, first: Int, end: Int, from: Energy, to: Ener
 
   var hand = Limb.right_hand
   for at, stroke in strokes {
-    invariant only_loses_from(old bar, bar, first * per_beat)
-
     volume = (energy.volume(from) * (strokes.size - at) + energy.volume(to) * at) / strokes.size
     is_on_beat = stroke.step % per_beat == 0
     touch = if is_on_beat { Touch.accent } else { Touch.normal }
     is_one_hand = stroke.drums.size == 1 and stroke.drums[0] != :kick
     hit = Hit { touch, role: :ornament, volume, hand: if is_one_hand { hand } else { none } }
-    for drum in stroke.drums {
-      invariant only_loses_from(old bar, bar, first * per_beat)
-
-      bar.set(stroke.step, drum, hit)
-    }
+    for drum in stroke.drums { bar.set(stroke.step, drum, hit) }
 
     if is_on_beat and not bar.has(stroke.step, :kick) {
       bar.set(stroke.step, :kick, Hit { touch: :normal, role: :ornament, volume })

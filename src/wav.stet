@@ -137,13 +137,14 @@ pub fn write<E>(played: Performance, length: Microseconds, add: fn([u8]) fails E
   while from < frames {
     invariant 0 <= next <= played.notes.size and from <= frames
     invariant Mixer.strike.calls.size == count_played(played, next)
+
+    // No note is left waiting in a block that has been written.
     invariant if next < played.notes.size {
       played.notes[next].time * sample_rate / 1_000_000 >= from
     }
 
     to = min(from + frames_per_block, frames)
     while played.notes.get(next) is some(note) and frame_at(note.time) < to {
-      invariant 0 <= next <= played.notes.size
       invariant Mixer.strike.calls.size == count_played(played, next)
 
       if played.limbs[next] is not none { mixer.strike(note) }

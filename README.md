@@ -43,7 +43,7 @@ open hat, and `.` or `-` a rest. Spaces separate the beats, so three groups make
 | 2 | the eighths too, but no ghost notes |
 | 3 | the groove as you wrote it |
 | 4 | adds eighths on the cymbal, ghost notes, a kick and an open hat |
-| 5 | also moves to the ride, with a kick on every beat and a crash every four bars |
+| 5 | also moves to the ride if there's time, with a kick on every beat and a crash every four bars |
 
 ## The chart
 The pattern is on the left and its sticking on the right. `!` marks a note that was dropped since no
@@ -57,21 +57,43 @@ limb was free. This is the way into the chorus above:
         kick   x... x... x... x...   R... R... R... R...
 
 ## What's proved
-These hold for the list of strokes that both the chart and the WAV are made from.
-- No limb plays two things at once, or two strokes closer together than its limit plus the travel
-  time. A change of drum always takes some time; how much is only tested.
+The proofs start from the song as it was read. They end at one list of strokes, which is handed to
+both the chart and the mixer.
+- No limb plays two things at once, or two strokes closer together than its limit plus a millisecond
+  for each whole centimeter between the drums.
+- Every section has exactly the bars that were asked for.
+- Each note that's composed is in the list once, on its own drum, bar and step, with a limb or marked
+  as dropped. Nothing else is in it.
+- Each note is at the time that the tempo and the swing give, inside its own bar. On a bar's first
+  beat that's where a metronome puts it, to the microsecond.
+- From energy 1 up, the only main beats are strokes that you wrote, and no ghost note is one. Each is
+  on its own drum, except that the hat may move to the ride, and either to the crash in a section's
+  first bar.
+- From energy 3 up, every such stroke is a main beat. At 1 and 2, those with an accent or on a beat
+  are. This leaves out where a fill may be: the last three beats of a section's last
+  bar, though never that bar's first beat.
 - A note is only dropped if every limb that could reach it is busy, and a main beat only if they're
-  all busy with other main beats. This is about the composed part: thinning and fills replace
-  strokes of the groove before that.
-- Every section has exactly the bars that were asked for, and every stroke falls inside its own bar.
-- Whatever the swing, a stroke on a bar's first beat is where a metronome puts it, to the
-  microsecond.
+  all busy with other main beats.
+- A main beat is only dropped if it's also dropped when the song is played plainly, with every main
+  beat on the drum that it was written for. This is checked on every song that drops one, and the
+  plain version is used if nothing else passes. That ornaments have no say in the plain version's
+  sticking is only tested.
+- The mixer is given each stroke that a limb plays, once and in order, and no dropped note.
 
 ## What's only tested
-- Reading the song file, what each energy and each fill plays, and which notes count as main beats.
-- That each composed note reaches the list of strokes, in the right bar and swung by the right amount.
+- Reading the song file. That the groove's bars fit the meter, and that its only ornaments are ghost
+  notes, is also checked on every run.
+- The click of energy 0, the rest of what thinning keeps, the ornaments that each energy adds, and
+  each fill's length and notes. That a section keeps its crash and its ride when they cost nothing
+  is only tried on examples.
+- That if two hands and two feet can play all the main beats, the chart does. Generated songs are
+  compared with a model that tries every sticking, up to the fastest tempo that's possible. Where
+  they can't, the chart loses only main beats that are also lost with nothing else to play.
 - That the sticking loses as little as possible, against trying every sticking of short phrases. In
   very dense grooves the search is cut short, so it may drop more than the best sticking would.
-- That the chart shows those strokes: generated songs are printed, read back, and checked for the
-  limbs' limits and the bar counts.
-- The sound, and that the WAV has a stroke just where the chart has one.
+- That the chart shows the list: generated songs are printed, read back, and compared note by note.
+- That what you hear is what's printed. On generated songs, the saved WAV is compared with a slow mix
+  of the printed chart, at each stroke and about 200 times a second. That covers each stroke's drum,
+  mark and time, and bars that are drawn once for several. The chart doesn't show a stroke's volume,
+  so that's taken from the list.
+- That each drum sounds like itself, by its pitch, its brightness and how long it rings.

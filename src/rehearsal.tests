@@ -89,6 +89,31 @@ test "of two strokes that matter as much, the ride keeps the one that the hat wo
   expect part.lost_beats() == rehearse(song.read("{groove} 3")).lost_beats()
 }
 
+test "the chorus opens with its crash, though that costs the last note of the fill" {
+  part = rehearse(song.read("""
+    tempo 132
+    hat .x .x .x .x
+    snare X X X X
+    kick x x x x
+    section Verse, 2 bars, energy 3
+    section Chorus, 2 bars, energy {each(3, 4, 5)}
+    """))
+  expect part.row(2, :crash) == "X... .... .... ...."
+}
+
+test "the crash takes the place of a written hat, and not of a ride that was only added" {
+  part = rehearse(song.read("""
+    tempo 100
+    ride . . x .
+    hat x x . x
+    snare X . . .
+    section Count-in, 1 bar, energy 0
+    section Chorus, 2 bars, energy {each(3, 4)}
+    """))
+  expect part.row(1, :crash) == "X... .... .... ...."
+  expect part.row(1, :hat) == ".... x... .... x..."
+}
+
 // Returns the song's main beats that its chart doesn't play. Each has to be shown, played or not.
 fn missing_from_chart(plan: Plan) -> List<Beat> {
   tune = song.read(plan.text())

@@ -1,11 +1,12 @@
 import ./chart
 import ./note { Hit, Touch }
+import ./kit { Limits }
 import ./performance
 import ./plans { Plan, read_chart }
 import ./song
 import ./sticking
 import ./timing { Tempo }
-import ./written { Beat, can_all_be_played, main_beats }
+import ./written { Beat, arrivals, can_all_be_played, main_beats }
 
 // Returns the marks that are played on one drum in a bar, with "!" for a note that's dropped.
 fn Part.row(self, bar: Size, drum: Drum) -> Text {
@@ -157,6 +158,50 @@ fn at_full_stretch(plan: Plan) -> Plan? {
 test "if the written strokes can all be played, they all are" (plan: Plan) {
   if can_all_be_played(plan, main_beats(plan)) { expect missing_from_chart(plan) == [] }
   if at_full_stretch(plan) is some(stretched) { expect missing_from_chart(stretched) == [] }
+}
+
+// Expects a crash and a kick at each arrival. One may only be dropped if there's no way to play it
+// with the main beats and the other arrivals, even by putting the crash in a cymbal's place.
+fn check_arrivals(plan: Plan) {
+  played = rehearse(song.read(plan.text())).played
+  places = arrivals(plan)
+  cymbals = main_beats(plan).filter(beat => beat.may_crash)
+  var kept = List<Beat>(), dropped = List<Beat>(), found = 0
+  for at, note in played.notes {
+    is_arrival = note.drum is :crash | :kick and places.has((note.bar, note.step))
+    if is_arrival { found += 1 } else if note.hit.role == :ornament { continue }
+    beat = Beat {
+      bar: note.bar,
+      step: note.step,
+      drum: note.drum,
+      mark: note.hit.touch.mark[0],
+      may_ride: false,
+      may_crash: cymbals.any(cymbal => {
+        place_of(note) == Place { bar: cymbal.bar, step: cymbal.step, drum: cymbal.drum }
+      }),
+    }
+
+    if played.limbs[at] is none { dropped.push(beat) } else { kept.push(beat) }
+  }
+
+  expect found == 2 * places.size
+  for beat in dropped {
+    others = kept.filter(other => {
+      not (beat.drum == :crash and other.may_crash and other.bar == beat.bar and beat.step == 0)
+    })
+
+    all = (others + [beat]).sorted_by(other => (other.bar, other.step))
+    expect not can_all_be_played(plan, all)
+  }
+}
+
+// The hands have their usual limit, since much slower ones can have the whole song played plainly.
+test "no other ornament costs the crash or the kick of an arrival" (plan: Plan) {
+  usual = Plan { ..plan, hand: Limits {}.hand }
+  if at_full_stretch(usual) is some(stretched) {
+    check_arrivals(stretched)
+    check_arrivals(Plan { ..stretched, tempo: min(plan.tempo, stretched.tempo) })
+  }
 }
 
 // Returns the main beats that are dropped when there's nothing else to play.

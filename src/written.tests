@@ -52,6 +52,8 @@ pub fn main_beats(plan: Plan) -> List<Beat> {
         thinned(plan, drum, groove[drum][position % plan.groove_bars * size..][..size], energy)
       })
 
+      has_ride =
+        groove[:ride][position % plan.groove_bars * size..][..size].any(mark => mark != '.')
       for step in 0..size {
         is_in_fill = step / plan.marks_per_beat() >= plan.beats() - fill
         has = Drum.all.filter(drum => rows[Int(drum)][step] != '.')
@@ -65,7 +67,7 @@ pub fn main_beats(plan: Plan) -> List<Beat> {
             step,
             drum,
             mark: rows[Int(drum)][step],
-            may_ride: is_lone_hat and energy == 5,
+            may_ride: drum == :hat and not has_ride and energy == 5,
             may_crash: opens and energy > 0 and (is_lone_hat or drum == :ride),
           })
         }
@@ -76,6 +78,20 @@ pub fn main_beats(plan: Plan) -> List<Beat> {
   }
 
   beats
+}
+
+// Returns the bar and step of each crash and kick that open a section or end the song.
+pub fn arrivals(plan: Plan) -> List<(Int, Int)> {
+  var places = List<(Int, Int)>(), bar = 0
+  for section, (bars, energy) in plan.sections {
+    if section > 0 and energy > 0 { places.push((bar, 0)) }
+    bar += bars
+    if section == plan.sections.size - 1 and energy > 0 {
+      places.push((bar - 1, plan.marks_per_bar() - plan.marks_per_beat()))
+    }
+  }
+
+  places
 }
 
 fn has_time(plan: Plan, last: Beat?, next: Beat) -> Bool {

@@ -27,8 +27,8 @@
 - A groove can't have an open hat and the pedal on the same step.
 - Each section starts the groove from its first bar, and more energy is also louder.
 - Thinning leaves a drum's strokes alone if it would otherwise remove them all from the bar.
-- At energy 5, hats that are busier than eighths stay on the hat. So does a whole section, if the
-  reach to the ride would cost it a main beat.
+- At energy 5, hats that are busier than eighths stay on the hat, and so do those of a bar that has
+  a ride already. So does a whole section, if the reach to the ride would cost it a main beat.
 - A fill takes 3 beats if the energy rises by two or more, 1 if it falls, and otherwise 2. It never
   takes a bar's first beat, and a count-in has none.
 - Fills are slower when the hands haven't time, and in threes for triplets or eighths swung 60 or more.
@@ -36,6 +36,9 @@
 - Every section but the first opens with a crash and a kick, unless its energy is 0. The crash takes
   the place of the hat or the ride. If that would cost a main beat, the cymbal stays and the crash
   needs a spare hand. A section that can have its crash or its ride, but not both, keeps the ride.
+- The crash and the kick that open a section or end the song are the last ornaments to be dropped, so
+  a fill gives up its last note for them. If a bar opens on both cymbals, the crash takes the place
+  of one that you wrote, and of the ride if you wrote both.
 - If holding back the sections that lose a main beat doesn't save it, the whole song stays on the
   written cymbals, and ornaments only get the limbs that are left over.
 - The song ends with a crash on its last beat, after a beat of fill if the bar has three beats or

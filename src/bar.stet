@@ -87,6 +87,10 @@ pub fn Bar.ornament(edit self, step: Int, drum: Drum, touch: Touch) {
   if not @has(step, drum) { @set(step, drum, Hit { touch, role: :ornament }) }
 }
 
+pub fn Bar.mark_arrival(edit self, step: Int, drum: Drum) {
+  if @get(step, drum) is some(hit) { @set(step, drum, Hit { ..hit, is_arrival: true }) }
+}
+
 pub fn Bar.set_volume(edit self, volume: Volume) {
   claim same_main_beats(old self, self)
 

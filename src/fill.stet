@@ -183,6 +183,15 @@ pub fn lead_into(song: Song, edit bar: Bar, from: Energy, next: Section) {
   write(song, edit bar, first, beats, from, next.energy, next.name)
 }
 
+// Returns the cymbal that a crash would take the place of. A main beat comes before an ornament,
+// since only replacing that is sure to leave a hand for the crash.
+fn cymbal_at(bar: Bar, step: Int) -> Drum {
+  claim result is :hat | :ride
+
+  if bar.get(step, :ride)?.role == :main { return :ride }
+  if bar.get(step, :hat)?.role == :main or not bar.has(step, :ride) { :hat } else { :ride }
+}
+
 // Marks an arrival with a crash and a kick. If the crash may stand in for the hat or the ride,
 // it takes over that stroke's role. Otherwise it's an ornament beside it.
 pub fn land(edit bar: Bar, step: Int, level: Energy, may_stand_in: Bool = true) {
@@ -196,7 +205,7 @@ pub fn land(edit bar: Bar, step: Int, level: Energy, may_stand_in: Bool = true) 
 
   volume = energy.volume(level)
   if not bar.has(step, :crash) {
-    cymbal = if bar.has(step, :ride) { Drum.ride } else { Drum.hat }
+    cymbal = cymbal_at(bar, step)
     if may_stand_in and bar.get(step, cymbal) is some(hit) {
       bar.set(step, cymbal, none)
       bar.set(step, :crash, Hit { ..hit.changed(cymbal, :accent), volume })
@@ -208,6 +217,9 @@ pub fn land(edit bar: Bar, step: Int, level: Energy, may_stand_in: Bool = true) 
   if not bar.has(step, :kick) {
     bar.set(step, :kick, Hit { touch: :accent, role: :ornament, volume })
   }
+
+  bar.mark_arrival(step, :crash)
+  bar.mark_arrival(step, :kick)
 }
 
 // Ends the song within its last bar: a beat of fill if there's room, and a crash on the last beat.

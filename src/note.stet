@@ -25,6 +25,8 @@ pub data Hit {
   // The hand that a fill was composed for. The sticking may still choose the other.
   hand: Limb? = none,
   original: Original? = none,
+  // Whether it's the crash or the kick that opens a section or ends the song.
+  is_arrival: Bool = false,
 }
 
 // Returns a hit on some drum as the groove has it, before any change of drum or touch.

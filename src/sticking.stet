@@ -6,7 +6,7 @@ import ./note { Note }
 import ./timing { Meter }
 
 // Costs are compared field by field, so no amount of comfort is worth a note.
-data Cost { lost_main: Int = 0, lost_ornament: Int = 0, effort: Int = 0 }
+data Cost { lost_main: Int = 0, lost_arrivals: Int = 0, lost_ornament: Int = 0, effort: Int = 0 }
 
 Cost is Ordered
 
@@ -99,6 +99,7 @@ fn Search.extend(self, candidate: Candidate, at: Size, move: Move) -> Candidate?
       stance.left = at
     }
     :drop if note.hit.role == :main => cost.lost_main += importance(@meter, note)
+    :drop if note.hit.is_arrival => cost.lost_arrivals += 1
     :drop => cost.lost_ornament += importance(@meter, note)
   }
 

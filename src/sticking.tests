@@ -1,6 +1,8 @@
 import random
 import ./note { Hit, Role }
 import ./performance { perform }
+import ./rehearsal
+import ./song
 import ./timing { Tempo }
 
 fn straight(tempo: Tempo) -> Meter { Meter { tempo, beats: 4, feel: :eighths(50) } }
@@ -20,6 +22,13 @@ table letter(limb: Limb?) -> Str {
 fn sticking(tempo: Tempo, hits: [(Size, Drum)]) -> Text {
   notes = notes_of(straight(tempo), hits.map(((step, drum)) => (step, drum, Role.main)))
   propose(Limits {}, straight(tempo), notes).map(limb => letter(limb)).join("")
+}
+
+// Returns the sticking of a groove's first bar, as it's written.
+fn sticking_of(groove: Str) -> Text {
+  tune = song.read("{groove}\nsection A, 2 bars, energy 3")
+  played = rehearsal.rehearse(tune).played
+  played.limbs[..played.notes.count(note => note.bar == 0)].map(limb => letter(limb)).join("")
 }
 
 fn sixteenths(drum: Drum, count: Size) -> List<(Size, Drum)> {
@@ -43,6 +52,16 @@ test "a foot that can't keep up keeps the eighths" {
 
 test "of three drums at once, the hi-hat is the one to go" {
   expect sticking(100, [(0, :hat), (0, :snare), (0, :floor)]) == "-LR"
+}
+
+test "an accent outranks a plain eighth, whichever comes first" {
+  for (row, kept) in [("..xX", "-R"), (".Xx.", "R-")] {
+    expect sticking_of("tempo 160\nkick {row} .") == kept
+  }
+}
+
+test "the snare outranks even an accented hi-hat on the beat" {
+  expect sticking_of("tempo 160\nhat X .\nsnare Xx.. .") == "-LR"
 }
 
 test "it looks ahead to keep the nearer hand for each drum" {

@@ -117,6 +117,46 @@ test "no sticking loses less, and the proposal is played as it stands" (
   expect perform(Limits {}, notes, proposal).limbs == proposal
 }
 
+// The order that NOTES.md gives main beats, which knows nothing of the search's weights.
+fn standing(note: Note) -> (Bool, Bool) {
+  (note.drum is not :hat | :ride, note.step % 4 == 0 or note.hit.touch == :accent)
+}
+
+fn can_all_be_played(meter: Meter, notes: [Note]) -> Bool {
+  least_losses(meter, notes, []) == losses(meter, [], [])
+}
+
+// Half of the strokes are on these, so that they often compete.
+type Staple = Drum where it is :hat | :snare | :kick
+
+test "a main beat is never dropped for strokes that it outranks" (
+  tempo: Tempo,
+  staples: [(EarlyStep, Staple, Bool); 4],
+  others: [(EarlyStep, Drum, Bool); 4],
+) {
+  meter = straight(tempo)
+  var hits = copy others[..]
+  for (step, drum, is_accent) in staples { hits.push((step, drum, is_accent)) }
+
+  notes = hits
+    .map(((step, drum, is_accent)) => {
+      hit = Hit { touch: if is_accent { :accent } else { :normal }, role: :main }
+      Note { time: meter.time_of(0, step), bar: 0, step, drum, hit }
+    })
+    .sorted_by(note => note.time)
+  limbs = propose(Limits {}, meter, notes)
+  for lost, dropped in notes {
+    if limbs[lost] is not none { continue }
+    var rivals = List<Note>()
+    for at, note in notes {
+      is_rival = limbs[at] is not none and standing(note) >= standing(dropped)
+      if is_rival or at == lost { rivals.push(note) }
+    }
+
+    expect not can_all_be_played(meter, rivals)
+  }
+}
+
 fn check_crowd(tempo: Tempo, seed: u16) {
   var rng = random.new(seed), hits = List<(Size, Drum, Role)>()
   for step in 0..16 {

@@ -44,6 +44,7 @@
 - The song ends with a crash on its last beat, after a beat of fill if the bar has three beats or
   more, unless its last energy is 0. The WAV then rings on for three seconds.
 - The drummer is right-handed, and has one kick pedal.
-- When main beats compete, the drums and the crash outrank the hat and the ride, and strokes on the
-  beat or with an accent outrank the others. That goes by the drum and the mark that were written.
+- When main beats compete, the drums and the crash outrank the hat and the ride. Within each of
+  those, strokes on the beat or with an accent outrank the others. One stroke is kept at the cost of
+  any number that it outranks. That goes by the drum and the mark that were written.
 - The WAV is 44.1 kHz, 16-bit stereo. It replaces a file of that name, but never the song file.

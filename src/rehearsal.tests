@@ -83,10 +83,15 @@ test "a stroke that can't be played anyway doesn't cost the crash or the ride" {
   expect part.row(2, :ride) == "..x. x.x. x.x. x.x."
 }
 
-test "of two strokes that matter as much, the ride keeps the one that the hat would" {
-  groove = "tempo 160\nhat x. ..\nsnare x.xX ..X.\ntom1 .X ..\nsection A, 2 bars, energy"
+test "of two strokes that compete, the ride keeps the one that the hat would" {
+  (snare, tom, played) = each(
+    ("x.xX", ".X", "x.!X"),  // The accent outranks the eighth.
+    (".Xx.", ".x", ".Xx."),  // The snare's eighth and the tom's matter as much.
+  )
+
+  groove = "tempo 160\nhat x. ..\nsnare {snare} ..X.\ntom1 {tom} ..\nsection A, 2 bars, energy"
   part = rehearse(song.read("{groove} 5"))
-  expect part.row(1, :ride) == "x.!. ...." and part.row(1, :snare) == "x.x! ...."
+  expect part.row(1, :ride) == "x.!. ...." and part.row(1, :snare) == "{played} ...."
   expect part.lost_beats() == rehearse(song.read("{groove} 3")).lost_beats()
 }
 

@@ -5,8 +5,21 @@ import ./kit { Drum, Limb, Limits, can_reach, longest_travel, travel_time }
 import ./note { Note }
 import ./timing { Meter }
 
+// When main beats compete, no number of a later rank is worth one of an earlier rank. A strong
+// stroke is on the beat or has an accent.
+type Rank = strong_drum | weak_drum | strong_cymbal | weak_cymbal
+
+// The importance of the main beats that were dropped, by rank.
+type Losses = [Int; Rank.all.size]
+const no_losses: Losses = [0; Rank.all.size]
+
 // Costs are compared field by field, so no amount of comfort is worth a note.
-data Cost { lost_main: Int = 0, lost_arrivals: Int = 0, lost_ornament: Int = 0, effort: Int = 0 }
+data Cost {
+  lost_main: Losses = no_losses,
+  lost_arrivals: Int = 0,
+  lost_ornament: Int = 0,
+  effort: Int = 0,
+}
 
 Cost is Ordered
 
@@ -34,8 +47,18 @@ const effort_of_crossed_arms = 30
 // From each drum to each drum, worked out ahead of the search's inner loop.
 const travel_times: List<Int> = Drum.all.flat_map(from => Drum.all.map(to => travel_time(from, to)))
 
-// How much a note would be missed, compared with others of its role. It goes by what was written,
-// so that a hat doesn't outrank the snare by becoming a crash.
+// It goes by what was written, so that a hat doesn't outrank the snare by becoming a crash.
+fn rank_of(meter: Meter, note: Note) -> Rank {
+  written = note.hit.as_written(note.drum)
+  is_strong = written.touch == :accent or note.step % meter.steps_per_beat() == 0
+  if written.drum is :hat | :ride | :pedal {
+    if is_strong { :strong_cymbal } else { :weak_cymbal }
+  } else {
+    if is_strong { :strong_drum } else { :weak_drum }
+  }
+}
+
+// How much a note would be missed, compared with other ornaments or main beats of its rank.
 fn importance(meter: Meter, note: Note) -> Int {
   written = note.hit.as_written(note.drum)
   is_background = written.drum is :hat | :ride | :pedal or written.touch == :ghost
@@ -98,7 +121,9 @@ fn Search.extend(self, candidate: Candidate, at: Size, move: Move) -> Candidate?
       cost.effort += try @effort(@pair.left, stance.left, note)
       stance.left = at
     }
-    :drop if note.hit.role == :main => cost.lost_main += importance(@meter, note)
+    :drop if note.hit.role == :main => {
+      cost.lost_main[Int(rank_of(@meter, note))] += importance(@meter, note)
+    }
     :drop if note.hit.is_arrival => cost.lost_arrivals += 1
     :drop => cost.lost_ornament += importance(@meter, note)
   }
@@ -158,7 +183,8 @@ fn Search.run(self, edit proposal: List<Limb?>) {
 
   // In a very dense groove, ways to play the ornaments can crowd out the candidate that would have
   // saved a main beat. Then the main beats are planned alone, and ornaments get what's left over.
-  if route.cost.lost_main > 0 and route.choices.any(((at, _)) => @notes[at].hit.role == :ornament) {
+  if route.cost.lost_main != no_losses
+      and route.choices.any(((at, _)) => @notes[at].hit.role == :ornament) {
     bare = @best_route(with_ornaments: false)
     if bare.cost.lost_main < route.cost.lost_main { route = bare }
   }

@@ -69,13 +69,13 @@ test "it looks ahead to keep the nearer hand for each drum" {
   expect sticking(100, [(0, :snare), (0, :floor), (1, :ride), (1, :hat)]) == "LRRL"
 }
 
-// Returns the importance of the main beats and of the ornaments that a sticking loses.
-fn losses(meter: Meter, notes: [Note], limbs: [Limb?]) -> (Int, Int) {
-  var main = 0, ornament = 0
+// Returns the importance of the main beats, by rank, and of the ornaments that a sticking loses.
+fn losses(meter: Meter, notes: [Note], limbs: [Limb?]) -> (Losses, Int) {
+  var main = no_losses, ornament = 0
   for at, note in notes {
     if limbs[at] is not none { continue }
     if note.hit.role == :main {
-      main += importance(meter, note)
+      main[Int(rank_of(meter, note))] += importance(meter, note)
     } else {
       ornament += importance(meter, note)
     }
@@ -85,7 +85,7 @@ fn losses(meter: Meter, notes: [Note], limbs: [Limb?]) -> (Int, Int) {
 }
 
 // Tries every playable way to carry on from the limbs that have been chosen so far.
-fn least_losses(meter: Meter, notes: [Note], chosen: List<Limb?>) -> (Int, Int) {
+fn least_losses(meter: Meter, notes: [Note], chosen: List<Limb?>) -> (Losses, Int) {
   note = notes.get(chosen.size) else return losses(meter, notes, chosen)
   var least = least_losses(meter, notes, chosen + [none])
   for limb in Limb.all {
@@ -123,7 +123,7 @@ fn standing(note: Note) -> (Bool, Bool) {
 }
 
 fn can_all_be_played(meter: Meter, notes: [Note]) -> Bool {
-  least_losses(meter, notes, []) == losses(meter, [], [])
+  least_losses(meter, notes, []) == (no_losses, 0)
 }
 
 // Half of the strokes are on these, so that they often compete.

@@ -120,6 +120,19 @@ test "the crash takes the place of a written hat, and not of a ride that was onl
   expect part.row(1, :hat) == ".... x... .... x..."
 }
 
+test "ghost notes on the first beat don't stand in for a section's crash and kick" {
+  part = rehearse(song.read("""
+    tempo 100
+    crash g . . .
+    hat x x x x
+    kick g . x .
+    section Count-in, 1 bar, energy 0
+    section Chorus, 2 bars, energy {each(2, 3, 4)}
+    """))
+  expect part.row(1, :crash) == "X... .... .... ...."
+  expect part.row(1, :kick).starts_with("X")
+}
+
 // Returns the song's main beats that its chart doesn't play. Each has to be shown, played or not.
 fn missing_from_chart(plan: Plan) -> List<Beat> {
   tune = song.read(plan.text())
@@ -207,6 +220,21 @@ test "no other ornament costs the crash or the kick of an arrival" (plan: Plan) 
     check_arrivals(stretched)
     check_arrivals(Plan { ..stretched, tempo: min(plan.tempo, stretched.tempo) })
   }
+}
+
+test "a crash that was once dropped for the hat, since it was written as a ghost note" {
+  check_arrivals(Plan {
+    tempo: 400,
+    swing: 50,
+    pairing: :triplets,
+    beats_after_first: 1,
+    groove_bars: 2,
+    style: :beat,
+    hand: 100,
+    foot: 40,
+    seed: 16,
+    sections: [(1, 0), (1, 0), (1, 3)],
+  })
 }
 
 // Returns the main beats that are dropped when there's nothing else to play.

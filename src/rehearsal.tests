@@ -178,8 +178,8 @@ test "if the written strokes can all be played, they all are" (plan: Plan) {
   if at_full_stretch(plan) is some(stretched) { expect missing_from_chart(stretched) == [] }
 }
 
-// Expects a crash and a kick at each arrival. One may only be dropped if there's no way to play it
-// with the main beats and the other arrivals, even by putting the crash in a cymbal's place.
+// Expects a crash and a kick at each arrival, and not as ghost notes. One may only be dropped if
+// there's no way to play it with the main beats and the other arrivals, even in a cymbal's place.
 fn check_arrivals(plan: Plan) {
   played = rehearse(song.read(plan.text())).played
   places = arrivals(plan)
@@ -188,6 +188,7 @@ fn check_arrivals(plan: Plan) {
   for at, note in played.notes {
     is_arrival = note.drum is :crash | :kick and places.has((note.bar, note.step))
     if is_arrival { found += 1 } else if note.hit.role == :ornament { continue }
+    expect note.hit.touch != :ghost
     beat = Beat {
       bar: note.bar,
       step: note.step,

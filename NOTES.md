@@ -37,8 +37,8 @@
   the place of the hat or the ride. If that would cost a main beat, the cymbal stays and the crash
   needs a spare hand. A section that can have its crash or its ride, but not both, keeps the ride.
 - The crash and the kick that open a section or end the song are the last ornaments to be dropped, so
-  a fill gives up its last note for them. If a bar opens on both cymbals, the crash takes the place
-  of one that you wrote, and of the ride if you wrote both.
+  a fill gives up its last note for them. They replace a ghost note on their own drum. If a bar opens
+  on both cymbals, the crash replaces the ride, unless only the hat is a main beat.
 - If holding back the sections that lose a main beat doesn't save it, the whole song stays on the
   written cymbals, and ornaments only get the limbs that are left over.
 - The song ends with a crash on its last beat, after a beat of fill if the bar has three beats or

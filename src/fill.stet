@@ -192,8 +192,13 @@ fn cymbal_at(bar: Bar, step: Int) -> Drum {
   if bar.get(step, :hat)?.role == :main or not bar.has(step, :ride) { :hat } else { :ride }
 }
 
-// Marks an arrival with a crash and a kick. If the crash may stand in for the hat or the ride,
-// it takes over that stroke's role. Otherwise it's an ornament beside it.
+fn has_at_most_a_ghost(bar: Bar, step: Int, drum: Drum) -> Bool {
+  hit = bar.get(step, drum) else return true
+  hit.role == :ornament and hit.touch == :ghost
+}
+
+// Marks an arrival with a crash and a kick, unless the bar has its own. If the crash may stand in
+// for the hat or the ride, it takes over that stroke's role. Otherwise it's an ornament beside it.
 pub fn land(edit bar: Bar, step: Int, level: Energy, may_stand_in: Bool = true) {
   claim bar.steps.size == old bar.steps.size
   claim if not may_stand_in { same_main_beats(old bar, bar) }
@@ -204,7 +209,7 @@ pub fn land(edit bar: Bar, step: Int, level: Energy, may_stand_in: Bool = true) 
   }
 
   volume = energy.volume(level)
-  if not bar.has(step, :crash) {
+  if has_at_most_a_ghost(bar, step, :crash) {
     cymbal = cymbal_at(bar, step)
     if may_stand_in and bar.get(step, cymbal) is some(hit) {
       bar.set(step, cymbal, none)
@@ -214,7 +219,7 @@ pub fn land(edit bar: Bar, step: Int, level: Energy, may_stand_in: Bool = true) 
     }
   }
 
-  if not bar.has(step, :kick) {
+  if has_at_most_a_ghost(bar, step, :kick) {
     bar.set(step, :kick, Hit { touch: :accent, role: :ornament, volume })
   }
 

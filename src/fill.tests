@@ -25,6 +25,26 @@ test "a bigger lift has a longer fill" {
   expect filled(rock("tempo 100", from: 3, to: 2)).row(:hat, 4) == "x.x. x.x. x.x. ...."
 }
 
+// Returns the volumes of the hands' strokes in a fill, in order.
+fn volumes_of_fill(tune: Song) -> List<Int> {
+  bar = filled(tune)
+  var volumes = List<Int>()
+  for step in 0..bar.steps.size {
+    for drum in way_down(tune) {
+      if bar.get(step, drum) is some(hit) and hit.role == :ornament { volumes.push(hit.volume) }
+    }
+  }
+
+  volumes
+}
+
+test "a fill swells out of a break, and fades into one" {
+  out_of = volumes_of_fill(rock("tempo 100", from: 0, to: 2))
+  expect out_of[0] < out_of[out_of.size - 1]
+  into = volumes_of_fill(rock("tempo 100", from: 1, to: 0))
+  expect into[0] > into[into.size - 1]
+}
+
 test "a fill spares the bar's first beat, and has an ornament on its last" (
   tempo: Tempo,
   seed: Int,

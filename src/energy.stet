@@ -14,6 +14,13 @@ pub table volume(energy: Energy) -> Volume {
   5 => 100
 }
 
+// More energy is louder, so a fill swells into a lift and fades into a drop.
+claim every less: Energy {
+  every more: Energy {
+    if less < more { volume(less) < volume(more) }
+  }
+}
+
 // The step of a beat that's counted "and", or the last of a triplet.
 const off_beat = 2
 

@@ -45,6 +45,19 @@ test "a fill swells out of a break, and fades into one" {
   expect into[0] > into[into.size - 1]
 }
 
+test "a fill's volume only moves the way that the energy does" (
+  tempo: Tempo,
+  seed: Int,
+  from: Energy,
+  to: Energy,
+) {
+  volumes = volumes_of_fill(rock("tempo {tempo}\nseed {seed}", from, to))
+  for at in 1..volumes.size {
+    change = (volumes[at] - volumes[at - 1]).sign()
+    expect change == 0 or change == (to - from).sign()
+  }
+}
+
 test "a fill spares the bar's first beat, and has an ornament on its last" (
   tempo: Tempo,
   seed: Int,

@@ -25,7 +25,8 @@
 - A groove in triplets can't be swung, or have beats of 2 or 4 marks.
 - A short row repeats under the longest one, and has to fit it a whole number of times.
 - A groove can't have an open hat and the pedal on the same step.
-- Each section starts the groove from its first bar, and more energy is also louder.
+- Each section starts the groove from its first bar, and more energy is also louder, so a fill swells
+  into a lift and fades into a drop. Only the click itself is loud at energy 0.
 - Thinning leaves a drum's strokes alone if it would otherwise remove them all from the bar.
 - At energy 5, hats that are busier than eighths stay on the hat, and so do those of a bar that has
   a ride already. So does a whole section, if the reach to the ride would cost it a main beat.

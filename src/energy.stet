@@ -6,7 +6,7 @@ import ./song { Energy }
 import ./timing { Meter }
 
 pub table volume(energy: Energy) -> Volume {
-  0 => 90
+  0 => 45
   1 => 55
   2 => 68
   3 => 80
@@ -23,6 +23,9 @@ claim every less: Energy {
 
 // The step of a beat that's counted "and", or the last of a triplet.
 const off_beat = 2
+
+// The click is louder than its energy, since a lone hi-hat has to be heard over the guitar.
+const click_volume = 90
 
 fn click(meter: Meter) -> Bar {
   var bar = Bar.silent(meter.steps_per_bar())
@@ -197,6 +200,6 @@ pub fn shape(
     drive(meter, edit bar, position)
   }
 
-  bar.set_volume(volume(energy))
+  bar.set_volume(if energy == 0 { click_volume } else { volume(energy) })
   bar
 }

@@ -7,7 +7,13 @@
   the ride or the crash, but the move is an ornament, and goes first.
 - Does "ornaments are dropped before main beats" forbid a fill from replacing the groove? Here it
   doesn't: a fill takes the hands off the groove for its beats, as a drummer's does, and the rule
-  settles what goes when the limbs can't play all that's been composed.
+  settles what goes when the limbs can't play all that's been composed. Above about 200 bpm, a
+  busy groove can leave no hand for a short fill, and then the hands rest for its beats. They could
+  go back to the groove instead.
+- Should a one-bar break in the middle of a song have a fill? Here any single bar of energy 0 is a
+  count-in, so the section after it comes with no fill. Only the song's first bar could count as one.
+- Which cymbal should energy 4 fill out, in a bar that has both? Here it's the ride, so one stroke of
+  ride in a hat groove brings eighths on both. It could be whichever has more strokes.
 - The spec doesn't say what happens when the main beats alone can't be played. Here some are left
   out with a warning on standard error, and the song is still made, with exit code 0.
 
@@ -27,7 +33,8 @@
 - A groove can't have an open hat and the pedal on the same step.
 - Each section starts the groove from its first bar, and more energy is also louder, so a fill swells
   into a lift and fades into a drop. Only the click itself is loud at energy 0.
-- Thinning leaves a drum's strokes alone if it would otherwise remove them all from the bar.
+- Thinning always removes ghost notes, but never the last of a drum's other strokes in a bar: if none
+  is on a beat or accented, it keeps the eighths, or failing that all of them.
 - At energy 5, hats that are busier than eighths stay on the hat, and so do those of a bar that has
   a ride already. So does a whole section, if the reach to the ride would cost it a main beat.
 - A fill takes 3 beats if the energy rises by two or more, 1 if it falls, and otherwise 2. It never

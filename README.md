@@ -71,26 +71,32 @@ both the chart and the mixer.
   first bar.
 - From energy 3 up, every such stroke is a main beat. At 1 and 2, those with an accent or on a beat
   are. This leaves out where a fill may be: the last three beats of a section's last
-  bar, though never that bar's first beat.
+  bar, though never that bar's first beat. That a stroke keeps its mark is only tried on examples.
 - A note is only dropped if every limb that could reach it is busy, and a main beat only if they're
   all busy with other main beats.
 - A main beat is only dropped if it's also dropped when the song is played plainly, with every main
   beat on the drum that it was written for. This is checked on every song that drops one, and the
   plain version is used if nothing else passes. That ornaments have no say in the plain version's
   sticking is only tested.
+- Each energy has a higher volume than the one below it. The click has its own.
 - The mixer is given each stroke that a limb plays, once and in order, and no dropped note.
 
 ## What's only tested
 - Reading the song file. That the groove's bars fit the meter, and that its only ornaments are ghost
   notes, is also checked on every run.
+- That only the right foot plays the kick, the left the pedal, and the hands the rest.
 - The click of energy 0, the rest of what thinning keeps, the ornaments that each energy adds, and
-  each fill's length and notes. That a section keeps its crash and its ride when they cost nothing
-  is only tried on examples.
+  each fill's length, notes and swell. That a section keeps its ride when it costs nothing is only
+  tried on examples.
+- That the crash and the kick that open a section or end the song are played whenever the main beats
+  leave time for them. That's tried on generated songs whose main beats can all be played, at the
+  usual hand limit. Other songs may, rarely, lose one that a better sticking would keep.
 - That if two hands and two feet can play all the main beats, the chart does. Generated songs are
   compared with a model that tries every sticking, up to the fastest tempo that's possible. Where
   they can't, the chart loses only main beats that are also lost with nothing else to play.
-- That the sticking loses as little as possible, against trying every sticking of short phrases. In
-  very dense grooves the search is cut short, so it may drop more than the best sticking would.
+- That the sticking loses as little as possible, and never a main beat for strokes that it outranks
+  (NOTES.md has the order), against trying every sticking of short phrases. In very dense grooves or
+  with very slow hands the search is cut short, so it may drop more, or the wrong stroke.
 - That the chart shows the list: generated songs are printed, read back, and compared note by note.
 - That what you hear is what's printed. On generated songs, the saved WAV is compared with a slow mix
   of the printed chart, at each stroke and about 200 times a second. That covers each stroke's drum,

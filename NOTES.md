@@ -1,22 +1,5 @@
 # Notes
 
-## Open questions
-- The spec doesn't say what a main beat is. Here it's any stroke that's written in the groove but a
-  ghost note, and the click of energy 0. Ghost notes and all else that the drummer adds are
-  ornaments. A main beat on the hat or the ride still counts as played when the drummer moves it to
-  the ride or the crash, but the move is an ornament, and goes first.
-- Does "ornaments are dropped before main beats" forbid a fill from replacing the groove? Here it
-  doesn't: a fill takes the hands off the groove for its beats, as a drummer's does, and the rule
-  settles what goes when the limbs can't play all that's been composed. Above about 200 bpm, a
-  busy groove can leave no hand for a short fill, and then the hands rest for its beats. They could
-  go back to the groove instead.
-- Should a one-bar break in the middle of a song have a fill? Here any single bar of energy 0 is a
-  count-in, so the section after it comes with no fill. Only the song's first bar could count as one.
-- Which cymbal should energy 4 fill out, in a bar that has both? Here it's the ride, so one stroke of
-  ride in a hat groove brings eighths on both. It could be whichever has more strokes.
-- The spec doesn't say what happens when the main beats alone can't be played. Here some are left
-  out with a warning on standard error, and the song is still made, with exit code 0.
-
 ## Rules that must always hold
 1. No hand or foot plays two things at once.
 2. No hand or foot moves faster than its limit, counting the time to travel between drums.
@@ -24,8 +7,17 @@
 4. Every section has just the bars that I asked for, fill or no fill.
 5. However much I swing it, the first beat of each bar stays where a metronome puts it.
 6. What I hear is what's printed.
+7. The drummer never adds a hat on top of my ride, or a ride on top of my hat.
+8. Each of my main beats that's played has the mark that I wrote, apart from the open hat that
+   energy 4 and 5 add, an open hat that becomes an accent on the ride, and a cymbal that becomes a
+   section's opening crash.
 
 ## Other rules
+- Main beats are the written strokes other than ghost notes, and the click. Ghost notes and all else
+  that the drummer adds are ornaments. A main beat on the hat or the ride still counts as played when
+  the drummer moves it to the ride or the crash, but the move is an ornament, and goes first.
+- If the main beats can't all be played, some are left out with a warning on standard error, and the
+  song is still made, with exit code 0.
 - A song lasts at most six hours, with or without `-o`, since a WAV can't hold much more.
 - A bar has at least two beats. A limb's limit is from 1 to 1,000 milliseconds.
 - A groove in triplets can't be swung, or have beats of 2 or 4 marks.
@@ -34,11 +26,20 @@
 - Each section starts the groove from its first bar, and more energy is also louder, so a fill swells
   into a lift and fades into a drop. Only the click itself is loud at energy 0.
 - Thinning always removes ghost notes, but never the last of a drum's other strokes in a bar: if none
-  is on a beat or accented, it keeps the eighths, or failing that all of them.
+  is on a beat or accented, it keeps the eighths, or failing that all of them. A stroke that it keeps
+  has the mark that was written.
+- At energy 4 and 5, in a bar of the groove that has both hat and ride, only the one with more written
+  strokes is filled out to eighths. Ghost notes count, and on a tie it's the ride. Each bar decides
+  for itself, before any fill or crash. No eighth is added where the other cymbal has a written mark.
 - At energy 5, hats that are busier than eighths stay on the hat, and so do those of a bar that has
   a ride already. So does a whole section, if the reach to the ride would cost it a main beat.
+- A hat that moves to the ride keeps its mark, except that an open hat becomes an accent.
+- Energy 5 has a crash every four bars, in a section's bars 5, 9, 13 and so on, however long it is.
+- A fill replaces the groove for its beats, so rule 3 doesn't cover those strokes. If no hand has time
+  for the fill, the hands rest there, since a short stop also says that a change is coming.
 - A fill takes 3 beats if the energy rises by two or more, 1 if it falls, and otherwise 2. It never
-  takes a bar's first beat, and a count-in has none.
+  takes a bar's first beat.
+- Any single bar of energy 0 is a count-in and has no fill, in mid-song too.
 - Fills are slower when the hands haven't time, and in threes for triplets or eighths swung 60 or more.
 - The same change of energy into a section of the same name has the same fill, so it works as a cue.
 - Every section but the first opens with a crash and a kick, unless its energy is 0. The crash takes

@@ -148,3 +148,46 @@ test "so it does with every drum and mark, and with bars that are drawn once for
   expect Drum.all.all(drum => strokes.any(stroke => stroke.drum == drum and stroke.mark != '!'))
   expect "xXgo!".bytes.all(mark => strokes.any(stroke => stroke.mark == mark))
 }
+
+// Expects all that's printed for a straight song in four. `sections` is what follows the legend.
+fn expect_chart(tempo: Int, text: Str, sections: Str) {
+  expected = """
+    {tempo} bpm, 4 beats to the bar, straight
+    x stroke, X accent, g ghost note, o open hat, ! dropped since no limb is free
+    R right, L left: feet on the kick and the pedal, and hands on the rest
+
+    {sections}
+
+    """
+  with_song("tempo {tempo}\n{text}\n", () => {
+    expect run_command("song") == CommandResult { stdout: expected }
+  })
+}
+
+test "one stroke of ride in a hat groove stays one stroke" with scenarios {
+  text = """
+    ride . . . .x
+    hat xx xx xx x.
+    snare . X . X
+    kick x . x .
+    section Chorus, 3 bars, energy 4
+    """
+  expect_chart(110, text, """
+    Chorus: 3 bars, energy 4
+      Bars 1-2
+               1e&a 2e&a 3e&a 4e&a   1e&a 2e&a 3e&a 4e&a
+        ride   .... .... .... ..x.   .... .... .... ..R.
+        hat    x.x. x.x. x.x. x...   R.R. R.R. R.R. R...
+        snare  .... X..g .... X..g   .... L..L .... L..L
+        kick   x... ..x. x... ....   R... ..R. R... ....
+      Bar 3: ending
+               1e&a 2e&a 3e&a 4e&a   1e&a 2e&a 3e&a 4e&a
+        crash  .... .... .... X...   .... .... .... R...
+        hat    x.x. x.x. .... ....   R.R. R.R. .... ....
+        snare  .... X..g Xx.. ....   .... L..L RL.. ....
+        floor  .... .... ..xx ....   .... .... ..RL ....
+        kick   x... ..x. x... X...   R... ..R. R... R...
+
+    3 bars in 0:06. Dropped: 0 ornaments and 0 main beats.
+    """)
+}

@@ -176,6 +176,15 @@ pub spec fn keeps_main_beats(meter: Meter, written: Bar, bar: Bar, energy: Int, 
   }
 }
 
+// Whether the hat and the ride only share a step where both were written.
+pub spec fn doubles_no_cymbal(written: Bar, bar: Bar) -> Bool {
+  every step in 0..bar.steps.size {
+    if bar.at(step, :hat) is not none and bar.at(step, :ride) is not none {
+      written.at(step, :hat) is not none and written.at(step, :ride) is not none
+    }
+  }
+}
+
 // Returns a bar of the groove at some energy. `position` is the bar's place in its section.
 pub fn shape(
   meter: Meter,
@@ -186,6 +195,7 @@ pub fn shape(
 ) -> Bar {
   proved require meter.fits(written.steps.size)
   claim meter.fits(result.steps.size)
+  claim doubles_no_cymbal(written, result)
   claim if energy > 0 and written.is_as_written() {
     adds_no_main_beat(written, result, may_ride, false)
       and keeps_main_beats(meter, written, result, energy, written.steps.size)

@@ -6,7 +6,7 @@ import ./plans { Plan, read_chart }
 import ./song
 import ./sticking
 import ./timing { Tempo }
-import ./written { Beat, arrivals, can_all_be_played, main_beats }
+import ./written { Beat, added_eighths, arrivals, can_all_be_played, main_beats }
 
 // Returns the marks that are played on one drum in a bar, with "!" for a note that's dropped.
 fn Part.row(self, bar: Size, drum: Drum) -> Text {
@@ -131,6 +131,18 @@ test "ghost notes on the first beat don't stand in for a section's crash and kic
     """))
   expect part.row(1, :crash) == "X... .... .... ...."
   expect part.row(1, :kick).starts_with("X")
+}
+
+test "eighths are added on a bar's busier cymbal, wherever neither has a mark" (plan: Plan) {
+  var added = List<(Int, Int, Drum)>()
+  for note in rehearse(song.read(plan.text())).played.notes {
+    own = note.hit.as_written(note.drum)
+    if note.hit.role == :ornament and own.drum is :hat | :ride and own.touch != :ghost {
+      added.push((note.bar, note.step, own.drum))
+    }
+  }
+
+  expect added == added_eighths(plan)
 }
 
 // Returns the song's main beats that its chart doesn't play. Each has to be shown, played or not.

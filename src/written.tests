@@ -80,6 +80,34 @@ pub fn main_beats(plan: Plan) -> List<Beat> {
   beats
 }
 
+// Returns the bar, step and cymbal of each eighth that energy 4 and 5 add and fills leave, in
+// order.
+pub fn added_eighths(plan: Plan) -> List<(Int, Int, Drum)> {
+  var eighths = List<(Int, Int, Drum)>(), bar = 0
+  groove = plan.groove()
+  size = plan.marks_per_bar()
+  for section, (bars, energy) in plan.sections {
+    for position in 0..bars {
+      fill = if position == bars - 1 { beats_of_fill(plan, section) } else { 0 }
+      hat = groove[:hat][position % plan.groove_bars * size..][..size]
+      ride = groove[:ride][position % plan.groove_bars * size..][..size]
+      hats = hat.count(mark => mark != '.')
+      rides = ride.count(mark => mark != '.')
+      for step in 0..size - fill * plan.marks_per_beat() {
+        is_eighth = step % plan.marks_per_beat() is 0 | 2
+        is_free = hat[step] == '.' and ride[step] == '.'
+        if energy >= 4 and hats + rides > 0 and is_eighth and is_free {
+          eighths.push((bar, step, if rides >= hats { :ride } else { :hat }))
+        }
+      }
+
+      bar += 1
+    }
+  }
+
+  eighths
+}
+
 // Returns the bar and step of each crash and kick that open a section or end the song.
 pub fn arrivals(plan: Plan) -> List<(Int, Int)> {
   var places = List<(Int, Int)>(), bar = 0

@@ -57,6 +57,14 @@ pub spec fn only_moves(before: Bar, after: Bar, step: Int, from: Drum, to: Drum)
       })
 }
 
+// Whether the hat and the ride only have hits where they had them before.
+pub spec fn adds_no_cymbal(before: Bar, after: Bar) -> Bool {
+  every step in 0..after.steps.size {
+    (after.at(step, :hat) is none or before.at(step, :hat) is not none)
+      and (after.at(step, :ride) is none or before.at(step, :ride) is not none)
+  }
+}
+
 // Whether the hits are as a song file gives them, with every stroke but a ghost note a main beat.
 pub fn Bar.is_as_written(self) -> Bool {
   claim result == every step in 0..@steps.size {
@@ -79,6 +87,7 @@ pub fn Bar.has(self, step: Int, drum: Drum) -> Bool { @get(step, drum) is not no
 pub fn Bar.set(edit self, step: Int, drum: Drum, hit: Hit?) { @steps[step][Int(drum)] = hit }
 
 pub fn Bar.plays(self, drum: Drum) -> Bool { @steps.any(hits => hits[Int(drum)] is not none) }
+pub fn Bar.count(self, drum: Drum) -> Int { @steps.count(hits => hits[Int(drum)] is not none) }
 
 // Adds an ornament, unless the drum already has a hit there.
 pub fn Bar.ornament(edit self, step: Int, drum: Drum, touch: Touch) {
@@ -92,7 +101,7 @@ pub fn Bar.mark_arrival(edit self, step: Int, drum: Drum) {
 }
 
 pub fn Bar.set_volume(edit self, volume: Volume) {
-  claim same_main_beats(old self, self)
+  claim same_main_beats(old self, self) and adds_no_cymbal(old self, self)
 
   for edit hits in @steps {
     for edit slot in hits {

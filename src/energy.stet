@@ -1,5 +1,5 @@
 // Thins or thickens a bar of the groove to suit its section's energy.
-import ./bar { Bar, only_loses_from, only_moves, same_main_beats }
+import ./bar { Bar, adds_no_cymbal, only_loses_from, only_moves, same_main_beats }
 import ./kit { Drum }
 import ./note { Hit, Touch, Volume }
 import ./song { Energy }
@@ -28,6 +28,8 @@ const off_beat = 2
 const click_volume = 90
 
 fn click(meter: Meter) -> Bar {
+  claim every step in 0..result.steps.size { result.at(step, :ride) is none }
+
   var bar = Bar.silent(meter.steps_per_bar())
   for beat in 0..meter.beats {
     touch = if beat == 0 { Touch.accent } else { Touch.normal }
@@ -55,7 +57,7 @@ spec fn keeps_the_strong(meter: Meter, before: Bar, after: Bar) -> Bool {
 // Removes the ghost notes, and the strokes that are neither accented nor on the given steps of a
 // beat. A drum that this would silence keeps its strokes, as off-beat hi-hats have to.
 fn thin(meter: Meter, edit bar: Bar, kept_steps: [Int]) {
-  claim only_loses_from(old bar, bar, 0)
+  claim only_loses_from(old bar, bar, 0) and adds_no_cymbal(old bar, bar)
   claim if kept_steps.has(0) { keeps_the_strong(meter, old bar, bar) }
 
   for drum in Drum.all {
@@ -84,19 +86,27 @@ fn thin(meter: Meter, edit bar: Bar, kept_steps: [Int]) {
   }
 }
 
-// Fills the cymbal out to eighths, and adds ghost notes, a kick, and an open hat every other bar.
+// Returns the cymbal that keeps time: the one with more strokes, or the ride on a tie.
+fn leading_cymbal(bar: Bar) -> Drum? {
+  if bar.count(:hat) > bar.count(:ride) { :hat } else if bar.plays(:ride) { :ride } else { none }
+}
+
+// Fills one cymbal out to eighths, and adds ghost notes, a kick, and an open hat every other bar.
 fn thicken(meter: Meter, edit bar: Bar, position: Size) {
-  claim same_main_beats(old bar, bar)
+  claim same_main_beats(old bar, bar) and doubles_no_cymbal(old bar, bar)
 
   per_beat = meter.steps_per_beat()
-  cymbal = [Drum.ride, Drum.hat].first_where(drum => bar.plays(drum))
+  cymbal = leading_cymbal(bar)
   for beat in 0..meter.beats {
-    invariant same_main_beats(old bar, bar)
+    invariant same_main_beats(old bar, bar) and doubles_no_cymbal(old bar, bar)
 
     start = beat * per_beat
     if cymbal is some(drum) {
-      bar.ornament(start, drum, :normal)
-      bar.ornament(start + off_beat, drum, :normal)
+      for step in [start, start + off_beat] {
+        if not bar.has(step, :hat) and not bar.has(step, :ride) {
+          bar.ornament(step, drum, :normal)
+        }
+      }
     }
 
     if bar.has(start, :snare) {
@@ -115,7 +125,7 @@ fn thicken(meter: Meter, edit bar: Bar, position: Size) {
 // Moves the hat to the ride, and gives the freed hi-hat to the left foot. Hats that are busier than
 // eighths stay, since they may take both hands and the ride is too far from the snare for that.
 fn move_to_ride(meter: Meter, edit bar: Bar) {
-  claim bar.steps.size == old bar.steps.size
+  claim bar.steps.size == old bar.steps.size and doubles_no_cymbal(old bar, bar)
   claim every step in 0..bar.steps.size { only_moves(old bar, bar, step, :hat, :ride) }
 
   per_beat = meter.steps_per_beat()
@@ -137,7 +147,7 @@ fn move_to_ride(meter: Meter, edit bar: Bar) {
 
 // Puts a kick on every beat, and a crash on every fourth bar after the first.
 fn drive(meter: Meter, edit bar: Bar, position: Size) {
-  claim same_main_beats(old bar, bar)
+  claim same_main_beats(old bar, bar) and adds_no_cymbal(old bar, bar)
 
   for beat in 0..meter.beats { bar.ornament(beat * meter.steps_per_beat(), :kick, :normal) }
 

@@ -43,6 +43,12 @@ test "sixteenths stay on the hat" {
   expect shaped("hat xxxx xxxx", 5) == ["hat xxxx xxxx", "kick x.x. x..."]
 }
 
+test "a ghost note counts for its cymbal, and keeps the other off its step" {
+  rows = shaped("ride x . .\nhat . g g", each(4, 5))
+  expect rows[..2] == ["ride x... .... ....", "hat ..x. g.x. g.x."]
+  expect shaped("ride ..g ...\nhat x x", 4)[..2] == ["ride ..g ...", "hat x.. x.x"]
+}
+
 type Step = Int where 0 <= it <= 11
 type Level = Int where 1 <= it <= 4
 

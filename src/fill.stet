@@ -1,7 +1,7 @@
 // Composes the flourishes that signal a change of section. A fill is written over the last beats
 // of a bar, and never adds to it.
 import random
-import ./bar { Bar, only_loses_from, only_moves, same_main_beats }
+import ./bar { Bar, adds_no_cymbal, only_loses_from, only_moves, same_main_beats }
 import ./energy
 import ./kit { Drum, Limb, can_reach }
 import ./note { Hit, Touch }
@@ -42,9 +42,15 @@ fn rhythms(song: Song) -> List<List<Size>> {
   if has_time(song, [0, 2], :ride, :snare) { [[0, 2]] } else { [[0]] }
 }
 
+spec fn has_no_cymbal(drums: [Drum]) -> Bool {
+  every drum in drums { drum is not :hat | :ride | :crash }
+}
+
 // Returns the drums that a fill runs down. A fast one stops short of the floor tom, since there
 // would be no time to get back for the crash.
 fn way_down(song: Song) -> List<Drum> {
+  claim has_no_cymbal(result)
+
   var drums: List<Drum> = [:snare, :tom1, :tom2]
   if has_time(song, rhythms(song)[0], :floor, :crash) { drums.push(:floor) }
   drums
@@ -77,6 +83,7 @@ data Stroke { step: Int, drums: List<Drum> }
 // Returns the strokes of a fill that takes the beats from `first` up to `end`.
 fn invent(song: Song, edit rng: random.Rng, shape: Shape, first: Int, end: Int) -> List<Stroke> {
   claim every stroke in result { stroke.step >= first * song.meter.steps_per_beat() }
+  claim every stroke in result { has_no_cymbal(stroke.drums) }
 
   choices = rhythms(song)
   drums = way_down(song)
@@ -124,9 +131,11 @@ fn invent(song: Song, edit rng: random.Rng, shape: Shape, first: Int, end: Int) 
 // Takes the hands off the groove from one step on. The feet only keep the beat.
 fn make_room(edit bar: Bar, from: Int, steps_per_beat: Int) {
   claim only_loses_from(old bar, bar, from)
+  claim adds_no_cymbal(old bar, bar)
 
   for step in from..bar.steps.size {
     invariant only_loses_from(old bar, bar, from)
+    invariant adds_no_cymbal(old bar, bar)
 
     for drum in Drum.all {
       if can_reach(:right_hand, drum) or step % steps_per_beat != 0 { bar.set(step, drum, none) }
@@ -138,6 +147,7 @@ fn make_room(edit bar: Bar, from: Int, steps_per_beat: Int) {
 // next. The same seed and name give the same fill, so the player can learn it as a cue.
 fn write(song: Song, edit bar: Bar, first: Int, end: Int, from: Energy, to: Energy, name: Str) {
   claim only_loses_from(old bar, bar, first * song.meter.steps_per_beat())
+  claim adds_no_cymbal(old bar, bar)
 
   var hash = 0
   for byte in name.bytes { hash = hash *% 31 +% Int(byte) }
@@ -177,6 +187,7 @@ pub spec fn earliest_step(meter: Meter) -> Int { max(meter.beats - 3, 1) * meter
 // Writes the fill that leads out of a section's last bar. It spares the bar's first beat.
 pub fn lead_into(song: Song, edit bar: Bar, from: Energy, next: Section) {
   claim only_loses_from(old bar, bar, earliest_step(song.meter))
+  claim adds_no_cymbal(old bar, bar)
 
   beats = song.meter.beats
   first = max(beats - length_in_beats(from, next.energy), 1)
@@ -200,7 +211,7 @@ fn has_at_most_a_ghost(bar: Bar, step: Int, drum: Drum) -> Bool {
 // Marks an arrival with a crash and a kick, unless the bar has its own. If the crash may stand in
 // for the hat or the ride, it takes over that stroke's role. Otherwise it's an ornament beside it.
 pub fn land(edit bar: Bar, step: Int, level: Energy, may_stand_in: Bool = true) {
-  claim bar.steps.size == old bar.steps.size
+  claim bar.steps.size == old bar.steps.size and adds_no_cymbal(old bar, bar)
   claim if not may_stand_in { same_main_beats(old bar, bar) }
   claim only_moves(old bar, bar, step, :hat, :crash)
     or only_moves(old bar, bar, step, :ride, :crash)
@@ -230,6 +241,7 @@ pub fn land(edit bar: Bar, step: Int, level: Energy, may_stand_in: Bool = true) 
 // Ends the song within its last bar: a beat of fill if there's room, and a crash on the last beat.
 pub fn finish(song: Song, edit bar: Bar, level: Energy) {
   claim only_loses_from(old bar, bar, earliest_step(song.meter))
+  claim adds_no_cymbal(old bar, bar)
 
   last = song.meter.beats - 1
   per_beat = song.meter.steps_per_beat()

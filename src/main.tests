@@ -191,3 +191,101 @@ test "one stroke of ride in a hat groove stays one stroke" with scenarios {
     3 bars in 0:06. Dropped: 0 ornaments and 0 main beats.
     """)
 }
+
+test "the hat is filled out around the ride, and still opens every other bar" with scenarios {
+  text = """
+    ride X . . .
+    hat . x x x
+    snare . X . X
+    kick x . x .
+    section Chorus, 3 bars, energy 5
+    """
+  expect_chart(100, text, """
+    Chorus: 3 bars, energy 5
+      Bar 1
+               1e&a 2e&a 3e&a 4e&a   1e&a 2e&a 3e&a 4e&a
+        ride   X... .... .... ....   R... .... .... ....
+        hat    ..x. x.x. x.x. x.x.   ..R. R.R. R.R. R.R.
+        snare  .... X..g .... X..g   .... L..L .... L..L
+        kick   x... x.x. x... x...   R... R.R. R... R...
+      Bar 2
+               1e&a 2e&a 3e&a 4e&a   1e&a 2e&a 3e&a 4e&a
+        ride   X... .... .... ....   R... .... .... ....
+        hat    ..x. x.x. x.x. x.o.   ..R. R.R. R.R. R.R.
+        snare  .... X..g .... X..g   .... L..L .... L..L
+        kick   x... x.x. x... x...   R... R.R. R... R...
+      Bar 3: ending
+               1e&a 2e&a 3e&a 4e&a   1e&a 2e&a 3e&a 4e&a
+        crash  .... .... .... X...   .... .... .... L...
+        ride   X... .... .... ....   R... .... .... ....
+        hat    ..x. x.x. .... ....   ..R. R.R. .... ....
+        snare  .... X..g Xx.. ....   .... L..L RL.. ....
+        floor  .... .... ..xx ....   .... .... ..RR ....
+        kick   x... x.x. x... x...   R... R.R. R... R...
+
+    3 bars in 0:07. Dropped: 0 ornaments and 0 main beats.
+    """)
+}
+
+test "on a tie the ride is filled out, around the hat" with scenarios {
+  text = """
+    ride . . x x
+    hat x x . .
+    snare . X . X
+    kick x . x .
+    section Chorus, 2 bars, energy 4
+    """
+  expect_chart(100, text, """
+    Chorus: 2 bars, energy 4
+      Bar 1
+               1e&a 2e&a 3e&a 4e&a   1e&a 2e&a 3e&a 4e&a
+        ride   ..x. ..x. x.x. x.x.   ..R. ..R. R.R. R.R.
+        hat    x... x... .... ....   R... R... .... ....
+        snare  .... X..g .... X..g   .... L..L .... L..L
+        kick   x... ..x. x... ....   R... ..R. R... ....
+      Bar 2: ending
+               1e&a 2e&a 3e&a 4e&a   1e&a 2e&a 3e&a 4e&a
+        crash  .... .... .... X...   .... .... .... L...
+        ride   ..x. ..x. .... ....   ..R. ..R. .... ....
+        hat    x... x... .... ....   R... R... .... ....
+        snare  .... X..g Xx.. ....   .... L..L RL.. ....
+        floor  .... .... ..xx ....   .... .... ..RR ....
+        kick   x... ..x. x... X...   R... ..R. R... R...
+
+    2 bars in 0:04. Dropped: 0 ornaments and 0 main beats.
+    """)
+}
+
+test "each bar of the groove chooses its own cymbal" with scenarios {
+  text = """
+    ride . . . x | x x x .
+    hat x x x . | . . . x
+    snare . X . X
+    kick x . x .
+    section Chorus, 3 bars, energy 4
+    """
+  expect_chart(100, text, """
+    Chorus: 3 bars, energy 4
+      Bar 1
+               1e&a 2e&a 3e&a 4e&a   1e&a 2e&a 3e&a 4e&a
+        ride   .... .... .... x...   .... .... .... R...
+        hat    x.x. x.x. x.x. ..x.   R.R. R.R. R.R. ..R.
+        snare  .... X..g .... X..g   .... L..L .... L..L
+        kick   x... ..x. x... ....   R... ..R. R... ....
+      Bar 2
+               1e&a 2e&a 3e&a 4e&a   1e&a 2e&a 3e&a 4e&a
+        ride   x.x. x.x. x.x. ..x.   R.R. R.R. R.R. ..R.
+        hat    .... .... .... x...   .... .... .... R...
+        snare  .... X..g .... X..g   .... L..L .... L..L
+        kick   x... ..x. x... ....   R... ..R. R... ....
+      Bar 3: ending
+               1e&a 2e&a 3e&a 4e&a   1e&a 2e&a 3e&a 4e&a
+        crash  .... .... .... X...   .... .... .... L...
+        hat    x.x. x.x. .... ....   R.R. R.R. .... ....
+        snare  .... X..g Xx.. ....   .... L..L RL.. ....
+        floor  .... .... ..xx ....   .... .... ..RR ....
+        kick   x... ..x. x... X...   R... ..R. R... R...
+
+    3 bars in 0:07. Dropped: 0 ornaments and 0 main beats.
+    """)
+}

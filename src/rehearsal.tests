@@ -107,17 +107,18 @@ test "the chorus opens with its crash, though that costs the last note of the fi
   expect part.row(2, :crash) == "X... .... .... ...."
 }
 
-test "the crash takes the place of a written hat, and not of a ride that was only added" {
+test "the crash takes the place of a written hat, and not of a ride that's an ornament" {
+  (energy, hat) = each((3, ".... x... .... x..."), (4, "..x. x.x. ..x. x.x."))
   part = rehearse(song.read("""
     tempo 100
-    ride . . x .
+    ride {each(".", "g")} . x .
     hat x x . x
     snare X . . .
     section Count-in, 1 bar, energy 0
-    section Chorus, 2 bars, energy {each(3, 4)}
+    section Chorus, 2 bars, energy {energy}
     """))
   expect part.row(1, :crash) == "X... .... .... ...."
-  expect part.row(1, :hat) == ".... x... .... x..."
+  expect part.row(1, :hat) == hat
 }
 
 test "ghost notes on the first beat don't stand in for a section's crash and kick" {

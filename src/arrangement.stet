@@ -34,7 +34,7 @@ fn cue_after(song: Song, at: Size) -> Cue {
 }
 
 // Whether a section's main beats are just the written strokes that its energy and its fill leave,
-// and no cymbal is added on top of the other.
+// with their marks, and no cymbal is added on top of the other.
 pub spec fn follows_the_groove(song: Song, level: Int, bars: [Bar], freedom: Freedom) -> Bool {
   song.groove.size > 0 and every position in 0..bars.size {
     written = song.groove[position % song.groove.size]
@@ -51,6 +51,7 @@ pub spec fn follows_the_groove(song: Song, level: Int, bars: [Bar], freedom: Fre
       freedom.crash_may_stand_in and position == 0,
     )
       and energy.keeps_main_beats(song.meter, written, bars[position], level, end)
+      and energy.keeps_marks(song.meter, written, bars[position], level, position)
       and energy.doubles_no_cymbal(written, bars[position])
   }
 }

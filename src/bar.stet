@@ -21,6 +21,12 @@ pub spec fn Bar.main_beat(self, step: Int, drum: Drum) -> Drum? {
   if hit.role == :main { hit.original?.drum else drum } else { none }
 }
 
+// A main beat's touch. It's none for an ornament or a rest.
+pub spec fn Bar.main_touch(self, step: Int, drum: Drum) -> Touch? {
+  hit = @at(step, drum) else return none
+  if hit.role == :main { hit.touch } else { none }
+}
+
 // Whether a main beat is played on its own drum or on a cymbal that stands in for it.
 pub spec fn Bar.has_main_beat(self, step: Int, drum: Drum) -> Bool {
   @main_beat(step, drum) == drum
@@ -28,32 +34,44 @@ pub spec fn Bar.has_main_beat(self, step: Int, drum: Drum) -> Bool {
     or @main_beat(step, :crash) == drum
 }
 
+spec fn same_main_beat(before: Bar, after: Bar, step: Int, drum: Drum) -> Bool {
+  after.main_beat(step, drum) == before.main_beat(step, drum)
+    and after.main_touch(step, drum) == before.main_touch(step, drum)
+}
+
 pub spec fn same_main_beats(before: Bar, after: Bar) -> Bool {
   after.steps.size == before.steps.size and every step in 0..before.steps.size {
-    every drum: Drum { after.main_beat(step, drum) == before.main_beat(step, drum) }
+    every drum: Drum { same_main_beat(before, after, step, drum) }
   }
 }
 
-// Whether no main beat was added or moved, and those before a step are all still there.
+// Whether no main beat was added, moved or changed, and those before a step are all still there.
 pub spec fn only_loses_from(before: Bar, after: Bar, from: Int) -> Bool {
   after.steps.size == before.steps.size and every step in 0..before.steps.size {
     every drum: Drum {
-      after.main_beat(step, drum) == before.main_beat(step, drum)
+      same_main_beat(before, after, step, drum)
         or (step >= from and after.main_beat(step, drum) is none)
     }
   }
 }
 
-// Whether a step's main beats are the same, except that one may have moved to a drum that had none.
-pub spec fn only_moves(before: Bar, after: Bar, step: Int, from: Drum, to: Drum) -> Bool {
-  every drum: Drum { after.main_beat(step, drum) == before.main_beat(step, drum) }
+// Whether a step's main beats are the same, except that one may have moved to a drum that had none,
+// where it has the given touch.
+pub spec fn only_moves(
+  before: Bar,
+  after: Bar,
+  step: Int,
+  from: Drum,
+  to: Drum,
+  touch: Touch?,
+) -> Bool {
+  every drum: Drum { same_main_beat(before, after, step, drum) }
     or (before.main_beat(step, to) is none
       and after.main_beat(step, to) == before.main_beat(step, from)
+      and after.main_touch(step, to) == touch
       and after.main_beat(step, from) is none
       and every drum: Drum {
-        if drum != from and drum != to {
-          after.main_beat(step, drum) == before.main_beat(step, drum)
-        }
+        if drum != from and drum != to { same_main_beat(before, after, step, drum) }
       })
 }
 

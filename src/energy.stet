@@ -91,14 +91,30 @@ fn leading_cymbal(bar: Bar) -> Drum? {
   if bar.count(:hat) > bar.count(:ride) { :hat } else if bar.plays(:ride) { :ride } else { none }
 }
 
+// Whether energy 4 and 5 open a hat here: on every other bar's last "and", if there's no pedal.
+spec fn opens_hat(meter: Meter, written: Bar, position: Int, step: Int) -> Bool {
+  position % 2 == 1
+    and step == (meter.beats - 1) * meter.steps_per_beat() + 2
+    and written.at(step, :pedal) is none
+}
+
 // Fills one cymbal out to eighths, and adds ghost notes, a kick, and an open hat every other bar.
 fn thicken(meter: Meter, edit bar: Bar, position: Size) {
-  claim same_main_beats(old bar, bar) and doubles_no_cymbal(old bar, bar)
+  claim bar.steps.size == old bar.steps.size and doubles_no_cymbal(old bar, bar)
+  claim every step in 0..bar.steps.size {
+    every drum: Drum {
+      touch = (old bar).main_touch(step, drum)
+      is_opened = touch is not none and drum == :hat and opens_hat(meter, old bar, position, step)
+      bar.main_beat(step, drum) == (old bar).main_beat(step, drum)
+        and bar.main_touch(step, drum) == if is_opened { :open } else { touch }
+    }
+  }
 
   per_beat = meter.steps_per_beat()
   cymbal = leading_cymbal(bar)
   for beat in 0..meter.beats {
     invariant same_main_beats(old bar, bar) and doubles_no_cymbal(old bar, bar)
+    invariant every step in 0..bar.steps.size { bar.at(step, :pedal) == (old bar).at(step, :pedal) }
 
     start = beat * per_beat
     if cymbal is some(drum) {
@@ -122,11 +138,18 @@ fn thicken(meter: Meter, edit bar: Bar, position: Size) {
   }
 }
 
+// Whether a step's main beats are the same, except that its hat may have moved to the ride. There
+// it keeps its touch, or is an accent if it was open.
+spec fn only_rides(before: Bar, after: Bar, step: Int) -> Bool {
+  touch = before.main_touch(step, :hat)
+  only_moves(before, after, step, :hat, :ride, if touch == :open { :accent } else { touch })
+}
+
 // Moves the hat to the ride, and gives the freed hi-hat to the left foot. Hats that are busier than
 // eighths stay, since they may take both hands and the ride is too far from the snare for that.
 fn move_to_ride(meter: Meter, edit bar: Bar) {
   claim bar.steps.size == old bar.steps.size and doubles_no_cymbal(old bar, bar)
-  claim every step in 0..bar.steps.size { only_moves(old bar, bar, step, :hat, :ride) }
+  claim every step in 0..bar.steps.size { only_rides(old bar, bar, step) }
 
   per_beat = meter.steps_per_beat()
   if bar.plays(:ride) or not bar.plays(:hat) { return }
@@ -135,7 +158,7 @@ fn move_to_ride(meter: Meter, edit bar: Bar) {
   }
 
   for step in 0..bar.steps.size {
-    invariant every done in 0..step { only_moves(old bar, bar, done, :hat, :ride) }
+    invariant every done in 0..step { only_rides(old bar, bar, done) }
 
     hit = bar.get(step, :hat) else continue
     bar.set(step, :hat, none)
@@ -186,6 +209,22 @@ pub spec fn keeps_main_beats(meter: Meter, written: Bar, bar: Bar, energy: Int, 
   }
 }
 
+// Whether each main beat has its written mark, apart from the hat that energy 4 and 5 open, and the
+// accent that an open hat gets on the ride, or a cymbal as the section's opening crash.
+pub spec fn keeps_marks(meter: Meter, written: Bar, bar: Bar, energy: Int, position: Int) -> Bool {
+  every step in 0..bar.steps.size {
+    every drum: Drum {
+      if bar.main_beat(step, drum) is some(own) {
+        is_opened = own == :hat and energy >= 4 and opens_hat(meter, written, position, step)
+        touch: Touch? = if is_opened { :open } else { written.at(step, own)?.touch }
+        is_accented = (own == :hat and drum == :ride and touch == :open)
+          or (own is :hat | :ride and drum == :crash and position == 0 and step == 0)
+        bar.main_touch(step, drum) == if is_accented { :accent } else { touch }
+      }
+    }
+  }
+}
+
 // Whether the hat and the ride only share a step where both were written.
 pub spec fn doubles_no_cymbal(written: Bar, bar: Bar) -> Bool {
   every step in 0..bar.steps.size {
@@ -209,6 +248,7 @@ pub fn shape(
   claim if energy > 0 and written.is_as_written() {
     adds_no_main_beat(written, result, may_ride, false)
       and keeps_main_beats(meter, written, result, energy, written.steps.size)
+      and keeps_marks(meter, written, result, energy, position)
   }
 
   var bar = if energy == 0 { click(meter) } else { written }

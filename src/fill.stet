@@ -213,8 +213,8 @@ fn has_at_most_a_ghost(bar: Bar, step: Int, drum: Drum) -> Bool {
 pub fn land(edit bar: Bar, step: Int, level: Energy, may_stand_in: Bool = true) {
   claim bar.steps.size == old bar.steps.size and adds_no_cymbal(old bar, bar)
   claim if not may_stand_in { same_main_beats(old bar, bar) }
-  claim only_moves(old bar, bar, step, :hat, :crash)
-    or only_moves(old bar, bar, step, :ride, :crash)
+  claim only_moves(old bar, bar, step, :hat, :crash, :accent)
+    or only_moves(old bar, bar, step, :ride, :crash, :accent)
   claim every other in 0..bar.steps.size {
     if other != step { bar.steps[other] == (old bar).steps[other] }
   }

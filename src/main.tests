@@ -289,3 +289,57 @@ test "each bar of the groove chooses its own cymbal" with scenarios {
     3 bars in 0:07. Dropped: 0 ornaments and 0 main beats.
     """)
 }
+
+test "a hat keeps its mark on the ride, where an open one is an accent" with scenarios {
+  text = """
+    hat Xx Xx Xx Xo
+    snare . X . X
+    kick x . x .
+    section Chorus, 2 bars, energy 5
+    """
+  expect_chart(100, text, """
+    Chorus: 2 bars, energy 5
+      Bar 1
+               1e&a 2e&a 3e&a 4e&a   1e&a 2e&a 3e&a 4e&a
+        ride   X.x. X.x. X.x. X.X.   R.R. R.R. R.R. R.R.
+        snare  .... X..g .... X..g   .... L..L .... L..L
+        kick   x... x.x. x... x...   R... R.R. R... R...
+        pedal  .... x... .... x...   .... L... .... L...
+      Bar 2: ending
+               1e&a 2e&a 3e&a 4e&a   1e&a 2e&a 3e&a 4e&a
+        crash  .... .... .... X...   .... .... .... L...
+        ride   X.x. X.x. .... ....   R.R. R.R. .... ....
+        snare  .... X..g Xx.. ....   .... L..L RL.. ....
+        floor  .... .... ..xx ....   .... .... ..RR ....
+        kick   x... x.x. x... x...   R... R.R. R... R...
+        pedal  .... x... .... x...   .... L... .... L...
+
+    2 bars in 0:04. Dropped: 0 ornaments and 0 main beats.
+    """)
+}
+
+test "thinning leaves an open hat open" with scenarios {
+  text = """
+    hat xx xx xx xo
+    snare . X . X
+    kick x . x .
+    section Verse, 2 bars, energy 2
+    """
+  expect_chart(100, text, """
+    Verse: 2 bars, energy 2
+      Bar 1
+               1e&a 2e&a 3e&a 4e&a   1e&a 2e&a 3e&a 4e&a
+        hat    x.x. x.x. x.x. x.o.   R.R. R.R. R.R. R.R.
+        snare  .... X... .... X...   .... L... .... L...
+        kick   x... .... x... ....   R... .... R... ....
+      Bar 2: ending
+               1e&a 2e&a 3e&a 4e&a   1e&a 2e&a 3e&a 4e&a
+        crash  .... .... .... X...   .... .... .... L...
+        hat    x.x. x.x. .... ....   R.R. R.R. .... ....
+        snare  .... X... Xx.. ....   .... L... RL.. ....
+        floor  .... .... ..xx ....   .... .... ..RR ....
+        kick   x... .... x... X...   R... .... R... R...
+
+    2 bars in 0:04. Dropped: 0 ornaments and 0 main beats.
+    """)
+}

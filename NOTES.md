@@ -31,6 +31,8 @@
 - At energy 4 and 5, in a bar of the groove that has both hat and ride, only the one with more written
   strokes is filled out to eighths. Ghost notes count, and on a tie it's the ride. Each bar decides
   for itself, before any fill or crash. No eighth is added where the other cymbal has a written mark.
+- At energy 4 and 5, a hat on the last "and" of a section's even bars is opened, unless the pedal is
+  on that step.
 - At energy 5, hats that are busier than eighths stay on the hat, and so do those of a bar that has
   a ride already. So does a whole section, if the reach to the ride would cost it a main beat.
 - A hat that moves to the ride keeps its mark, except that an open hat becomes an accent.

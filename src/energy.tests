@@ -49,6 +49,18 @@ test "a ghost note counts for its cymbal, and keeps the other off its step" {
   expect shaped("ride ..g ...\nhat x x", 4)[..2] == ["ride ..g ...", "hat x.. x.x"]
 }
 
+// The claims leave out ghost notes, since they aren't main beats.
+test "any hat keeps its mark on the ride, but an open one is an accent" (
+  touches: [Touch; 6],
+  position: u16,
+) {
+  var marks = touches.map(touch => touch.mark)
+  hat = marks.chunks(2).map(beat => beat.join("")).join(" ")
+  if position % 2 == 1 { marks[5] = "o" }
+  ride = marks.chunks(2).map(beat => "{beat[0]}.{beat[1]}.").join(" ").replace("o", "X")
+  expect shaped("hat {hat}", 5, position).has("ride {ride}")
+}
+
 type Step = Int where 0 <= it <= 11
 type Level = Int where 1 <= it <= 4
 

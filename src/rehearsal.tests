@@ -146,7 +146,8 @@ test "eighths are added on a bar's busier cymbal, wherever neither has a mark" (
   expect added == added_eighths(plan)
 }
 
-// Returns the song's main beats that its chart doesn't play. Each has to be shown, played or not.
+// Returns the song's main beats that its chart doesn't play. Each has to be shown, either as
+// dropped or with its own mark.
 fn missing_from_chart(plan: Plan) -> List<Beat> {
   tune = song.read(plan.text())
   Part { passages, played } = rehearse(tune)
@@ -160,9 +161,10 @@ fn missing_from_chart(plan: Plan) -> List<Beat> {
     var drums: List<Drum> = [beat.drum]
     if beat.may_ride { drums.push(:ride) }
     if beat.may_crash { drums.push(:crash) }
-    marks = drums.filter_map(drum => shown.get((beat.bar, beat.step, drum)))
-    expect not marks.is_empty()
-    if marks[0] == '!' { missing.push(beat) }
+    drums.retain(drum => shown.has((beat.bar, beat.step, drum)))
+    expect not drums.is_empty()
+    mark = shown[(beat.bar, beat.step, drums[0])]
+    if mark == '!' { missing.push(beat) } else { expect mark == beat.mark_on(drums[0]) }
   }
 
   missing

@@ -3,7 +3,22 @@ import ./kit { Drum }
 import ./plans { Plan }
 
 // A main beat. `may_ride` and `may_crash` say where else the drummer is allowed to put it.
-pub data Beat { bar: Int, step: Int, drum: Drum, mark: u8, may_ride: Bool, may_crash: Bool }
+pub data Beat {
+  bar: Int,
+  step: Int,
+  drum: Drum,
+  mark: u8,
+  may_ride: Bool,
+  may_crash: Bool,
+  // Whether it's the hat that energy 4 and 5 open.
+  is_opened: Bool = false,
+}
+
+// Returns the mark that a main beat has on the drum that plays it.
+pub fn Beat.mark_on(self, drum: Drum) -> u8 {
+  mark: u8 = if @is_opened { 'o' } else { @mark }
+  if drum != @drum and (drum == :crash or mark == 'o') { 'X' } else { mark }
+}
 
 // Returns one bar of one drum without its ghost notes, and as thin as its energy asks.
 fn thinned(plan: Plan, drum: Drum, row: [u8], energy: Int) -> List<u8> {
@@ -45,6 +60,7 @@ pub fn main_beats(plan: Plan) -> List<Beat> {
   var beats = List<Beat>(), bar = 0
   groove = plan.groove()
   size = plan.marks_per_bar()
+  last_and = size - plan.marks_per_beat() + 2
   for section, (bars, energy) in plan.sections {
     for position in 0..bars {
       fill = if position == bars - 1 { beats_of_fill(plan, section) } else { 0 }
@@ -54,6 +70,8 @@ pub fn main_beats(plan: Plan) -> List<Beat> {
 
       has_ride =
         groove[:ride][position % plan.groove_bars * size..][..size].any(mark => mark != '.')
+      pedal = groove[:pedal][position % plan.groove_bars * size + last_and]
+      opens_hat = energy >= 4 and position % 2 == 1 and pedal == '.'
       for step in 0..size {
         is_in_fill = step / plan.marks_per_beat() >= plan.beats() - fill
         has = Drum.all.filter(drum => rows[Int(drum)][step] != '.')
@@ -69,6 +87,7 @@ pub fn main_beats(plan: Plan) -> List<Beat> {
             mark: rows[Int(drum)][step],
             may_ride: drum == :hat and not has_ride and energy == 5,
             may_crash: opens and energy > 0 and (is_lone_hat or drum == :ride),
+            is_opened: opens_hat and drum == :hat and step == last_and,
           })
         }
       }

@@ -33,8 +33,28 @@ fn cue_after(song: Song, at: Size) -> Cue {
   }
 }
 
-// Whether a section's main beats are just the written strokes that its energy and its fill leave,
-// with their marks, and no cymbal is added on top of the other.
+// Whether a bar's main beats are just the written strokes that its energy leaves, with their marks,
+// though a fill may have taken those from the step `end` on. It also has no cymbal added on top of
+// the other, and has energy 5's crash if that's due.
+spec fn follows_its_bar(
+  meter: Meter,
+  written: Bar,
+  bar: Bar,
+  level: Int,
+  position: Int,
+  freedom: Freedom,
+  end: Int,
+) -> Bool {
+  opaque
+  may_crash = freedom.crash_may_stand_in and position == 0
+  energy.adds_no_main_beat(written, bar, freedom.may_ride, may_crash)
+    and energy.keeps_main_beats(meter, written, bar, level, end)
+    and energy.keeps_marks(meter, written, bar, level, position)
+    and energy.doubles_no_cymbal(written, bar)
+    and energy.crashes_when_due(bar, level, position)
+}
+
+// Whether each bar of a section follows its bar of the groove. Only the last may have a fill.
 pub spec fn follows_the_groove(song: Song, level: Int, bars: [Bar], freedom: Freedom) -> Bool {
   song.groove.size > 0 and every position in 0..bars.size {
     written = song.groove[position % song.groove.size]
@@ -44,15 +64,7 @@ pub spec fn follows_the_groove(song: Song, level: Int, bars: [Bar], freedom: Fre
       written.steps.size
     }
 
-    energy.adds_no_main_beat(
-      written,
-      bars[position],
-      freedom.may_ride,
-      freedom.crash_may_stand_in and position == 0,
-    )
-      and energy.keeps_main_beats(song.meter, written, bars[position], level, end)
-      and energy.keeps_marks(song.meter, written, bars[position], level, position)
-      and energy.doubles_no_cymbal(written, bars[position])
+    follows_its_bar(song.meter, written, bars[position], level, position, freedom, end)
   }
 }
 
@@ -73,12 +85,28 @@ fn compose_passage(song: Song, at: Size, freedom: Freedom) -> Passage {
     fill.land(edit bars[0], 0, section.energy, freedom.crash_may_stand_in)
   }
 
+  // Until the fill is written, each bar follows the groove to its end.
+  prove if section.energy > 0 {
+    every position, bar in bars {
+      written = song.groove[position % song.groove.size]
+      follows_its_bar(song.meter, written, bar, section.energy, position, freedom, bar.steps.size)
+    }
+  }
+
   cue = cue_after(song, at)
   edit last = bars[section.bars - 1]
   match cue {
     :groove => {}
     :fill_into(_) => fill.lead_into(song, edit last, section.energy, song.sections[at + 1])
     :ending => fill.finish(song, edit last, section.energy)
+  }
+
+  // After it, the last bar still does until the fill.
+  prove if section.energy > 0 {
+    position = section.bars - 1
+    written = song.groove[position % song.groove.size]
+    end = fill.earliest_step(song.meter)
+    follows_its_bar(song.meter, written, last, section.energy, position, freedom, end)
   }
 
   Passage { bars, cue }

@@ -119,7 +119,12 @@ pub fn Bar.mark_arrival(edit self, step: Int, drum: Drum) {
 }
 
 pub fn Bar.set_volume(edit self, volume: Volume) {
-  claim same_main_beats(old self, self) and adds_no_cymbal(old self, self)
+  claim same_main_beats(old self, self)
+  claim every step in 0..@steps.size {
+    every drum: Drum {
+      (@at(step, drum) is none) == ((old self).at(step, drum) is none)
+    }
+  }
 
   for edit hits in @steps {
     for edit slot in hits {

@@ -234,6 +234,11 @@ pub spec fn doubles_no_cymbal(written: Bar, bar: Bar) -> Bool {
   }
 }
 
+// Whether a bar opens with a crash, if it's at energy 5 and is a section's bar 5, 9, 13 and so on.
+pub spec fn crashes_when_due(bar: Bar, energy: Int, position: Int) -> Bool {
+  if energy == 5 and position >= 4 and position % 4 == 0 { bar.at(0, :crash) is not none }
+}
+
 // Returns a bar of the groove at some energy. `position` is the bar's place in its section.
 pub fn shape(
   meter: Meter,
@@ -245,6 +250,7 @@ pub fn shape(
   proved require meter.fits(written.steps.size)
   claim meter.fits(result.steps.size)
   claim doubles_no_cymbal(written, result)
+  claim crashes_when_due(result, energy, position)
   claim if energy > 0 and written.is_as_written() {
     adds_no_main_beat(written, result, may_ride, false)
       and keeps_main_beats(meter, written, result, energy, written.steps.size)
@@ -255,9 +261,18 @@ pub fn shape(
   if energy <= 2 { thin(meter, edit bar, [0, off_beat]) }
   if energy <= 1 { thin(meter, edit bar, [0]) }
   if energy >= 4 { thicken(meter, edit bar, position) }
+  prove if energy > 0 and written.is_as_written() {
+    adds_no_main_beat(written, bar, false, false)
+      and keeps_marks(meter, written, bar, energy, position)
+  }
+
   if energy >= 5 {
     if may_ride { move_to_ride(meter, edit bar) }
     drive(meter, edit bar, position)
+  }
+
+  prove if energy > 0 and written.is_as_written() {
+    keeps_marks(meter, written, bar, energy, position)
   }
 
   bar.set_volume(if energy == 0 { click_volume } else { volume(energy) })

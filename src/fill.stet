@@ -128,10 +128,15 @@ fn invent(song: Song, edit rng: random.Rng, shape: Shape, first: Int, end: Int) 
   strokes.sorted_by(stroke => stroke.step)
 }
 
+spec fn spares_first_step(before: Bar, after: Bar) -> Bool {
+  every drum: Drum { after.at(0, drum) == before.at(0, drum) }
+}
+
 // Takes the hands off the groove from one step on. The feet only keep the beat.
 fn make_room(edit bar: Bar, from: Int, steps_per_beat: Int) {
   claim only_loses_from(old bar, bar, from)
   claim adds_no_cymbal(old bar, bar)
+  claim if from > 0 { spares_first_step(old bar, bar) }
 
   for step in from..bar.steps.size {
     invariant only_loses_from(old bar, bar, from)
@@ -148,6 +153,7 @@ fn make_room(edit bar: Bar, from: Int, steps_per_beat: Int) {
 fn write(song: Song, edit bar: Bar, first: Int, end: Int, from: Energy, to: Energy, name: Str) {
   claim only_loses_from(old bar, bar, first * song.meter.steps_per_beat())
   claim adds_no_cymbal(old bar, bar)
+  claim if first > 0 { spares_first_step(old bar, bar) }
 
   var hash = 0
   for byte in name.bytes { hash = hash *% 31 +% Int(byte) }
@@ -187,7 +193,7 @@ pub spec fn earliest_step(meter: Meter) -> Int { max(meter.beats - 3, 1) * meter
 // Writes the fill that leads out of a section's last bar. It spares the bar's first beat.
 pub fn lead_into(song: Song, edit bar: Bar, from: Energy, next: Section) {
   claim only_loses_from(old bar, bar, earliest_step(song.meter))
-  claim adds_no_cymbal(old bar, bar)
+  claim adds_no_cymbal(old bar, bar) and spares_first_step(old bar, bar)
 
   beats = song.meter.beats
   first = max(beats - length_in_beats(from, next.energy), 1)
@@ -241,7 +247,7 @@ pub fn land(edit bar: Bar, step: Int, level: Energy, may_stand_in: Bool = true) 
 // Ends the song within its last bar: a beat of fill if there's room, and a crash on the last beat.
 pub fn finish(song: Song, edit bar: Bar, level: Energy) {
   claim only_loses_from(old bar, bar, earliest_step(song.meter))
-  claim adds_no_cymbal(old bar, bar)
+  claim adds_no_cymbal(old bar, bar) and spares_first_step(old bar, bar)
 
   last = song.meter.beats - 1
   per_beat = song.meter.steps_per_beat()

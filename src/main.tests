@@ -343,3 +343,44 @@ test "thinning leaves an open hat open" with scenarios {
     2 bars in 0:04. Dropped: 0 ornaments and 0 main beats.
     """)
 }
+
+test "a chorus of 16 bars has a crash in bars 5, 9 and 13" with scenarios {
+  text = """
+    hat xx xx xx xx
+    snare . X . X
+    kick x . x .
+    section Chorus, 16 bars, energy 5
+    """
+  expect_chart(80, text, """
+    Chorus: 16 bars, energy 5
+      Bars 1, 3, 7, 11, 15
+               1e&a 2e&a 3e&a 4e&a   1e&a 2e&a 3e&a 4e&a
+        ride   x.x. x.x. x.x. x.x.   R.R. R.R. R.R. R.R.
+        snare  .... X..g .... X..g   .... L..L .... L..L
+        kick   x... x.x. x... x...   R... R.R. R... R...
+        pedal  .... x... .... x...   .... L... .... L...
+      Bars 2, 4, 6, 8, 10, 12, 14
+               1e&a 2e&a 3e&a 4e&a   1e&a 2e&a 3e&a 4e&a
+        ride   x.x. x.x. x.x. x.X.   R.R. R.R. R.R. R.R.
+        snare  .... X..g .... X..g   .... L..L .... L..L
+        kick   x... x.x. x... x...   R... R.R. R... R...
+        pedal  .... x... .... x...   .... L... .... L...
+      Bars 5, 9, 13
+               1e&a 2e&a 3e&a 4e&a   1e&a 2e&a 3e&a 4e&a
+        crash  x... .... .... ....   L... .... .... ....
+        ride   x.x. x.x. x.x. x.x.   R.R. R.R. R.R. R.R.
+        snare  .... X..g .... X..g   .... L..L .... L..L
+        kick   x... x.x. x... x...   R... R.R. R... R...
+        pedal  .... x... .... x...   .... L... .... L...
+      Bar 16: ending
+               1e&a 2e&a 3e&a 4e&a   1e&a 2e&a 3e&a 4e&a
+        crash  .... .... .... X...   .... .... .... L...
+        ride   x.x. x.x. .... ....   R.R. R.R. .... ....
+        snare  .... X..g Xx.. ....   .... L..L RL.. ....
+        floor  .... .... ..xx ....   .... .... ..RR ....
+        kick   x... x.x. x... x...   R... R.R. R... R...
+        pedal  .... x... .... x...   .... L... .... L...
+
+    16 bars in 0:48. Dropped: 0 ornaments and 0 main beats.
+    """)
+}

@@ -3,7 +3,7 @@ import ./note { Hit, Touch }
 import ./kit { Limits }
 import ./performance
 import ./plans { Plan, read_chart }
-import ./song
+import ./song { Energy }
 import ./sticking
 import ./timing { Tempo }
 import ./written { Beat, added_eighths, arrivals, can_all_be_played, main_beats }
@@ -144,6 +144,36 @@ test "eighths are added on a bar's busier cymbal, wherever neither has a mark" (
   }
 
   expect added == added_eighths(plan)
+}
+
+type LongSection = Int where 5 <= it <= 40
+
+test "inside a section, the only crash that's added is energy 5's, every four bars" (
+  plan: Plan,
+  bars: LongSection,
+) {
+  var tune = song.read(plan.text())
+  level: Energy = each(1..=5)
+  tune.sections[1].bars = bars
+  tune.sections[1].energy = level
+
+  var added = List<(Int, Int, Touch)>()
+  for note in rehearse(tune).played.notes {
+    position = note.bar - tune.sections[0].bars
+    if note.drum != :crash or not 0 < position < bars { continue }
+    if not tune.groove[position % tune.groove.size].has(note.step, :crash) {
+      added.push((position, note.step, note.hit.touch))
+    }
+  }
+
+  var due = List<(Int, Int, Touch)>()
+  for position in 4..bars by 4 {
+    if level == 5 and not tune.groove[position % tune.groove.size].has(0, :crash) {
+      due.push((position, 0, :normal))
+    }
+  }
+
+  expect added == due
 }
 
 // Returns the song's main beats that its chart doesn't play. Each has to be shown, either as

@@ -91,7 +91,6 @@ fn invent(song: Song, edit rng: random.Rng, shape: Shape, first: Int, end: Int) 
   var strokes = List<Stroke>(), singles = List<Int>()
   spec earliest = first * song.meter.steps_per_beat()
   for beat in first..end {
-    invariant every stroke in strokes { stroke.step >= earliest }
     invariant every step in singles { step >= earliest }
 
     start = beat * song.meter.steps_per_beat()

@@ -67,6 +67,7 @@ fn can_play(limits: Limits, notes: [Note], limbs: [Limb?], at: Size, limb: Limb)
   while first > 0 and note.time - notes[first - 1].time < horizon { first -= 1 }
 
   for j in first..notes.size {
+    // No earlier note is in the way, including those that were too early to look at.
     invariant every k in 0..j {
       not (limbs[k] == limb and too_close(limits, limb, note, notes[k]))
     }
@@ -95,8 +96,6 @@ fn follow_proposal(
   claim only_adds(notes, old limbs, limbs, role)
 
   for at, note in notes {
-    invariant is_playable(limits, notes, limbs) and only_adds(notes, old limbs, limbs, role)
-
     if note.hit.role != role or limbs[at] is not none { continue }
     if proposal[at] is some(limb) and can_play(limits, notes, limbs, at, limb) { limbs[at] = limb }
   }

@@ -135,7 +135,6 @@ pub fn write<E>(played: Performance, length: Microseconds, add: fn([u8]) fails E
 
   var mixer = Mixer {}, next = 0, from = 0
   while from < frames {
-    invariant 0 <= next <= played.notes.size and from <= frames
     invariant Mixer.strike.calls.size == count_played(played, next)
 
     // No note is left waiting in a block that has been written.

@@ -43,3 +43,16 @@ test "each section leads into the next, apart from a count-in, and the last one 
   expect passages.flat_map(passage => passage.bars.map(bar => bar.plays(:snare)))
     == [false, false, true, false, true, true]
 }
+
+test "a single bar of energy 0 is a count-in in mid-song too" {
+  passages = compose_freely(song.read("""
+    tempo 100
+    hat xx xx xx xx
+    section Verse, 2 bars, energy 2
+    section Break, 1 bar, energy 0
+    section Chorus, 1 bar, energy 4
+    """))
+  bar = passages[1].bars[0]
+  expect passages[1].cue == :groove and bar.row(:hat, 4) == "X... x... x... x..."
+  expect Drum.all.filter(drum => bar.plays(drum)) == [:hat]
+}

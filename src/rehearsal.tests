@@ -107,6 +107,19 @@ test "the chorus opens with its crash, though that costs the last note of the fi
   expect part.row(2, :crash) == "X... .... .... ...."
 }
 
+test "the hands rest for a fill that they have no time for" {
+  part = rehearse(song.read("""
+    tempo 400
+    hand-limit 120
+    hat . . ...x x
+    snare . . ...x x
+    section Verse, 1 bar, energy 3
+    section Bridge, 2 bars, energy 2
+    """))
+  expect part.row(0, :hat) == ".... .... ...x ...."
+  expect part.row(0, :snare) == ".... .... ...x !..."
+}
+
 test "the crash takes the place of a written hat, and not of a ride that's an ornament" {
   (energy, hat) = each((3, ".... x... .... x..."), (4, "..x. x.x. ..x. x.x."))
   part = rehearse(song.read("""

@@ -1,5 +1,10 @@
 # Notes
 
+## Open questions
+- Should energy 5's crash every four bars take a stroke's place, as a section's opening crash does?
+  Here it doesn't. So it's dropped if the snare and a cymbal take both hands on that beat, and a ghost
+  note that's written there on the crash stays a ghost note.
+
 ## Rules that must always hold
 1. No hand or foot plays two things at once.
 2. No hand or foot moves faster than its limit, counting the time to travel between drums.

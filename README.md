@@ -42,8 +42,14 @@ open hat, and `.` or `-` a rest. Spaces separate the beats, so three groups make
 | 1 | only the strokes on the beats, and accents |
 | 2 | the eighths too, but no ghost notes |
 | 3 | the groove as you wrote it |
-| 4 | adds eighths on the cymbal, ghost notes, a kick and an open hat |
+| 4 | adds eighths on one cymbal, ghost notes, a kick and an open hat |
 | 5 | also moves to the ride if there's time, with a kick on every beat and a crash every four bars |
+
+In a bar that has both hat and ride, the eighths go on the one with more marks, or on the ride if
+it's a tie, and never on a step where the other has a mark.
+
+A fill replaces the groove for its beats. At very fast tempos or with slow hands, no hand may have
+time for it. The hands then rest there, and that short stop tells you that a change is coming.
 
 ## The chart
 The pattern is on the left and its sticking on the right. `!` marks a note that was dropped since no
@@ -71,7 +77,13 @@ both the chart and the mixer.
   first bar.
 - From energy 3 up, every such stroke is a main beat. At 1 and 2, those with an accent or on a beat
   are. This leaves out where a fill may be: the last three beats of a section's last
-  bar, though never that bar's first beat. That a stroke keeps its mark is only tried on examples.
+  bar, though never that bar's first beat.
+- From energy 1 up, each main beat has the mark that you wrote, with three exceptions. Energy 4 and 5
+  open the hat on the last "and" of every other bar, unless the pedal is there. An open hat is an
+  accent on the ride. So is a cymbal that becomes the crash on a section's first beat.
+- From energy 1 up, the hat and the ride only share a step where you wrote both.
+- At energy 5, a section's bars 5, 9, 13 and so on open with a note on the crash, however long the
+  section is. Like any note, it's dropped if no hand is free.
 - A note is only dropped if every limb that could reach it is busy, and a main beat only if they're
   all busy with other main beats.
 - A main beat is only dropped if it's also dropped when the song is played plainly, with every main
@@ -85,9 +97,12 @@ both the chart and the mixer.
 - Reading the song file. That the groove's bars fit the meter, and that its only ornaments are ghost
   notes, is also checked on every run.
 - That only the right foot plays the kick, the left the pedal, and the hands the rest.
-- The click of energy 0, the rest of what thinning keeps, the ornaments that each energy adds, and
-  each fill's length, notes and swell. That a section keeps its ride when it costs nothing is only
-  tried on examples.
+- Which cymbal is filled out to eighths, and on which steps, against a model on generated songs.
+- That a ghost note on the hat is still one on the ride, and that no crash but energy 5's is added
+  inside a section, on generated grooves.
+- The click of energy 0, the rest of what thinning keeps, the other ornaments that each energy adds,
+  and each fill's length, notes and swell. That a section keeps its ride when it costs nothing is
+  only tried on examples.
 - That the crash and the kick that open a section or end the song are played whenever the main beats
   leave time for them. That's tried on generated songs whose main beats can all be played, at the
   usual hand limit. Other songs may, rarely, lose one that a better sticking would keep.

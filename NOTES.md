@@ -1,21 +1,24 @@
 # Notes
 
 ## Open questions
-- Should energy 5's crash every four bars take a stroke's place, as a section's opening crash does?
-  Here it doesn't. So it's dropped if the snare and a cymbal take both hands on that beat, and a ghost
-  note that's written there on the crash stays a ghost note.
+- When the metronome is reset at a change of tempo, does it start from the bar line as it was rounded
+  down? Here it does, so each change can lose up to a microsecond. Nobody can hear that, but the total
+  time is rounded down too, so a song of exactly 16 seconds with such changes can print 0:15.
 
 ## Rules that must always hold
 1. No hand or foot plays two things at once.
 2. No hand or foot moves faster than its limit, counting the time to travel between drums.
 3. When there's too much to play, I never lose a main beat to make room for an ornament.
 4. Every section has just the bars that I asked for, fill or no fill.
-5. However much I swing it, the first beat of each bar stays where a metronome puts it.
+5. However much I swing it, the first beat of each bar stays where a metronome puts it, rounded down
+   to the microsecond. That metronome is only reset on the bar lines where the tempo changes.
 6. What I hear is what's printed.
 7. The drummer never adds a hat on top of my ride, or a ride on top of my hat.
 8. Each of my main beats that's played has the mark that I wrote, apart from the open hat that
    energy 4 and 5 add, an open hat that becomes an accent on the ride, and a cymbal that becomes a
    section's opening crash.
+9. Each section plays its own groove, and starts just when the one before ends. Rules 1 to 3 hold
+   across any change of groove, meter, tempo or swing.
 
 ## Other rules
 - Main beats are the written strokes other than ghost notes, and the click. Ghost notes and all else
@@ -25,10 +28,14 @@
   song is still made, with exit code 0.
 - A song lasts at most six hours, with or without `-o`, since a WAV can't hold much more.
 - A bar has at least two beats. A limb's limit is from 1 to 1,000 milliseconds.
-- A groove in triplets can't be swung, or have beats of 2 or 4 marks.
+- A groove in triplets can't have beats of 2 or 4 marks. It ignores a swing that its section didn't
+  give. A swing above 50 is a mistake if its section gives it, or if it's the song's and this is the
+  main groove.
+- The song needs a tempo, even if every section gives its own.
+- A section may name a groove that's further down the file. The unnamed groove can't be named.
 - A short row repeats under the longest one, and has to fit it a whole number of times.
 - A groove can't have an open hat and the pedal on the same step.
-- Each section starts the groove from its first bar, and more energy is also louder, so a fill swells
+- Each section starts its groove from its first bar, and more energy is also louder, so a fill swells
   into a lift and fades into a drop. Only the click itself is loud at energy 0.
 - Thinning always removes ghost notes, but never the last of a drum's other strokes in a bar: if none
   is on a beat or accented, it keeps the eighths, or failing that all of them. A stroke that it keeps
@@ -42,16 +49,23 @@
   a ride already. So does a whole section, if the reach to the ride would cost it a main beat.
 - A hat that moves to the ride keeps its mark, except that an open hat becomes an accent.
 - Energy 5 has a crash every four bars, in a section's bars 5, 9, 13 and so on, however long it is.
+  It takes no stroke's place. So it's dropped if the snare and a cymbal take both hands on that beat,
+  and a ghost note that's written there on the crash stays a ghost note.
 - A fill replaces the groove for its beats, so rule 3 doesn't cover those strokes. If no hand has time
   for the fill, the hands rest there, since a short stop also says that a change is coming.
 - A fill takes 3 beats if the energy rises by two or more, 1 if it falls, and otherwise 2. It never
   takes a bar's first beat.
 - Any single bar of energy 0 is a count-in and has no fill, in mid-song too.
+- A count-in shares with the next section whichever of groove, tempo and swing it doesn't give, even
+  if that's another count-in, or is in triplets and ignores its swing. It never shares `no cue`, and
+  its heading only has a groove that it names itself.
 - Fills are slower when the hands haven't time, and in threes for triplets or eighths swung 60 or more.
-- The same change of energy into a section of the same name has the same fill, so it works as a cue.
-- Every section but the first opens with a crash and a kick, unless its energy is 0. The crash takes
-  the place of the hat or the ride. If that would cost a main beat, the cymbal stays and the crash
-  needs a spare hand. A section that can have its crash or its ride, but not both, keeps the ride.
+- The same change of energy into a section of the same name has the same fill, so it works as a cue,
+  wherever the bars that hold the fill have the same groove, tempo and swing.
+- Every section but the first opens with a crash and a kick, unless its energy is 0 or it has
+  `no cue`. The crash takes the place of the hat or the ride. If that would cost a main beat, the
+  cymbal stays and the crash needs a spare hand. A section that can have its crash or its ride, but
+  not both, keeps the ride.
 - The crash and the kick that open a section or end the song are the last ornaments to be dropped, so
   a fill gives up its last note for them. They replace a ghost note on their own drum. If a bar opens
   on both cymbals, the crash replaces the ride, unless only the hat is a main beat.

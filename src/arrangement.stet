@@ -5,7 +5,7 @@ import ./fill
 import ./kit { Drum }
 import ./note { Note, in_time_order }
 import ./performance { Performance }
-import ./song { Song }
+import ./song { Section, Song }
 import ./sticking
 import ./timing { Meter, Microseconds, due, metronome, steps_stay_in_order }
 
@@ -54,31 +54,32 @@ spec fn follows_its_bar(
     and energy.crashes_when_due(bar, level, position)
 }
 
-// Whether each bar of a section follows its bar of the groove. Only the last may have a fill.
-pub spec fn follows_the_groove(song: Song, level: Int, bars: [Bar], freedom: Freedom) -> Bool {
-  song.groove.size > 0 and every position in 0..bars.size {
-    written = song.groove[position % song.groove.size]
+// Whether each bar of a section follows its bar of that section's groove. Only the last may have a
+// fill.
+pub spec fn follows_the_groove(section: Section, bars: [Bar], freedom: Freedom) -> Bool {
+  section.groove.bars.size > 0 and every position in 0..bars.size {
+    written = section.groove.bars[position % section.groove.bars.size]
     end = if position == bars.size - 1 {
-      fill.earliest_step(song.meter)
+      fill.earliest_step(section.meter)
     } else {
       written.steps.size
     }
 
-    follows_its_bar(song.meter, written, bars[position], level, position, freedom, end)
+    follows_its_bar(section.meter, written, bars[position], section.energy, position, freedom, end)
   }
 }
 
 fn compose_passage(song: Song, at: Size, freedom: Freedom) -> Passage {
   claim result.bars.size == song.sections[at].bars
-  claim every bar in result.bars { song.meter.fits(bar.steps.size) }
+  claim every bar in result.bars { song.sections[at].meter.fits(bar.steps.size) }
   claim if song.sections[at].energy > 0 {
-    follows_the_groove(song, song.sections[at].energy, result.bars, freedom)
+    follows_the_groove(song.sections[at], result.bars, freedom)
   }
 
   section = song.sections[at]
   var bars = List.filled_by(section.bars, position => {
-    written = song.groove[position % song.groove.size]
-    energy.shape(song.meter, written, section.energy, position, freedom.may_ride)
+    written = section.groove.bars[position % section.groove.bars.size]
+    energy.shape(section.meter, written, section.energy, position, freedom.may_ride)
   })
 
   if at > 0 and section.energy > 0 {
@@ -88,8 +89,10 @@ fn compose_passage(song: Song, at: Size, freedom: Freedom) -> Passage {
   // Until the fill is written, each bar follows the groove to its end.
   prove if section.energy > 0 {
     every position, bar in bars {
-      written = song.groove[position % song.groove.size]
-      follows_its_bar(song.meter, written, bar, section.energy, position, freedom, bar.steps.size)
+      written = section.groove.bars[position % section.groove.bars.size]
+      follows_its_bar(
+        section.meter, written, bar, section.energy, position, freedom, bar.steps.size,
+      )
     }
   }
 
@@ -97,16 +100,16 @@ fn compose_passage(song: Song, at: Size, freedom: Freedom) -> Passage {
   edit last = bars[section.bars - 1]
   match cue {
     :groove => {}
-    :fill_into(_) => fill.lead_into(song, edit last, section.energy, song.sections[at + 1])
-    :ending => fill.finish(song, edit last, section.energy)
+    :fill_into(_) => fill.lead_into(song, edit last, section, song.sections[at + 1])
+    :ending => fill.finish(song, edit last, section)
   }
 
   // After it, the last bar still does until the fill.
   prove if section.energy > 0 {
     position = section.bars - 1
-    written = song.groove[position % song.groove.size]
-    end = fill.earliest_step(song.meter)
-    follows_its_bar(song.meter, written, last, section.energy, position, freedom, end)
+    written = section.groove.bars[position % section.groove.bars.size]
+    end = fill.earliest_step(section.meter)
+    follows_its_bar(section.meter, written, last, section.energy, position, freedom, end)
   }
 
   Passage { bars, cue }
@@ -126,9 +129,7 @@ pub fn compose(song: Song, freedoms: [Freedom]) -> List<Passage> {
   claim every at, section in song.sections { result[at].bars.size == section.bars }
   claim fill_the_meter(song.meter, result)
   claim every at, section in song.sections {
-    if section.energy > 0 {
-      follows_the_groove(song, section.energy, result[at].bars, freedoms[at])
-    }
+    if section.energy > 0 { follows_the_groove(section, result[at].bars, freedoms[at]) }
   }
 
   List.filled_by(song.sections.size, at => compose_passage(song, at, freedoms[at]))

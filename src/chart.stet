@@ -115,7 +115,7 @@ pub fn draw(song: Song, passages: [Passage], played: Performance) -> Text {
   for at, section in song.sections {
     length = passages[at].bars.size
     text.add("\n{section.name}: {length.with_noun("bar", "bars")}, energy {section.energy}\n")
-    text.add(draw_passage(song.meter, played, bars, passages[at]))
+    text.add(draw_passage(section.meter, played, bars, passages[at]))
     bars += length
   }
 

@@ -3,7 +3,7 @@
 import random
 import ./bar { Bar, adds_no_cymbal, only_loses_from, only_moves, same_main_beats }
 import ./energy
-import ./kit { Drum, Limb, can_reach }
+import ./kit { Drum, Limb, Limits, can_reach }
 import ./note { Hit, Touch }
 import ./song { Energy, Section, Song }
 import ./timing { Meter }
@@ -13,6 +13,13 @@ type Shape =
   | roll    // on the snare, and onto a low tom at the very end
   | build   // the snare and a low tom together, and then a tumble
   | linear  // a tumble in which the kick takes each beat's last stroke
+
+// What a fill goes by. The meter is that of the bar that it's in.
+data Context { meter: Meter, limits: Limits, seed: Int }
+
+fn Context.new(song: Song, section: Section) -> Context {
+  Context { meter: section.meter, limits: song.limits, seed: song.seed }
+}
 
 // Returns the least time that a hand has between its strokes, if the hands take turns at a rhythm.
 // A rhythm is the steps of a beat that are played.
@@ -27,19 +34,19 @@ fn time_per_hand(meter: Meter, rhythm: [Size]) -> Int {
   least
 }
 
-fn has_time(song: Song, rhythm: [Size], from: Drum, to: Drum) -> Bool {
-  time_per_hand(song.meter, rhythm) >= song.limits.time_needed(:right_hand, from, to)
+fn has_time(context: Context, rhythm: [Size], from: Drum, to: Drum) -> Bool {
+  time_per_hand(context.meter, rhythm) >= context.limits.time_needed(:right_hand, from, to)
 }
 
 const in_threes: List<List<Size>> = [[0, 1, 2], [0, 2], [0, 1, 2]]
 const in_fours: List<List<Size>> = [[0, 1, 2, 3], [0, 2, 3], [0, 1, 2], [0, 1, 3]]
 
 // Returns the rhythms that the hands have time for. The busiest is first.
-fn rhythms(song: Song) -> List<List<Size>> {
+fn rhythms(context: Context) -> List<List<Size>> {
   // Leaving the ride for the snare is the longest move that a fill can't avoid.
-  busy = if song.meter.feel.is_shuffle() { in_threes } else { in_fours }
-  if has_time(song, busy[0], :ride, :snare) { return busy }
-  if has_time(song, [0, 2], :ride, :snare) { [[0, 2]] } else { [[0]] }
+  busy = if context.meter.feel.is_shuffle() { in_threes } else { in_fours }
+  if has_time(context, busy[0], :ride, :snare) { return busy }
+  if has_time(context, [0, 2], :ride, :snare) { [[0, 2]] } else { [[0]] }
 }
 
 spec fn has_no_cymbal(drums: [Drum]) -> Bool {
@@ -48,11 +55,11 @@ spec fn has_no_cymbal(drums: [Drum]) -> Bool {
 
 // Returns the drums that a fill runs down. A fast one stops short of the floor tom, since there
 // would be no time to get back for the crash.
-fn way_down(song: Song) -> List<Drum> {
+fn way_down(context: Context) -> List<Drum> {
   claim has_no_cymbal(result)
 
   var drums: List<Drum> = [:snare, :tom1, :tom2]
-  if has_time(song, rhythms(song)[0], :floor, :crash) { drums.push(:floor) }
+  if has_time(context, rhythms(context)[0], :floor, :crash) { drums.push(:floor) }
   drums
 }
 
@@ -61,19 +68,19 @@ fn time_to_next_beat(meter: Meter, step: Int) -> Int {
 }
 
 // The showy shapes are saved for a lift in energy.
-fn shapes_for(song: Song, is_lift: Bool) -> List<Shape> {
+fn shapes_for(context: Context, is_lift: Bool) -> List<Shape> {
   var shapes: List<Shape> = [:tumble, :roll]
   if not is_lift { return shapes }
 
   // In a build, each hand plays every eighth.
-  if time_to_next_beat(song.meter, 2) >= song.limits.repeat_time(:right_hand) {
+  if time_to_next_beat(context.meter, 2) >= context.limits.repeat_time(:right_hand) {
     shapes.push(:build)
   }
 
   // A linear fill has a kick on each beat, and another on the stroke before it.
-  busiest = rhythms(song)[0]
-  gap = time_to_next_beat(song.meter, busiest[busiest.size - 1])
-  if busiest.size >= 3 and gap >= song.limits.repeat_time(:right_foot) { shapes.push(:linear) }
+  busiest = rhythms(context)[0]
+  gap = time_to_next_beat(context.meter, busiest[busiest.size - 1])
+  if busiest.size >= 3 and gap >= context.limits.repeat_time(:right_foot) { shapes.push(:linear) }
   shapes
 }
 
@@ -81,19 +88,25 @@ fn shapes_for(song: Song, is_lift: Bool) -> List<Shape> {
 data Stroke { step: Int, drums: List<Drum> }
 
 // Returns the strokes of a fill that takes the beats from `first` up to `end`.
-fn invent(song: Song, edit rng: random.Rng, shape: Shape, first: Int, end: Int) -> List<Stroke> {
-  claim every stroke in result { stroke.step >= first * song.meter.steps_per_beat() }
+fn invent(
+  context: Context,
+  edit rng: random.Rng,
+  shape: Shape,
+  first: Int,
+  end: Int,
+) -> List<Stroke> {
+  claim every stroke in result { stroke.step >= first * context.meter.steps_per_beat() }
   claim every stroke in result { has_no_cymbal(stroke.drums) }
 
-  choices = rhythms(song)
-  drums = way_down(song)
+  choices = rhythms(context)
+  drums = way_down(context)
   lowest = drums[drums.size - 1]
   var strokes = List<Stroke>(), singles = List<Int>()
-  spec earliest = first * song.meter.steps_per_beat()
+  spec earliest = first * context.meter.steps_per_beat()
   for beat in first..end {
     invariant every step in singles { step >= earliest }
 
-    start = beat * song.meter.steps_per_beat()
+    start = beat * context.meter.steps_per_beat()
     is_last = beat == end - 1
     if shape == :build and not is_last {
       for step in [0, 2] {
@@ -149,19 +162,27 @@ fn make_room(edit bar: Bar, from: Int, steps_per_beat: Int) {
 
 // Writes a fill over the beats from `first` up to `end`, moving from one energy's volume to the
 // next. The same seed and name give the same fill, so the player can learn it as a cue.
-fn write(song: Song, edit bar: Bar, first: Int, end: Int, from: Energy, to: Energy, name: Str) {
-  claim only_loses_from(old bar, bar, first * song.meter.steps_per_beat())
+fn write(
+  context: Context,
+  edit bar: Bar,
+  first: Int,
+  end: Int,
+  from: Energy,
+  to: Energy,
+  name: Str,
+) {
+  claim only_loses_from(old bar, bar, first * context.meter.steps_per_beat())
   claim adds_no_cymbal(old bar, bar)
   claim if first > 0 { spares_first_step(old bar, bar) }
 
   var hash = 0
   for byte in name.bytes { hash = hash *% 31 +% Int(byte) }
 
-  var rng = random.new(song.seed +% hash)
-  shapes = shapes_for(song, is_lift: to > from)
-  strokes = invent(song, edit rng, shapes[rng.below(shapes.size)], first, end)
+  var rng = random.new(context.seed +% hash)
+  shapes = shapes_for(context, is_lift: to > from)
+  strokes = invent(context, edit rng, shapes[rng.below(shapes.size)], first, end)
 
-  per_beat = song.meter.steps_per_beat()
+  per_beat = context.meter.steps_per_beat()
   make_room(edit bar, first * per_beat, per_beat)
 
   var hand = Limb.right_hand
@@ -190,13 +211,13 @@ fn length_in_beats(from: Energy, to: Energy) -> Int {
 pub spec fn earliest_step(meter: Meter) -> Int { max(meter.beats - 3, 1) * meter.steps_per_beat() }
 
 // Writes the fill that leads out of a section's last bar. It spares the bar's first beat.
-pub fn lead_into(song: Song, edit bar: Bar, from: Energy, next: Section) {
-  claim only_loses_from(old bar, bar, earliest_step(song.meter))
+pub fn lead_into(song: Song, edit bar: Bar, section: Section, next: Section) {
+  claim only_loses_from(old bar, bar, earliest_step(section.meter))
   claim adds_no_cymbal(old bar, bar) and spares_first_step(old bar, bar)
 
-  beats = song.meter.beats
-  first = max(beats - length_in_beats(from, next.energy), 1)
-  write(song, edit bar, first, beats, from, next.energy, next.name)
+  beats = section.meter.beats
+  first = max(beats - length_in_beats(section.energy, next.energy), 1)
+  write(Context(song, section), edit bar, first, beats, section.energy, next.energy, next.name)
 }
 
 // Returns the cymbal that a crash would take the place of. A main beat comes before an ornament,
@@ -244,13 +265,17 @@ pub fn land(edit bar: Bar, step: Int, level: Energy, may_stand_in: Bool = true) 
 }
 
 // Ends the song within its last bar: a beat of fill if there's room, and a crash on the last beat.
-pub fn finish(song: Song, edit bar: Bar, level: Energy) {
-  claim only_loses_from(old bar, bar, earliest_step(song.meter))
+pub fn finish(song: Song, edit bar: Bar, section: Section) {
+  claim only_loses_from(old bar, bar, earliest_step(section.meter))
   claim adds_no_cymbal(old bar, bar) and spares_first_step(old bar, bar)
 
-  last = song.meter.beats - 1
-  per_beat = song.meter.steps_per_beat()
-  if last >= 2 { write(song, edit bar, last - 1, last, level, level, "") }
+  level = section.energy
+  last = section.meter.beats - 1
+  per_beat = section.meter.steps_per_beat()
+  if last >= 2 {
+    write(Context(song, section), edit bar, last - 1, last, level, level, "")
+  }
+
   make_room(edit bar, last * per_beat, per_beat)
   land(edit bar, last * per_beat, level, may_stand_in: false)
 }

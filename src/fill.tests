@@ -14,8 +14,8 @@ fn rock(settings: Str, from: Energy = 2, to: Energy = 5) -> Song {
 }
 
 fn filled(tune: Song) -> Bar {
-  var bar = copy tune.groove[0]
-  lead_into(tune, edit bar, tune.sections[0].energy, tune.sections[1])
+  var bar = copy tune.sections[0].groove.bars[0]
+  lead_into(tune, edit bar, tune.sections[0], tune.sections[1])
   bar
 }
 
@@ -30,7 +30,7 @@ fn volumes_of_fill(tune: Song) -> List<Int> {
   bar = filled(tune)
   var volumes = List<Int>()
   for step in 0..bar.steps.size {
-    for drum in way_down(tune) {
+    for drum in way_down(Context(tune, tune.sections[0])) {
       if bar.get(step, drum) is some(hit) and hit.role == :ornament { volumes.push(hit.volume) }
     }
   }
@@ -74,8 +74,9 @@ test "a fill spares the bar's first beat, and has an ornament on its last" (
     """)
   bar = filled(tune)
   per_beat = tune.meter.steps_per_beat()
-  expect bar.steps[..per_beat] == tune.groove[0].steps[..per_beat]
-  expect way_down(tune).any(drum => bar.get(bar.steps.size - per_beat, drum)?.role == :ornament)
+  expect bar.steps[..per_beat] == tune.sections[0].groove.bars[0].steps[..per_beat]
+  expect way_down(Context(tune, tune.sections[0]))
+    .any(drum => bar.get(bar.steps.size - per_beat, drum)?.role == :ornament)
 }
 
 test "the seed chooses among many fills" {
@@ -109,7 +110,7 @@ test "fills suit the tempo, so that they aren't left with holes" {
 }
 
 test "a crash takes over the hat's role, and is an ornament where there was no hat" {
-  var bar = copy rock("tempo 100").groove[0]
+  var bar = copy rock("tempo 100").sections[0].groove.bars[0]
   land(edit bar, 0, 3)
   land(edit bar, 1, 3)
   expect not bar.has(0, :hat) and bar.get(0, :crash)?.role == :main

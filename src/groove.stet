@@ -9,7 +9,11 @@ import ./timing { Beats }
 pub data Mistake { line: Int?, message: Text }
 
 pub data Row { line: Int, drum: Drum, marks: Str }
+
 pub data Groove { beats: Beats, has_triplets: Bool, bars: List<Bar> }
+  where bars.all(bar => {
+    bar.steps.size == beats * (if has_triplets { 3 } else { 4 }) and bar.is_as_written()
+  })
 
 fn Row.mistake(self, message: Str) -> Mistake { Mistake { line: @line, message } }
 
@@ -47,17 +51,16 @@ fn Row.read_beat(self, marks: Str, steps_per_beat: Int) -> List<Hit?> {
   })
 }
 
-fn Groove.add_row(edit self, row: Row) {
+fn add_row(edit bars: List<Bar>, beats_per_bar: Beats, steps_per_beat: Int, row: Row) {
   written = row.bars()
-  if @bars.size % written.size != 0 {
-    fail row.mistake("a row of {written.size} bars doesn't repeat evenly in {@bars.size}")
+  if bars.size % written.size != 0 {
+    fail row.mistake("a row of {written.size} bars doesn't repeat evenly in {bars.size}")
   }
 
-  steps_per_beat = if @has_triplets { 3 } else { 4 }
-  for at, edit bar in @bars {
+  for at, edit bar in bars {
     beats = written[at % written.size]
-    if beats.size != @beats {
-      fail row.mistake("expected {@beats} beats in each bar, but found {beats.size}")
+    if beats.size != beats_per_bar {
+      fail row.mistake("expected {beats_per_bar} beats in each bar, but found {beats.size}")
     }
 
     for step, hit in beats.flat_map(marks => row.read_beat(marks, steps_per_beat)) {
@@ -82,9 +85,9 @@ pub fn read(rows: [Row]) -> Groove {
   var length = 1
   for row in rows { length = max(length, row.bars().size) }
 
-  silence = Bar.silent(beats * if has_triplets { 3 } else { 4 })
-  var groove = Groove { beats, has_triplets, bars: List.filled(length, silence) }
-  for row in rows { groove.add_row(row) }
+  steps_per_beat = if has_triplets { 3 } else { 4 }
+  var bars = List.filled(length, Bar.silent(beats * steps_per_beat))
+  for row in rows { add_row(edit bars, beats, steps_per_beat, row) }
 
-  groove
+  Groove { beats, has_triplets, bars }
 }

@@ -169,19 +169,20 @@ test "inside a section, the only crash that's added is energy 5's, every four ba
   level: Energy = each(1..=5)
   tune.sections[1].bars = bars
   tune.sections[1].energy = level
+  groove = tune.sections[1].groove.bars
 
   var added = List<(Int, Int, Touch)>()
   for note in rehearse(tune).played.notes {
     position = note.bar - tune.sections[0].bars
     if note.drum != :crash or not 0 < position < bars { continue }
-    if not tune.groove[position % tune.groove.size].has(note.step, :crash) {
+    if not groove[position % groove.size].has(note.step, :crash) {
       added.push((position, note.step, note.hit.touch))
     }
   }
 
   var due = List<(Int, Int, Touch)>()
   for position in 4..bars by 4 {
-    if level == 5 and not tune.groove[position % tune.groove.size].has(0, :crash) {
+    if level == 5 and not groove[position % groove.size].has(0, :crash) {
       due.push((position, 0, :normal))
     }
   }

@@ -1,6 +1,5 @@
 // Reads a song file. README.md describes the format.
-import ./bar { Bar }
-import ./groove { Mistake, Row }
+import ./groove { Groove, Mistake, Row }
 import ./kit { Drum, Limits }
 import ./timing { Feel, Meter, Swing, Tempo }
 
@@ -8,15 +7,18 @@ import ./timing { Feel, Meter, Swing, Tempo }
 pub type Energy = Int where 0 <= it <= 5
 pub type BarCount = Size where it >= 1
 
-pub data Section { name: Text, bars: BarCount, energy: Energy }
-
-pub data Song {
+pub data Section {
+  name: Text,
+  bars: BarCount,
+  energy: Energy,
+  groove: Frozen<Groove>,
   meter: Meter,
-  limits: Limits,
-  seed: Int,
-  groove: List<Bar>,
-  sections: List<Section>,
-} where groove.all(bar => bar.steps.size == meter.steps_per_bar() and bar.is_as_written())
+} where meter.beats == groove.beats and (meter.feel is :triplets) == groove.has_triplets
+
+pub data Song { meter: Meter, limits: Limits, seed: Int, sections: List<Section> }
+
+// A section as its line gives it. The rest isn't known until the whole file has been read.
+data Outline { name: Text, bars: BarCount, energy: Energy }
 
 // A WAV file can't pass 4 GiB, which is a little over six and a half hours.
 const max_hours = 6
@@ -42,7 +44,7 @@ fn Line.read_swing(self) -> Feel {
   }
 }
 
-fn Line.read_section(self) -> Section {
+fn Line.read_section(self) -> Outline {
   malformed = @mistake("expected a line such as 'section Verse, 8 bars, energy 2'")
   [name, length, level] = @rest.split(',').list() else fail malformed
   [count, "bar" | "bars"] = length.words().list() else fail malformed
@@ -54,7 +56,7 @@ fn Line.read_section(self) -> Section {
 
   bars = BarCount.of(count.to_int() else fail malformed)
     else fail @mistake("a section has at least 1 bar, and a song at most {max_hours} hours")
-  Section { name: name.trim(), bars, energy: @number_in(energy, "the energy", 0, 5) }
+  Outline { name: name.trim(), bars, energy: @number_in(energy, "the energy", 0, 5) }
 }
 
 // Returns the lines that say something. A comment starts at a # that begins a word.
@@ -83,7 +85,7 @@ fn check_length(meter: Meter, sections: [Section]) {
 
 pub fn read(text: Str) -> Song {
   var tempo: Tempo? = none, feel = Feel.eighths(50), limits = Limits {}, seed = 1
-  var rows = List<Row>(), sections = List<Section>(), seen = Map<Text, Int>()
+  var rows = List<Row>(), outlines = List<Outline>(), seen = Map<Text, Int>()
   for line in meaningful_lines(text) {
     if line.keyword != "section" and seen.get(line.keyword) is some(earlier) {
       fail line.mistake("{line.keyword} was already given on line {earlier}")
@@ -96,7 +98,7 @@ pub fn read(text: Str) -> Song {
       "hand-limit" => limits.hand = line.number_in(line.rest, "a limit in milliseconds", 1, 1000)
       "foot-limit" => limits.foot = line.number_in(line.rest, "a limit in milliseconds", 1, 1000)
       "seed" => seed = line.rest.to_int() else fail line.mistake("the seed must be a whole number")
-      "section" => sections.push(line.read_section())
+      "section" => outlines.push(line.read_section())
       else => {
         drums = Drum.all.map(drum => drum.name).join(", ")
         drum = Drum.from_name(line.keyword)
@@ -106,7 +108,7 @@ pub fn read(text: Str) -> Song {
     }
   }
 
-  written = groove.read(rows)
+  written = Frozen.of(groove.read(rows))
   if written.has_triplets {
     if feel is not :eighths(50) | :sixteenths(50) {
       fail Mistake { line: seen["swing"], message: "a groove in triplets can't also be swung" }
@@ -121,13 +123,23 @@ pub fn read(text: Str) -> Song {
     feel,
   }
 
-  if sections.is_empty() {
+  if outlines.is_empty() {
     fail Mistake {
       line: none,
       message: "there are no sections: add 'section Verse, 8 bars, energy 2'",
     }
   }
 
+  sections = outlines.map(outline => {
+    Section {
+      name: outline.name,
+      bars: outline.bars,
+      energy: outline.energy,
+      groove: written,
+      meter,
+    }
+  })
+
   check_length(meter, sections)
-  Song { meter, limits, seed, groove: written.bars, sections }
+  Song { meter, limits, seed, sections }
 }

@@ -22,11 +22,10 @@ test "reads every setting, whatever the line endings" {
   song = read(each(full, "\u{feff}" + full.replace("\n", "\r\n")))
   expect song.meter == Meter { tempo: 96, beats: 3, feel: :sixteenths(58) }
   expect song.limits == Limits { hand: 120, foot: 200 } and song.seed == -4
-  expect song.groove.map(bar => bar.row(:kick, 4)) == ["x... ..x. x..."]
-  expect song.sections == [
-    Section { name: "Riff in F#", bars: 8, energy: 2 },
-    Section { name: "Verse 2", bars: 1, energy: 0 },
-  ]
+  expect song.sections[0].groove.bars.map(bar => bar.row(:kick, 4)) == ["x... ..x. x..."]
+  expect song.sections.map(section => (copy section.name, section.bars, section.energy))
+    == [("Riff in F#", 8, 2), ("Verse 2", 1, 0)]
+  expect song.sections.all(section => section.meter == song.meter)
 }
 
 test "swing is of the eighths unless it says otherwise" {

@@ -7,7 +7,8 @@ import ./note { Note, in_time_order }
 import ./performance { Performance }
 import ./song { Section, Song }
 import ./sticking
-import ./timing { Meter, Microseconds, due, metronome, steps_stay_in_order }
+import ./timeline { Measure, Timeline }
+import ./timing { Meter, steps_stay_in_order }
 
 // What a section's last bar does.
 pub type Cue = groove | fill_into(Text) | ending
@@ -115,9 +116,11 @@ fn compose_passage(song: Song, at: Size, freedom: Freedom) -> Passage {
   Passage { bars, cue }
 }
 
-pub spec fn fill_the_meter(meter: Meter, passages: [Passage]) -> Bool {
-  every passage in passages {
-    every bar in passage.bars { meter.fits(bar.steps.size) }
+// Whether each section has just its own number of bars, and they fill its meter.
+pub spec fn fill_the_sections(sections: [Section], passages: [Passage]) -> Bool {
+  passages.size == sections.size and every at, section in sections {
+    passages[at].bars.size == section.bars
+      and every bar in passages[at].bars { section.meter.fits(bar.steps.size) }
   }
 }
 
@@ -127,7 +130,7 @@ pub fn compose(song: Song, freedoms: [Freedom]) -> List<Passage> {
   // Fills never change a section's bar count.
   claim result.size == song.sections.size
   claim every at, section in song.sections { result[at].bars.size == section.bars }
-  claim fill_the_meter(song.meter, result)
+  claim fill_the_sections(song.sections, result)
   claim every at, section in song.sections {
     if section.energy > 0 { follows_the_groove(section, result[at].bars, freedoms[at]) }
   }
@@ -136,21 +139,14 @@ pub fn compose(song: Song, freedoms: [Freedom]) -> List<Passage> {
 }
 
 // Whether a note sounds within its own bar, and right on the bar line if it's on the first beat.
-pub spec fn is_on_time(meter: Meter, note: Note) -> Bool {
-  start = metronome(meter.tempo, note.bar * meter.beats)
-  end = metronome(meter.tempo, (note.bar + 1) * meter.beats)
-  start <= note.time < end and (note.step > 0 or note.time == start)
+pub spec fn is_on_time(measure: Measure, note: Note) -> Bool {
+  measure.start() <= note.time < measure.end() and (note.step > 0 or note.time == measure.start())
 }
 
-// Returns when the last bar ends.
-pub fn length_of(meter: Meter, passages: [Passage]) -> Microseconds {
-  claim every note: Note {
-    if note.bar < passages.sum(passage => passage.bars.size) and is_on_time(meter, note) {
-      note.time < result
-    }
-  }
-
-  meter.time_of(passages.sum(passage => passage.bars.size), 0)
+// Whether a note has the time, and the place in its beat, that its bar's meter gives.
+spec fn is_on_the_grid(measure: Measure, note: Note) -> Bool {
+  note.time == measure.due(note.step)
+    and note.step_of_beat == note.step % measure.meter.steps_per_beat()
 }
 
 spec fn is_hit_of(bar: Bar, note: Note) -> Bool { bar.at(note.step, note.drum) == note.hit }
@@ -173,12 +169,15 @@ pub spec fn in_chart_order(notes: [Note]) -> Bool {
 }
 
 // Whether each hit of the bars is a note, once, on its own drum, bar and step, and nothing else is.
-pub spec fn are_notes_of(meter: Meter, bars: [Bar], notes: [Note]) -> Bool {
+// Each is also at its time.
+pub spec fn are_notes_of(timeline: Timeline, bars: [Bar], notes: [Note]) -> Bool {
   in_chart_order(notes)
     and every note in notes {
       note.bar < bars.size
         and is_hit_of(bars[note.bar], note)
-        and note.time == due(meter, note.bar, note.step)
+        and timeline.measures.get(note.bar) is some(measure)
+        and is_on_the_grid(measure, note)
+        and is_on_time(measure, note)
     }
     and every number in 0..bars.size {
       every step in 0..bars[number].steps.size {
@@ -191,15 +190,15 @@ pub spec fn are_notes_of(meter: Meter, bars: [Bar], notes: [Note]) -> Bool {
 
 pub spec fn bars_of(passages: [Passage]) -> [Bar] { passages.flat_map(passage => passage.bars) }
 
-fn notes_of_step(meter: Meter, number: Size, bar: Bar, step: Size) -> List<Note> {
-  proved require meter.fits(bar.steps.size) and step < bar.steps.size
+fn notes_of_step(measure: Measure, number: Size, bar: Bar, step: Size) -> List<Note> {
+  proved require measure.meter.fits(bar.steps.size) and step < bar.steps.size
   claim in_chart_order(result)
   claim every note in result {
     note.bar == number
       and note.step == step
       and is_hit_of(bar, note)
-      and note.time == due(meter, number, step)
-      and is_on_time(meter, note)
+      and is_on_the_grid(measure, note)
+      and is_on_time(measure, note)
   }
 
   claim every drum: Drum {
@@ -207,27 +206,30 @@ fn notes_of_step(meter: Meter, number: Size, bar: Bar, step: Size) -> List<Note>
   }
 
   var notes = List<Note>()
-  time = meter.time_of(number, step)
+  time = measure.time_of(step)
+  step_of_beat = step % measure.meter.steps_per_beat()
   for at, drum in Drum.all {
     invariant in_chart_order(notes)
     invariant every done: Drum {
       if Int(done) < at and bar.at(step, done) is not none { has_note(notes, number, step, done) }
     }
 
-    if bar.get(step, drum) is some(hit) { notes.push(Note { time, bar: number, step, drum, hit }) }
+    if bar.get(step, drum) is some(hit) {
+      notes.push(Note { time, bar: number, step, step_of_beat, drum, hit })
+    }
   }
 
   notes
 }
 
-fn notes_of_bar(meter: Meter, number: Size, bar: Bar) -> List<Note> {
-  proved require meter.fits(bar.steps.size)
+fn notes_of_bar(measure: Measure, number: Size, bar: Bar) -> List<Note> {
+  proved require measure.meter.fits(bar.steps.size)
   claim in_chart_order(result) and in_time_order(result)
   claim every note in result {
     note.bar == number
       and is_hit_of(bar, note)
-      and note.time == due(meter, number, note.step)
-      and is_on_time(meter, note)
+      and is_on_the_grid(measure, note)
+      and is_on_time(measure, note)
   }
 
   claim every step in 0..bar.steps.size {
@@ -238,25 +240,25 @@ fn notes_of_bar(meter: Meter, number: Size, bar: Bar) -> List<Note> {
 
   var notes = List<Note>()
   for step in 0..bar.steps.size {
-    proof steps_stay_in_order(meter, number, step, step + 1)
-    notes.append(notes_of_step(meter, number, bar, step))
+    proof steps_stay_in_order(measure.meter, measure.first_beat, step, step + 1)
+    notes.append(notes_of_step(measure, number, bar, step))
   }
 
   notes
 }
 
-fn notes_of(meter: Meter, bars: [Bar]) -> List<Note> {
-  proved require every bar in bars { meter.fits(bar.steps.size) }
-  claim in_time_order(result) and are_notes_of(meter, bars, result)
-  claim every note in result { is_on_time(meter, note) }
+fn notes_of(timeline: Timeline, bars: [Bar]) -> List<Note> {
+  proved require bars.size == timeline.measures.size
+  proved require every number, bar in bars { timeline.measures[number].meter.fits(bar.steps.size) }
+  claim in_time_order(result) and are_notes_of(timeline, bars, result)
 
   var notes = List<Note>()
   for number, bar in bars {
     // The notes so far are those of the earlier bars, and none is past this bar line.
-    invariant in_time_order(notes) and are_notes_of(meter, bars[..number], notes)
-    invariant every note in notes { note.time <= metronome(meter.tempo, number * meter.beats) }
+    invariant in_time_order(notes) and are_notes_of(timeline, bars[..number], notes)
+    invariant every note in notes { note.time <= timeline.measures[number - 1].end() }
 
-    notes.append(notes_of_bar(meter, number, bar))
+    notes.append(notes_of_bar(timeline.measures[number], number, bar))
   }
 
   notes
@@ -264,25 +266,17 @@ fn notes_of(meter: Meter, bars: [Bar]) -> List<Note> {
 
 // The sticking is planned for the notes that are wanted, and the others get any limb that's spare.
 pub fn play(song: Song, passages: [Passage], is_wanted: fn(Note) -> Bool) -> Performance {
-  proved require fill_the_meter(song.meter, passages)
+  proved require fill_the_sections(song.sections, passages)
   claim result.limits == song.limits
-  claim are_notes_of(song.meter, bars_of(passages), result.notes)
-  claim every note in result.notes {
-    note.bar < passages.sum(passage => passage.bars.size) and is_on_time(song.meter, note)
-  }
+  claim are_notes_of(song.timeline, bars_of(passages), result.notes)
 
   var bars = List<Bar>()
   for at, passage in passages {
     invariant bars == bars_of(passages[..at])
-    invariant bars.size == passages[..at].sum(done => done.bars.size)
 
     bars.extend(passage.bars)
   }
 
-  notes = notes_of(song.meter, bars)
-  performance.perform(
-    song.limits,
-    notes,
-    sticking.propose(song.limits, song.meter, notes, is_wanted),
-  )
+  notes = notes_of(song.timeline, bars)
+  performance.perform(song.limits, notes, sticking.propose(song.limits, notes, is_wanted))
 }

@@ -119,7 +119,7 @@ pub fn draw(song: Song, passages: [Passage], played: Performance) -> Text {
     bars += length
   }
 
-  seconds = song.meter.time_of(bars, 0) / 1_000_000
+  seconds = song.timeline.length() / 1_000_000
   ornaments = count_dropped(played, :ornament).with_noun("ornament", "ornaments")
   main_beats = count_dropped(played, :main).with_noun("main beat", "main beats")
   text.add("\n{bars.with_noun("bar", "bars")} in {seconds / 60}:{(seconds % 60).zero_pad(2)}. ")

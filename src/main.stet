@@ -2,7 +2,6 @@
 import cli
 import io
 import system
-import ./arrangement
 import ./chart
 import ./groove { Mistake }
 import ./rehearsal { Part }
@@ -45,7 +44,7 @@ fn run(options: Options) {
 
   // The sound comes first, so that it's saved even if nobody reads the chart to its end.
   if options.wav is some(out) {
-    length = arrangement.length_of(tune.meter, passages)
+    length = tune.timeline.length()
     io.save_with(out.path(), add => wav.write(played, length, add))
   }
 

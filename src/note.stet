@@ -39,8 +39,15 @@ pub fn Hit.changed(self, drum: Drum, touch: Touch) -> Hit {
   Hit { ..self, touch, original: @as_written(drum) }
 }
 
-// Bars count from 0 at the start of the song, and steps from 0 at the start of the bar.
-pub data Note { time: Microseconds, bar: Size, step: Size, drum: Drum, hit: Hit }
+// Bars count from 0 at the start of the song, and steps from 0 at the start of the bar or the beat.
+pub data Note {
+  time: Microseconds,
+  bar: Size,
+  step: Size,
+  step_of_beat: Size,
+  drum: Drum,
+  hit: Hit,
+}
 
 pub spec fn in_time_order(notes: [Note]) -> Bool {
   every i in 0..notes.size {

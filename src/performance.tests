@@ -2,7 +2,14 @@ import ./kit { Drum }
 import ./note { Hit }
 
 fn note_at(ms: Int, drum: Drum, role: Role = :main) -> Note {
-  Note { time: ms * 1000, bar: 0, step: 0, drum, hit: Hit { touch: :normal, role } }
+  Note {
+    time: ms * 1000,
+    bar: 0,
+    step: 0,
+    step_of_beat: 0,
+    drum,
+    hit: Hit { touch: :normal, role },
+  }
 }
 
 fn all_proposed_for(limb: Limb?, notes: List<Note>) -> List<Limb?> {

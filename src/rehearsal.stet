@@ -1,6 +1,6 @@
 // Plays the song through, and takes back whatever the drummer did that cost a written stroke. A
 // crash or a ride in place of the hat is a longer reach, and an ornament can change the sticking.
-import ./arrangement { Freedom, Passage, are_notes_of, bars_of, follows_the_groove, is_on_time }
+import ./arrangement { Freedom, Passage, are_notes_of, bars_of, follows_the_groove }
 import ./kit { Drum }
 import ./note { Note }
 import ./performance { Performance }
@@ -20,10 +20,7 @@ pub spec fn Part.is_true_to(self, song: Song, freedom: Freedom) -> Bool {
       bars.size == section.bars
         and (section.energy == 0 or follows_the_groove(section, bars, freedom))
     }
-    and are_notes_of(song.meter, bars_of(@passages), @played.notes)
-    and every note in @played.notes {
-      note.bar < @passages.sum(passage => passage.bars.size) and is_on_time(song.meter, note)
-    }
+    and are_notes_of(song.timeline, bars_of(@passages), @played.notes)
     and @played.limits == song.limits
 }
 

@@ -165,10 +165,9 @@ test "inside a section, the only crash that's added is energy 5's, every four ba
   plan: Plan,
   bars: LongSection,
 ) {
-  var tune = song.read(plan.text())
   level: Energy = each(1..=5)
-  tune.sections[1].bars = bars
-  tune.sections[1].energy = level
+  first = "section Intro, {plan.sections[0].0} bars, energy {plan.sections[0].1}"
+  tune = song.read("{first}\nsection Long, {bars} bars, energy {level}\n{plan.text()}")
   groove = tune.sections[1].groove.bars
 
   var added = List<(Int, Int, Touch)>()
@@ -304,10 +303,17 @@ fn missing_when_alone(plan: Plan) -> List<Beat> {
   notes = beats.map(beat => {
     touch = Touch.all.first_where(touch => touch.mark[0] == beat.mark) else panic("not a mark")
     time = plan.due(beat.bar, beat.step)
-    Note { time, bar: beat.bar, step: beat.step, drum: beat.drum, hit: Hit { touch, role: :main } }
+    Note {
+      time,
+      bar: beat.bar,
+      step: beat.step,
+      step_of_beat: beat.step % plan.marks_per_beat(),
+      drum: beat.drum,
+      hit: Hit { touch, role: :main },
+    }
   })
 
-  alone = performance.perform(tune.limits, notes, sticking.propose(tune.limits, tune.meter, notes))
+  alone = performance.perform(tune.limits, notes, sticking.propose(tune.limits, notes))
   var missing = List<Beat>()
   for at, beat in beats {
     if alone.limbs[at] is none { missing.push(beat) }

@@ -1,6 +1,7 @@
 // Reads a song file. README.md describes the format.
 import ./groove { Groove, Mistake, Row }
 import ./kit { Drum, Limits }
+import ./timeline { Timeline }
 import ./timing { Feel, Meter, Swing, Tempo }
 
 // 3 is the groove as it's written, and 0 is only a click.
@@ -15,7 +16,20 @@ pub data Section {
   meter: Meter,
 } where meter.beats == groove.beats and (meter.feel is :triplets) == groove.has_triplets
 
-pub data Song { meter: Meter, limits: Limits, seed: Int, sections: List<Section> }
+// The meter of each bar of these sections, in order.
+pub spec fn meters_of(sections: [Section]) -> [Meter] {
+  sections.flat_map(section => range_list(0, section.bars).map(_ => section.meter))
+}
+
+pub type Song {
+  // The song's settings with its main groove. What's played goes by each section's own meter.
+  pub readonly meter: Meter,
+  pub readonly limits: Limits,
+  pub readonly seed: Int,
+  pub readonly sections: List<Section>,
+  pub readonly timeline: Timeline,
+}
+  claim @timeline.measures.map(measure => measure.meter) == meters_of(@sections)
 
 // A section as its line gives it. The rest isn't known until the whole file has been read.
 data Outline { name: Text, bars: BarCount, energy: Energy }
@@ -72,15 +86,21 @@ fn meaningful_lines(text: Str) -> List<Line> {
   lines
 }
 
-fn check_length(meter: Meter, sections: [Section]) {
-  var bars_left = max_hours * 60 * meter.tempo / meter.beats
+fn lay_out(sections: [Section]) -> Timeline {
+  var timeline = Timeline()
   for section in sections {
-    if section.bars > bars_left {
-      fail Mistake { line: none, message: "the song is over {max_hours} hours, too long for a WAV" }
+    for _ in 0..section.bars {
+      timeline.add_bar(section.meter)
+      if timeline.length() > max_hours * 3600 * 1_000_000 {
+        fail Mistake {
+          line: none,
+          message: "the song is over {max_hours} hours, too long for a WAV",
+        }
+      }
     }
-
-    bars_left -= section.bars
   }
+
+  timeline
 }
 
 pub fn read(text: Str) -> Song {
@@ -140,6 +160,6 @@ pub fn read(text: Str) -> Song {
     }
   })
 
-  check_length(meter, sections)
-  Song { meter, limits, seed, sections }
+  timeline = lay_out(sections)
+  Song { meter, limits, seed, sections, timeline }
 }

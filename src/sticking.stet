@@ -3,7 +3,6 @@
 // Its answer is only a proposal: the performance module has the last word on what can be played.
 import ./kit { Drum, Limb, Limits, can_reach, longest_travel, travel_time }
 import ./note { Note }
-import ./timing { Meter }
 
 // When main beats compete, no number of a later rank is worth one of an earlier rank. A strong
 // stroke is on the beat or has an accent.
@@ -48,9 +47,9 @@ const effort_of_crossed_arms = 30
 const travel_times: List<Int> = Drum.all.flat_map(from => Drum.all.map(to => travel_time(from, to)))
 
 // It goes by what was written, so that a hat doesn't outrank the snare by becoming a crash.
-fn rank_of(meter: Meter, note: Note) -> Rank {
+fn rank_of(note: Note) -> Rank {
   written = note.hit.as_written(note.drum)
-  is_strong = written.touch == :accent or note.step % meter.steps_per_beat() == 0
+  is_strong = written.touch == :accent or note.step_of_beat == 0
   if written.drum is :hat | :ride | :pedal {
     if is_strong { :strong_cymbal } else { :weak_cymbal }
   } else {
@@ -59,11 +58,10 @@ fn rank_of(meter: Meter, note: Note) -> Rank {
 }
 
 // How much a note would be missed, compared with other ornaments or main beats of its rank.
-fn importance(meter: Meter, note: Note) -> Int {
+fn importance(note: Note) -> Int {
   written = note.hit.as_written(note.drum)
   is_background = written.drum is :hat | :ride | :pedal or written.touch == :ghost
-  step = note.step % meter.steps_per_beat()
-  place = if step == 0 { 4 } else if step == 2 { 2 } else { 1 }
+  place = if note.step_of_beat == 0 { 4 } else if note.step_of_beat == 2 { 2 } else { 1 }
   place * (if is_background { 1 } else { 8 }) * (if written.touch == :accent { 2 } else { 1 })
 }
 
@@ -80,7 +78,7 @@ fn are_crossed(under_right: Drum, under_left: Drum) -> Bool {
   under_left.right > max(under_right.right, Drum.snare.right) and under_left != :kick
 }
 
-data Search { limits: Limits, meter: Meter, pair: Pair, notes: [Note], wanted: [Bool] }
+data Search { limits: Limits, pair: Pair, notes: [Note], wanted: [Bool] }
 
 // Returns the effort for a limb to play a note, or none if it can't.
 fn Search.effort(self, limb: Limb, previous: Size?, note: Note) -> Int? {
@@ -121,11 +119,9 @@ fn Search.extend(self, candidate: Candidate, at: Size, move: Move) -> Candidate?
       cost.effort += try @effort(@pair.left, stance.left, note)
       stance.left = at
     }
-    :drop if note.hit.role == :main => {
-      cost.lost_main[Int(rank_of(@meter, note))] += importance(@meter, note)
-    }
+    :drop if note.hit.role == :main => { cost.lost_main[Int(rank_of(note))] += importance(note) }
     :drop if note.hit.is_arrival => cost.lost_arrivals += 1
-    :drop => cost.lost_ornament += importance(@meter, note)
+    :drop => cost.lost_ornament += importance(note)
   }
 
   if stance.right is some(right)
@@ -203,7 +199,6 @@ pub fn every_note(_note: Note) -> Bool { true }
 // Returns a limb for each note, or none for one that isn't wanted or that it found no room for.
 pub fn propose(
   limits: Limits,
-  meter: Meter,
   notes: [Note],
   is_wanted: fn(Note) -> Bool = every_note,
 ) -> List<Limb?> {
@@ -211,9 +206,7 @@ pub fn propose(
   var proposal: List<Limb?> = List.filled(notes.size, none)
   hands = Pair { right: :right_hand, left: :left_hand }
   feet = Pair { right: :right_foot, left: :left_foot }
-  for pair in [hands, feet] {
-    Search { limits, meter, pair, notes, wanted }.run(edit proposal)
-  }
+  for pair in [hands, feet] { Search { limits, pair, notes, wanted }.run(edit proposal) }
 
   proposal
 }

@@ -3,13 +3,20 @@ import ./note { Hit, Role }
 import ./performance { perform }
 import ./rehearsal
 import ./song
-import ./timing { Tempo }
+import ./timing { Meter, Tempo }
 
 fn straight(tempo: Tempo) -> Meter { Meter { tempo, beats: 4, feel: :eighths(50) } }
 
 fn notes_of(meter: Meter, hits: [(Size, Drum, Role)]) -> List<Note> {
   hits.map(((step, drum, role)) => {
-    Note { time: meter.time_of(0, step), bar: 0, step, drum, hit: Hit { touch: :normal, role } }
+    Note {
+      time: meter.time_of(0, step),
+      bar: 0,
+      step,
+      step_of_beat: step % 4,
+      drum,
+      hit: Hit { touch: :normal, role },
+    }
   })
 }
 
@@ -21,7 +28,7 @@ table letter(limb: Limb?) -> Str {
 
 fn sticking(tempo: Tempo, hits: [(Size, Drum)]) -> Text {
   notes = notes_of(straight(tempo), hits.map(((step, drum)) => (step, drum, Role.main)))
-  propose(Limits {}, straight(tempo), notes).map(limb => letter(limb)).join("")
+  propose(Limits {}, notes).map(limb => letter(limb)).join("")
 }
 
 // Returns the sticking of a groove's first bar, as it's written.
@@ -70,14 +77,14 @@ test "it looks ahead to keep the nearer hand for each drum" {
 }
 
 // Returns the importance of the main beats, by rank, and of the ornaments that a sticking loses.
-fn losses(meter: Meter, notes: [Note], limbs: [Limb?]) -> (Losses, Int) {
+fn losses(notes: [Note], limbs: [Limb?]) -> (Losses, Int) {
   var main = no_losses, ornament = 0
   for at, note in notes {
     if limbs[at] is not none { continue }
     if note.hit.role == :main {
-      main[Int(rank_of(meter, note))] += importance(meter, note)
+      main[Int(rank_of(note))] += importance(note)
     } else {
-      ornament += importance(meter, note)
+      ornament += importance(note)
     }
   }
 
@@ -85,9 +92,9 @@ fn losses(meter: Meter, notes: [Note], limbs: [Limb?]) -> (Losses, Int) {
 }
 
 // Tries every playable way to carry on from the limbs that have been chosen so far.
-fn least_losses(meter: Meter, notes: [Note], chosen: List<Limb?>) -> (Losses, Int) {
-  note = notes.get(chosen.size) else return losses(meter, notes, chosen)
-  var least = least_losses(meter, notes, chosen + [none])
+fn least_losses(notes: [Note], chosen: List<Limb?>) -> (Losses, Int) {
+  note = notes.get(chosen.size) else return losses(notes, chosen)
+  var least = least_losses(notes, chosen + [none])
   for limb in Limb.all {
     var is_free = can_reach(limb, note.drum)
     for at, other in chosen {
@@ -95,9 +102,7 @@ fn least_losses(meter: Meter, notes: [Note], chosen: List<Limb?>) -> (Losses, In
       if other == limb and note.time - notes[at].time < needed { is_free = false }
     }
 
-    if is_free {
-      least = min(least, least_losses(meter, notes, chosen + [limb]))
-    }
+    if is_free { least = min(least, least_losses(notes, chosen + [limb])) }
   }
 
   least
@@ -112,8 +117,8 @@ test "no sticking loses less, and the proposal is played as it stands" (
   meter = straight(tempo)
   notes = notes_of(meter, hits.map(((step, drum, role)) => (step, drum, role)))
     .sorted_by(note => note.time)
-  proposal = propose(Limits {}, meter, notes)
-  expect losses(meter, notes, proposal) == least_losses(meter, notes, [])
+  proposal = propose(Limits {}, notes)
+  expect losses(notes, proposal) == least_losses(notes, [])
   expect perform(Limits {}, notes, proposal).limbs == proposal
 }
 
@@ -122,9 +127,7 @@ fn standing(note: Note) -> (Bool, Bool) {
   (note.drum is not :hat | :ride, note.step % 4 == 0 or note.hit.touch == :accent)
 }
 
-fn can_all_be_played(meter: Meter, notes: [Note]) -> Bool {
-  least_losses(meter, notes, []) == (no_losses, 0)
-}
+fn can_all_be_played(notes: [Note]) -> Bool { least_losses(notes, []) == (no_losses, 0) }
 
 // Half of the strokes are on these, so that they often compete.
 type Staple = Drum where it is :hat | :snare | :kick
@@ -141,10 +144,10 @@ test "a main beat is never dropped for strokes that it outranks" (
   notes = hits
     .map(((step, drum, is_accent)) => {
       hit = Hit { touch: if is_accent { :accent } else { :normal }, role: :main }
-      Note { time: meter.time_of(0, step), bar: 0, step, drum, hit }
+      Note { time: meter.time_of(0, step), bar: 0, step, step_of_beat: step % 4, drum, hit }
     })
     .sorted_by(note => note.time)
-  limbs = propose(Limits {}, meter, notes)
+  limbs = propose(Limits {}, notes)
   for lost, dropped in notes {
     if limbs[lost] is not none { continue }
     var rivals = List<Note>()
@@ -153,7 +156,7 @@ test "a main beat is never dropped for strokes that it outranks" (
       if is_rival or at == lost { rivals.push(note) }
     }
 
-    expect not can_all_be_played(meter, rivals)
+    expect not can_all_be_played(rivals)
   }
 }
 
@@ -170,8 +173,7 @@ fn check_crowd(tempo: Tempo, seed: u16) {
   meter = straight(tempo)
   notes = notes_of(meter, hits)
   alone = notes.filter(note => note.hit.role == :main)
-  expect losses(meter, notes, propose(Limits {}, meter, notes)).0
-    <= losses(meter, alone, propose(Limits {}, meter, alone)).0
+  expect losses(notes, propose(Limits {}, notes)).0 <= losses(alone, propose(Limits {}, alone)).0
 }
 
 test "even in a crowd, the ornaments cost no main beat" (tempo: Tempo, seed: u16) {

@@ -1,4 +1,4 @@
-// Turns a place in the song, a bar and a step, into a time.
+// Turns a step of a bar into a time, at a steady tempo.
 
 pub type Tempo = Int where 20 <= it <= 400  // beats a minute
 pub type Beats = Int where it >= 2
@@ -60,36 +60,36 @@ spec fn share_of_beat(feel: Feel, step: Int) -> Int {
   }
 }
 
-// When a step of a bar is due, in whole microseconds.
-pub spec fn due(meter: Meter, bar: Int, step: Int) -> Int {
+// When a step is due, in whole microseconds, if its bar starts on the metronome's `first_beat`.
+pub spec fn due(meter: Meter, first_beat: Int, step: Int) -> Int {
   per_beat = if meter.feel is :triplets { 3 } else { 4 }
-  beat = bar * meter.beats + step / per_beat
+  beat = first_beat + step / per_beat
   (beat * 1200 + share_of_beat(meter.feel, step % per_beat)) * 50_000 / meter.tempo
 }
 
-// Returns when a step of a bar is played. Both count from 0. Each time is worked out from the
-// start of the song, so rounding never adds up.
-pub fn Meter.time_of(self, bar: Size, step: Size) -> Microseconds {
-  claim result == due(self, bar, step)
+// Returns when a step is played, in a bar that starts on the metronome's `first_beat`. Both count
+// from 0.
+pub fn Meter.time_of(self, first_beat: Size, step: Size) -> Microseconds {
+  claim result == due(self, first_beat, step)
 
   // Swing never shifts the first beat of a bar, or any other beat.
-  claim if step == 0 { result == metronome(@tempo, bar * @beats) }
+  claim if step == 0 { result == metronome(@tempo, first_beat) }
   claim if step % @steps_per_beat() == 0 {
-    result == metronome(@tempo, bar * @beats + step / @steps_per_beat())
+    result == metronome(@tempo, first_beat + step / @steps_per_beat())
   }
 
   // Nor does it push a step out of its bar.
-  claim result >= metronome(@tempo, bar * @beats)
-  claim if step < @beats * @steps_per_beat() { result < metronome(@tempo, (bar + 1) * @beats) }
+  claim result >= metronome(@tempo, first_beat)
+  claim if step < @beats * @steps_per_beat() { result < metronome(@tempo, first_beat + @beats) }
 
-  beat = bar * @beats + step / @steps_per_beat()
+  beat = first_beat + step / @steps_per_beat()
   ticks = beat * ticks_per_beat + ticks_into_beat(@feel, step % @steps_per_beat())
   ticks * (microseconds_per_minute / ticks_per_beat) / @tempo
 }
 
 // Swing never makes two steps meet or change places.
-pub proof fn steps_stay_in_order(meter: Meter, bar: Size, earlier: Size, later: Size) {
+pub proof fn steps_stay_in_order(meter: Meter, first_beat: Size, earlier: Size, later: Size) {
   require earlier < later
 
-  claim due(meter, bar, earlier) < due(meter, bar, later)
+  claim due(meter, first_beat, earlier) < due(meter, first_beat, later)
 }

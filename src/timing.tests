@@ -18,5 +18,5 @@ test "swung sixteenths leave the eighths alone" {
 test "triplets are even" { expect first_beat(:triplets) == [0, 333, 666, 1000] }
 
 test "an awkward tempo hasn't drifted after an hour" (feel: Feel) {
-  expect Meter { tempo: 97, beats: 4, feel }.time_of(97 * 15, 0) == 3_600_000_000
+  expect Meter { tempo: 97, beats: 4, feel }.time_of(97 * 60, 0) == 3_600_000_000
 }

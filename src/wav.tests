@@ -5,7 +5,14 @@ import ./performance
 // Returns the WAV of one second in which these strokes are attempted.
 fn record(strokes: [(Int, Drum, Touch)]) -> List<u8> {
   notes = strokes.map(((ms, drum, touch)) => {
-    Note { time: ms * 1000, bar: 0, step: 0, drum, hit: Hit { touch, role: :main } }
+    Note {
+      time: ms * 1000,
+      bar: 0,
+      step: 0,
+      step_of_beat: 0,
+      drum,
+      hit: Hit { touch, role: :main },
+    }
   })
 
   played = performance.perform(Limits {}, notes, List.filled(notes.size, none))

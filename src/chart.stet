@@ -3,7 +3,7 @@ import ./arrangement { Cue, Passage }
 import ./kit { Drum, Limb }
 import ./note { Note, Role }
 import ./performance { Performance }
-import ./song { Song }
+import ./song { Section, Song }
 import ./timing { Meter }
 
 const legend = """
@@ -110,11 +110,19 @@ pub fn count_dropped(played: Performance, role: Role) -> Int {
   count
 }
 
+fn heading(section: Section, with_meter: Bool) -> Text {
+  var text = "{section.name}: {section.bars.with_noun("bar", "bars")}, energy {section.energy}"
+  if with_meter { text.add(" ({describe(section.meter)})") }
+  text
+}
+
 pub fn draw(song: Song, passages: [Passage], played: Performance) -> Text {
+  // This goes by the words, since a swing of 50 is straight whichever notes it pairs.
+  has_changes = song.sections.any(section => describe(section.meter) != describe(song.meter))
   var text = "{describe(song.meter)}\n{legend}\n", bars = 0
   for at, section in song.sections {
     length = passages[at].bars.size
-    text.add("\n{section.name}: {length.with_noun("bar", "bars")}, energy {section.energy}\n")
+    text.add("\n{heading(section, has_changes)}\n")
     text.add(draw_passage(section.meter, played, bars, passages[at]))
     bars += length
   }

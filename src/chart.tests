@@ -68,3 +68,20 @@ test "the chart shows every note, with its drum, mark and limb, and nothing else
   expect totals.replace(",", "").words().filter_map(word => word.to_int()).sum()
     == strokes.count(stroke => stroke.mark == '!')
 }
+
+fn headings(text: Str) -> List<Text> {
+  tune = song.read("tempo 100\nhat x x\nsection A, 1 bar, energy 3\n{text}")
+  Part { passages, played } = rehearsal.rehearse(tune)
+  chart = draw(tune, passages, played)
+  chart.lines().filter(row => row.contains(", energy")).map(row => copy row)
+}
+
+test "every heading has its meter if one reads differently from the first line" {
+  expect headings("section B, 1 bar, energy 3, swing 60") == [
+    "A: 1 bar, energy 3 (100 bpm, 2 beats to the bar, straight)",
+    "B: 1 bar, energy 3 (100 bpm, 2 beats to the bar, eighths swung 60%)",
+  ]
+
+  expect headings("section B, 1 bar, energy 3, tempo 100, swing 50 sixteenths")
+    == ["A: 1 bar, energy 3", "B: 1 bar, energy 3"]
+}

@@ -149,19 +149,24 @@ test "so it does with every drum and mark, and with bars that are drawn once for
   expect "xXgo!".bytes.all(mark => strokes.any(stroke => stroke.mark == mark))
 }
 
-// Expects all that's printed for a straight song in four. `sections` is what follows the legend.
-fn expect_chart(tempo: Int, text: Str, sections: Str) {
+// Expects all that's printed for a song. `sections` is what follows the legend.
+fn expect_output(text: Str, first_line: Str, sections: Str) {
   expected = """
-    {tempo} bpm, 4 beats to the bar, straight
+    {first_line}
     x stroke, X accent, g ghost note, o open hat, ! dropped since no limb is free
     R right, L left: feet on the kick and the pedal, and hands on the rest
 
     {sections}
 
     """
-  with_song("tempo {tempo}\n{text}\n", () => {
+  with_song("{text}\n", () => {
     expect run_command("song") == CommandResult { stdout: expected }
   })
+}
+
+// The same, for a straight song in four.
+fn expect_chart(tempo: Int, text: Str, sections: Str) {
+  expect_output("tempo {tempo}\n{text}", "{tempo} bpm, 4 beats to the bar, straight", sections)
 }
 
 test "one stroke of ride in a hat groove stays one stroke" with scenarios {
@@ -383,4 +388,25 @@ test "a chorus of 16 bars has a crash in bars 5, 9 and 13" with scenarios {
 
     16 bars in 0:48. Dropped: 0 ornaments and 0 main beats.
     """)
+}
+
+// Expects a song to be refused, with no chart and no WAV. `complaint` follows the file's name.
+fn expect_mistake(text: Str, complaint: Str) {
+  with_song(text, () => {
+    expect run_command(each("song", "song -o out.wav"))
+      == CommandResult { exit_code: 1, stderr: "drummer: song{complaint}\n" }
+    expect read_file_bytes("out.wav") is none
+  })
+}
+
+test "the six hours go by each section's own tempo" with scenarios {
+  text = """
+    tempo 400
+    hat xx xx xx xx
+    snare . X . X
+    kick x . x .
+    section Slow, 1800 bars, energy 1, tempo 20
+    section Fast, 1 bar, energy 1
+    """
+  expect_mistake(text, ": the song is over 6 hours, too long for a WAV")
 }

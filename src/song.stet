@@ -31,8 +31,26 @@ pub type Song {
 }
   claim @timeline.measures.map(measure => measure.meter) == meters_of(@sections)
 
+// What a section's line gives after its energy.
+data Extras { tempo: Tempo? = none, swing: Feel? = none }
+
 // A section as its line gives it. The rest isn't known until the whole file has been read.
-data Outline { name: Text, bars: BarCount, energy: Energy }
+data Outline { line: Int, name: Text, bars: BarCount, energy: Energy, extras: Extras }
+
+// What the song sets, and a section may change.
+data Setup { groove: Frozen<Groove>, tempo: Tempo, swing: Feel }
+
+fn Setup.meter(self) -> Meter {
+  feel = if @groove.has_triplets { Feel.triplets } else { @swing }
+  Meter { tempo: @tempo, beats: @groove.beats, feel }
+}
+
+// Refuses a swing that a line gives to triplets. One that they only inherit is ignored.
+fn check_swing(written: Groove, swing: Feel, line: Int) {
+  if written.has_triplets and swing is not :eighths(50) | :sixteenths(50) {
+    fail Mistake { line, message: "a groove in triplets can't also be swung" }
+  }
+}
 
 // A WAV file can't pass 4 GiB, which is a little over six and a half hours.
 const max_hours = 6
@@ -48,6 +66,8 @@ fn Line.number_in(self, text: Str, what: Str, low: Int, high: Int) -> Int {
   fail @mistake("{what} must be a whole number from {low} to {high}")
 }
 
+fn Line.read_tempo(self) -> Tempo { @number_in(@rest, "the tempo", 20, 400) }
+
 fn Line.read_swing(self) -> Feel {
   words = @rest.words().list()
   swing: Swing = @number_in(words.first() else "", "the swing", 50, 75)
@@ -58,9 +78,30 @@ fn Line.read_swing(self) -> Feel {
   }
 }
 
+fn Line.read_extras(self, parts: [Str]) -> Extras {
+  var extras = Extras {}, seen = Set<Text>()
+  for part in parts {
+    keyword = part.words().first() else ""
+    extra = Line { number: @number, keyword, rest: part.trim()[keyword.size..].trim() }
+    if seen.has(keyword) {
+      fail @mistake("'{part.trim()}' repeats one of the section's extras")
+    }
+
+    seen.add(keyword)
+    match keyword {
+      "tempo" => extras.tempo = extra.read_tempo()
+      "swing" => extras.swing = extra.read_swing()
+      else => fail @mistake("expected 'tempo' or 'swing' after the energy")
+    }
+  }
+
+  extras
+}
+
 fn Line.read_section(self) -> Outline {
   malformed = @mistake("expected a line such as 'section Verse, 8 bars, energy 2'")
-  [name, length, level] = @rest.split(',').list() else fail malformed
+  parts = @rest.split(',').list()
+  [name, length, level, ..] = parts else fail malformed
   [count, "bar" | "bars"] = length.words().list() else fail malformed
   ["energy", energy] = level.words().list() else fail malformed
   if name.is_blank() { fail malformed }
@@ -70,7 +111,13 @@ fn Line.read_section(self) -> Outline {
 
   bars = BarCount.of(count.to_int() else fail malformed)
     else fail @mistake("a section has at least 1 bar, and a song at most {max_hours} hours")
-  Outline { name: name.trim(), bars, energy: @number_in(energy, "the energy", 0, 5) }
+  Outline {
+    line: @number,
+    name: name.trim(),
+    bars,
+    energy: @number_in(energy, "the energy", 0, 5),
+    extras: @read_extras(parts[3..]),
+  }
 }
 
 // Returns the lines that say something. A comment starts at a # that begins a word.
@@ -84,6 +131,24 @@ fn meaningful_lines(text: Str) -> List<Line> {
   }
 
   lines
+}
+
+// Gives each section whatever its line leaves out.
+fn complete(outlines: [Outline], song: Setup) -> List<Section> {
+  var sections = List<Section>()
+  for outline in outlines {
+    Outline { line, name, bars, energy, extras } = outline
+    setup = Setup {
+      groove: song.groove,
+      tempo: extras.tempo else song.tempo,
+      swing: extras.swing else song.swing,
+    }
+
+    if extras.swing is some(swing) { check_swing(setup.groove, swing, line) }
+    sections.push(Section { name, bars, energy, groove: setup.groove, meter: setup.meter() })
+  }
+
+  sections
 }
 
 fn lay_out(sections: [Section]) -> Timeline {
@@ -104,7 +169,7 @@ fn lay_out(sections: [Section]) -> Timeline {
 }
 
 pub fn read(text: Str) -> Song {
-  var tempo: Tempo? = none, feel = Feel.eighths(50), limits = Limits {}, seed = 1
+  var tempo: Tempo? = none, swing = Feel.eighths(50), limits = Limits {}, seed = 1
   var rows = List<Row>(), outlines = List<Outline>(), seen = Map<Text, Int>()
   for line in meaningful_lines(text) {
     if line.keyword != "section" and seen.get(line.keyword) is some(earlier) {
@@ -113,8 +178,8 @@ pub fn read(text: Str) -> Song {
 
     seen[line.keyword] = line.number
     match line.keyword {
-      "tempo" => tempo = line.number_in(line.rest, "the tempo", 20, 400)
-      "swing" => feel = line.read_swing()
+      "tempo" => tempo = line.read_tempo()
+      "swing" => swing = line.read_swing()
       "hand-limit" => limits.hand = line.number_in(line.rest, "a limit in milliseconds", 1, 1000)
       "foot-limit" => limits.foot = line.number_in(line.rest, "a limit in milliseconds", 1, 1000)
       "seed" => seed = line.rest.to_int() else fail line.mistake("the seed must be a whole number")
@@ -129,18 +194,11 @@ pub fn read(text: Str) -> Song {
   }
 
   written = Frozen.of(groove.read(rows))
-  if written.has_triplets {
-    if feel is not :eighths(50) | :sixteenths(50) {
-      fail Mistake { line: seen["swing"], message: "a groove in triplets can't also be swung" }
-    }
-
-    feel = :triplets
-  }
-
-  meter = Meter {
+  if seen.get("swing") is some(line) { check_swing(written, swing, line) }
+  setup = Setup {
+    groove: written,
     tempo: tempo else fail Mistake { line: none, message: "there's no tempo: add 'tempo 120'" },
-    beats: written.beats,
-    feel,
+    swing,
   }
 
   if outlines.is_empty() {
@@ -150,16 +208,7 @@ pub fn read(text: Str) -> Song {
     }
   }
 
-  sections = outlines.map(outline => {
-    Section {
-      name: outline.name,
-      bars: outline.bars,
-      energy: outline.energy,
-      groove: written,
-      meter,
-    }
-  })
-
+  sections = complete(outlines, setup)
   timeline = lay_out(sections)
-  Song { meter, limits, seed, sections, timeline }
+  Song { meter: setup.meter(), limits, seed, sections, timeline }
 }

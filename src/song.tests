@@ -69,6 +69,37 @@ test "a song may last six hours, and no more" {
     == "0: the song is over 6 hours, too long for a WAV"
 }
 
+test "a section's tempo and swing last for that section alone" {
+  extras = each("tempo 80, swing 60 sixteenths", "  swing\t60 sixteenths ,tempo 80")
+  song = read("section B, 1 bar, energy 3, {extras}\n{smallest}swing 55")
+  expect song.meter == Meter { tempo: 120, beats: 4, feel: :eighths(55) }
+  expect song.sections.map(section => section.meter)
+    == [Meter { tempo: 80, beats: 4, feel: :sixteenths(60) }, song.meter]
+}
+
+test "a faster section has room for more bars" {
+  expect complaint(smallest + "section B, 21598 bars, energy 3, tempo 240") == "no complaint"
+  expect complaint(smallest + "section B, 21599 bars, energy 3, tempo 240").contains("6 hours")
+}
+
+fn complaint_of_extras(extras: Str) -> Text {
+  complaint("{smallest}section B, 1 bar, energy 3, {extras}")
+}
+
+test "a mistake in a section's extras names its line" {
+  expect complaint_of_extras(each("tempo 19", "tempo 401", "tempo", "tempo 80 swing 60"))
+    == "4: the tempo must be a whole number from 20 to 400"
+  expect complaint_of_extras(each("swing 49", "swing 76", "swing"))
+    == "4: the swing must be a whole number from 50 to 75"
+  expect complaint_of_extras(each("seed 3", "Tempo 80", "", "tempo 80,"))
+    == "4: expected 'tempo' or 'swing' after the energy"
+  expect complaint_of_extras("tempo 80, swing 60, tempo 80")
+    == "4: 'tempo 80' repeats one of the section's extras"
+  expect complaint_of_extras("swing 51\nhat xxx x x x")
+    == "4: a groove in triplets can't also be swung"
+  expect complaint_of_extras("swing 50 sixteenths\nhat xxx x x x") == "no complaint"
+}
+
 test "a damaged file is read or refused, without a panic" (position: u16, damage: Char?) {
   at = Int(position) % full.size
   _ = complaint(

@@ -112,6 +112,7 @@ pub fn count_dropped(played: Performance, role: Role) -> Int {
 
 fn heading(section: Section, with_meter: Bool) -> Text {
   var text = "{section.name}: {section.bars.with_noun("bar", "bars")}, energy {section.energy}"
+  if section.groove_name is some(name) { text.add(", groove {name}") }
   if with_meter { text.add(" ({describe(section.meter)})") }
   text
 }

@@ -73,11 +73,9 @@ fn add_row(edit bars: List<Bar>, beats_per_bar: Beats, steps_per_beat: Int, row:
 }
 
 pub fn read(rows: [Row]) -> Groove {
-  first = rows.first() else fail Mistake {
-    line: none,
-    message: "there's no groove: add a row such as 'kick x. .. x. ..'",
-  }
+  require not rows.is_empty()
 
+  first = rows[0]
   beats = Beats.of(first.bars()[0].size)
     else fail first.mistake("a bar has at least 2 beats: put a space between beats")
   has_triplets = rows.any(row => row.bars().any(bar => bar.any(beat => beat.char_count() == 3)))

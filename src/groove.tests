@@ -31,7 +31,6 @@ test "only ghost notes are ornaments" {
 }
 
 test "each mistake names its line" {
-  expect complaint([]) == "0: there's no groove: add a row such as 'kick x. .. x. ..'"
   expect complaint([(:hat, each("", "|", "x.x.x.x."))])
     == "1: a bar has at least 2 beats: put a space between beats"
   expect complaint([(:hat, "x.x.x x")]) == "1: a beat has 1 to 4 marks: put a space between beats"

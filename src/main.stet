@@ -8,7 +8,7 @@ import ./rehearsal { Part }
 import ./song
 import ./wav
 
-// Builds a song's drum part from one groove and a list of sections, and prints it with its
+// Builds a song's drum part from its grooves and a list of sections, and prints it with its
 // sticking.
 data Options {
   song: cli.File,

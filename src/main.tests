@@ -410,3 +410,173 @@ test "the six hours go by each section's own tempo" with scenarios {
     """
   expect_mistake(text, ": the song is over 6 hours, too long for a WAV")
 }
+
+test "a half-time bridge has its own groove" with scenarios {
+  text = """
+    tempo 110
+    hat xx xx xx xx
+    snare . X . X
+    kick x . x .
+    section Verse, 2 bars, energy 3
+    section Bridge, 3 bars, energy 4, groove half-time
+    section Chorus, 2 bars, energy 5
+    groove half-time
+    ride x x x x
+    snare . . X .
+    kick x . . . | x . . .x
+    """
+  expect_output(
+    text,
+    "110 bpm, 4 beats to the bar, straight",
+    """
+      Verse: 2 bars, energy 3
+        Bar 1
+                 1e&a 2e&a 3e&a 4e&a   1e&a 2e&a 3e&a 4e&a
+          hat    x.x. x.x. x.x. x.x.   R.R. R.R. R.R. R.R.
+          snare  .... X... .... X...   .... L... .... L...
+          kick   x... .... x... ....   R... .... R... ....
+        Bar 2: fill into Bridge
+                 1e&a 2e&a 3e&a 4e&a   1e&a 2e&a 3e&a 4e&a
+          hat    x.x. x.x. .... ....   R.R. R.R. .... ....
+          snare  .... X... Xx.x Xx..   .... L... RL.R LR..
+          floor  .... .... .... ..xx   .... .... .... ..LR
+          kick   x... .... x... x...   R... .... R... R...
+
+      Bridge: 3 bars, energy 4, groove half-time
+        Bar 3
+                 1e&a 2e&a 3e&a 4e&a   1e&a 2e&a 3e&a 4e&a
+          crash  X... .... .... ....   L... .... .... ....
+          ride   ..x. x.x. x.x. x.x.   ..R. R.R. R.R. R.R.
+          snare  .... .... X..g ....   .... .... L..L ....
+          kick   x... ..x. .... ....   R... ..R. .... ....
+        Bar 4
+                 1e&a 2e&a 3e&a 4e&a   1e&a 2e&a 3e&a 4e&a
+          ride   x.x. x.x. x.x. x.x.   R.R. R.R. R.R. R.R.
+          snare  .... .... X..g ....   .... .... L..L ....
+          kick   x... ..x. .... ..x.   R... ..R. .... ..R.
+        Bar 5: fill into Chorus
+                 1e&a 2e&a 3e&a 4e&a   1e&a 2e&a 3e&a 4e&a
+          ride   x.x. x.x. .... ....   R.R. R.R. .... ....
+          snare  .... .... Xxx. Xx..   .... .... RLR. LR..
+          floor  .... .... .... ..xx   .... .... .... ..LR
+          kick   x... ..x. x... x...   R... ..R. R... R...
+
+      Chorus: 2 bars, energy 5
+        Bar 6
+                 1e&a 2e&a 3e&a 4e&a   1e&a 2e&a 3e&a 4e&a
+          crash  X... .... .... ....   L... .... .... ....
+          ride   ..x. x.x. x.x. x.x.   ..R. R.R. R.R. R.R.
+          snare  .... X..g .... X..g   .... L..L .... L..L
+          kick   x... x.x. x... x...   R... R.R. R... R...
+          pedal  .... x... .... x...   .... L... .... L...
+        Bar 7: ending
+                 1e&a 2e&a 3e&a 4e&a   1e&a 2e&a 3e&a 4e&a
+          crash  .... .... .... X...   .... .... .... R...
+          ride   x.x. x.x. .... ....   R.R. R.R. .... ....
+          snare  .... X..g Xx.. ....   .... L..L RL.. ....
+          floor  .... .... ..xx ....   .... .... ..RL ....
+          kick   x... x.x. x... x...   R... R.R. R... R...
+          pedal  .... x... .... x...   .... L... .... L...
+
+      7 bars in 0:15. Dropped: 0 ornaments and 0 main beats.
+      """,
+  )
+}
+
+test "triplets ignore the song's swing, and a section may straighten it" with scenarios {
+  text = """
+    tempo 100
+    groove shuffle
+    hat xx xx xx xx
+    snare . X . X
+    kick x . x .
+    groove slow-blues
+    ride xxx xxx xxx xxx
+    swing 66
+    snare . X . X
+    kick x ..x x .
+    section Verse, 2 bars, energy 4
+    section Solo, 2 bars, energy 3, groove slow-blues, tempo 60
+    section Outro, 2 bars, energy 4, swing 50, groove shuffle
+    """
+  expect_output(
+    text,
+    "100 bpm, 4 beats to the bar, eighths swung 66%",
+    """
+      Verse: 2 bars, energy 4 (100 bpm, 4 beats to the bar, eighths swung 66%)
+        Bar 1
+                 1e&a 2e&a 3e&a 4e&a   1e&a 2e&a 3e&a 4e&a
+          hat    x.x. x.x. x.x. x.x.   R.R. R.R. R.R. R.R.
+          snare  .... Xg.. .... Xg..   .... LL.. .... LL..
+          kick   x... ..x. x... ....   R... ..R. R... ....
+        Bar 2: fill into Solo
+                 1e&a 2e&a 3e&a 4e&a   1e&a 2e&a 3e&a 4e&a
+          hat    x.x. x.x. x.x. ....   R.R. R.R. R.R. ....
+          tom1   .... .... .... .x..   .... .... .... .L..
+          tom2   .... .... .... ..x.   .... .... .... ..R.
+          snare  .... Xg.. .... X...   .... LL.. .... R...
+          kick   x... ..x. x... x...   R... ..R. R... R...
+
+      Solo: 2 bars, energy 3, groove slow-blues (60 bpm, 4 beats to the bar, in triplets)
+        Bar 3
+                 1&a 2&a 3&a 4&a   1&a 2&a 3&a 4&a
+          crash  X.. ... ... ...   R.. ... ... ...
+          ride   .xx xxx xxx xxx   .RR RRR RRR RRR
+          snare  ... X.. ... X..   ... L.. ... L..
+          kick   x.. ..x x.. ...   R.. ..R R.. ...
+        Bar 4: fill into Outro
+                 1&a 2&a 3&a 4&a   1&a 2&a 3&a 4&a
+          ride   xxx xxx ... ...   RRR RRR ... ...
+          tom1   ... ... ... .x.   ... ... ... .L.
+          tom2   ... ... ... ..x   ... ... ... ..R
+          snare  ... X.. X.x X..   ... L.. L.L R..
+          floor  ... ... X.x ...   ... ... R.R ...
+          kick   x.. ..x x.. x..   R.. ..R R.. R..
+
+      Outro: 2 bars, energy 4, groove shuffle (100 bpm, 4 beats to the bar, straight)
+        Bar 5
+                 1e&a 2e&a 3e&a 4e&a   1e&a 2e&a 3e&a 4e&a
+          crash  X... .... .... ....   R... .... .... ....
+          hat    ..x. x.x. x.x. x.x.   ..R. R.R. R.R. R.R.
+          snare  .... X..g .... X..g   .... L..L .... L..L
+          kick   x... ..x. x... ....   R... ..R. R... ....
+        Bar 6: ending
+                 1e&a 2e&a 3e&a 4e&a   1e&a 2e&a 3e&a 4e&a
+          crash  .... .... .... X...   .... .... .... L...
+          hat    x.x. x.x. .... ....   R.R. R.R. .... ....
+          snare  .... X..g Xx.. ....   .... L..L RL.. ....
+          floor  .... .... ..xx ....   .... .... ..RR ....
+          kick   x... ..x. x... X...   R... ..R. R... R...
+
+      6 bars in 0:17. Dropped: 0 ornaments and 0 main beats.
+      """,
+  )
+}
+
+test "a section's groove has to be there, in the same case" with scenarios {
+  text = """
+    tempo 100
+    hat xx xx xx xx
+    snare . X . X
+    kick x . x .
+    groove half
+    snare . . X .
+    section Verse, 4 bars, energy 2
+    section Bridge, 4 bars, energy 3, groove Half
+    """
+  expect_mistake(text, ":8: there's no groove named Half")
+}
+
+test "a section can't swing its triplets" with scenarios {
+  text = """
+    tempo 100
+    hat xx xx xx xx
+    snare . X . X
+    kick x . x .
+    groove blues
+    ride xxx xxx xxx xxx
+    section Verse, 4 bars, energy 2, swing 66
+    section Solo, 4 bars, energy 3, groove blues, swing 66
+    """
+  expect_mistake(text, ":8: a groove in triplets can't also be swung")
+}

@@ -13,6 +13,8 @@ pub data Section {
   bars: BarCount,
   energy: Energy,
   groove: Frozen<Groove>,
+  // This is none unless the section's own line names its groove.
+  groove_name: Text?,
   meter: Meter,
 } where meter.beats == groove.beats and (meter.feel is :triplets) == groove.has_triplets
 
@@ -32,7 +34,7 @@ pub type Song {
   claim @timeline.measures.map(measure => measure.meter) == meters_of(@sections)
 
 // What a section's line gives after its energy.
-data Extras { tempo: Tempo? = none, swing: Feel? = none }
+data Extras { groove: Text? = none, tempo: Tempo? = none, swing: Feel? = none }
 
 // A section as its line gives it. The rest isn't known until the whole file has been read.
 data Outline { line: Int, name: Text, bars: BarCount, energy: Energy, extras: Extras }
@@ -78,6 +80,14 @@ fn Line.read_swing(self) -> Feel {
   }
 }
 
+fn Line.read_groove_name(self) -> Text {
+  if @rest.is_empty() or not @rest.bytes.all(c => c is 'a'..='z' | 'A'..='Z' | '0'..='9' | '-') {
+    fail @mistake("a groove's name is ASCII letters, digits and hyphens")
+  }
+
+  @rest
+}
+
 fn Line.read_extras(self, parts: [Str]) -> Extras {
   var extras = Extras {}, seen = Set<Text>()
   for part in parts {
@@ -89,9 +99,10 @@ fn Line.read_extras(self, parts: [Str]) -> Extras {
 
     seen.add(keyword)
     match keyword {
+      "groove" => extras.groove = extra.read_groove_name()
       "tempo" => extras.tempo = extra.read_tempo()
       "swing" => extras.swing = extra.read_swing()
-      else => fail @mistake("expected 'tempo' or 'swing' after the energy")
+      else => fail @mistake("expected 'groove', 'tempo' or 'swing' after the energy")
     }
   }
 
@@ -133,19 +144,48 @@ fn meaningful_lines(text: Str) -> List<Line> {
   lines
 }
 
+// A groove's rows, and the line where it starts. The unnamed groove has an empty name.
+data Draft { line: Int, name: Text, rows: List<Row> = [] }
+
+// Returns the grooves by name, in the file's order.
+fn read_grooves(drafts: [Draft]) -> Map<Text, Frozen<Groove>> {
+  var grooves = Map<Text, Frozen<Groove>>()
+  for draft in drafts {
+    if draft.rows.is_empty() {
+      fail Mistake { line: draft.line, message: "groove {draft.name} has no rows" }
+    }
+
+    grooves[draft.name] = Frozen.of(groove.read(draft.rows))
+  }
+
+  grooves
+}
+
 // Gives each section whatever its line leaves out.
-fn complete(outlines: [Outline], song: Setup) -> List<Section> {
+fn complete(outlines: [Outline], song: Setup, grooves: Map<Text, Frozen<Groove>>) -> List<Section> {
   var sections = List<Section>()
   for outline in outlines {
     Outline { line, name, bars, energy, extras } = outline
-    setup = Setup {
-      groove: song.groove,
-      tempo: extras.tempo else song.tempo,
-      swing: extras.swing else song.swing,
+    var setup = copy song
+    if extras.groove is some(wanted) {
+      setup.groove = grooves.get(wanted)
+        else fail Mistake { line, message: "there's no groove named {wanted}" }
     }
 
-    if extras.swing is some(swing) { check_swing(setup.groove, swing, line) }
-    sections.push(Section { name, bars, energy, groove: setup.groove, meter: setup.meter() })
+    if extras.tempo is some(tempo) { setup.tempo = tempo }
+    if extras.swing is some(swing) {
+      check_swing(setup.groove, swing, line)
+      setup.swing = swing
+    }
+
+    sections.push(Section {
+      name,
+      bars,
+      energy,
+      groove: setup.groove,
+      groove_name: extras.groove,
+      meter: setup.meter(),
+    })
   }
 
   sections
@@ -170,13 +210,14 @@ fn lay_out(sections: [Section]) -> Timeline {
 
 pub fn read(text: Str) -> Song {
   var tempo: Tempo? = none, swing = Feel.eighths(50), limits = Limits {}, seed = 1
-  var rows = List<Row>(), outlines = List<Outline>(), seen = Map<Text, Int>()
+  var drafts = List<Draft>(), outlines = List<Outline>(), seen = Map<Text, Int>()
   for line in meaningful_lines(text) {
-    if line.keyword != "section" and seen.get(line.keyword) is some(earlier) {
-      fail line.mistake("{line.keyword} was already given on line {earlier}")
+    given: Text = if line.keyword == "groove" { "groove {line.rest}" } else { line.keyword }
+    if given != "section" and seen.get(given) is some(earlier) {
+      fail line.mistake("{given} was already given on line {earlier}")
     }
 
-    seen[line.keyword] = line.number
+    seen[given] = line.number
     match line.keyword {
       "tempo" => tempo = line.read_tempo()
       "swing" => swing = line.read_swing()
@@ -184,19 +225,30 @@ pub fn read(text: Str) -> Song {
       "foot-limit" => limits.foot = line.number_in(line.rest, "a limit in milliseconds", 1, 1000)
       "seed" => seed = line.rest.to_int() else fail line.mistake("the seed must be a whole number")
       "section" => outlines.push(line.read_section())
+      "groove" => {
+        drafts.push(Draft { line: line.number, name: line.read_groove_name() })
+        for drum in Drum.all { _ = seen.swap_remove(drum.name) }
+      }
       else => {
         drums = Drum.all.map(drum => drum.name).join(", ")
         drum = Drum.from_name(line.keyword)
           else fail line.mistake("'{line.keyword}' isn't a setting, a section or a drum ({drums})")
-        rows.push(Row { line: line.number, drum, marks: line.rest })
+        if drafts.is_empty() { drafts.push(Draft { line: line.number, name: "" }) }
+        drafts[drafts.size - 1].rows.push(Row { line: line.number, drum, marks: line.rest })
       }
     }
   }
 
-  written = Frozen.of(groove.read(rows))
-  if seen.get("swing") is some(line) { check_swing(written, swing, line) }
+  first = drafts.first() else fail Mistake {
+    line: none,
+    message: "there's no groove: add a row such as 'kick x. .. x. ..'",
+  }
+
+  grooves = read_grooves(drafts)
+  main_groove = grooves[first.name]
+  if seen.get("swing") is some(line) { check_swing(main_groove, swing, line) }
   setup = Setup {
-    groove: written,
+    groove: main_groove,
     tempo: tempo else fail Mistake { line: none, message: "there's no tempo: add 'tempo 120'" },
     swing,
   }
@@ -208,7 +260,7 @@ pub fn read(text: Str) -> Song {
     }
   }
 
-  sections = complete(outlines, setup)
+  sections = complete(outlines, setup, grooves)
   timeline = lay_out(sections)
   Song { meter: setup.meter(), limits, seed, sections, timeline }
 }

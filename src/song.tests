@@ -58,7 +58,8 @@ test "each mistake names its line" {
     == "4: a groove in triplets can't also be swung"
 }
 
-test "a song needs a tempo and a section" {
+test "a song needs a groove, a tempo and a section" {
+  expect complaint("") == "0: there's no groove: add a row such as 'kick x. .. x. ..'"
   expect complaint("kick x x") == "0: there's no tempo: add 'tempo 120'"
   expect complaint("kick x x\ntempo 90").starts_with("0: there are no sections")
 }
@@ -92,12 +93,58 @@ test "a mistake in a section's extras names its line" {
   expect complaint_of_extras(each("swing 49", "swing 76", "swing"))
     == "4: the swing must be a whole number from 50 to 75"
   expect complaint_of_extras(each("seed 3", "Tempo 80", "", "tempo 80,"))
-    == "4: expected 'tempo' or 'swing' after the energy"
+    == "4: expected 'groove', 'tempo' or 'swing' after the energy"
   expect complaint_of_extras("tempo 80, swing 60, tempo 80")
     == "4: 'tempo 80' repeats one of the section's extras"
   expect complaint_of_extras("swing 51\nhat xxx x x x")
     == "4: a groove in triplets can't also be swung"
   expect complaint_of_extras("swing 50 sixteenths\nhat xxx x x x") == "no complaint"
+}
+
+test "a groove owns the rows until the next, whatever stands between them" {
+  song = read("""
+    section A, 1 bar, energy 3, groove b-2
+    groove B-2
+    kick x x x
+    section B, 1 bar, energy 3
+    hat x . . | . x .
+    groove b-2  # a comment
+    kick xxx x
+    tempo 90
+    swing 60
+    hat . x
+    """)
+  expect song.meter == Meter { tempo: 90, beats: 3, feel: :eighths(60) }
+  expect song.sections.map(section => section.meter)
+    == [Meter { tempo: 90, beats: 2, feel: :triplets }, song.meter]
+  expect song.sections[0].groove.bars.map(bar => bar.row(:hat, 3)) == ["... x.."]
+  expect song.sections[1].groove.bars.map(bar => bar.row(:hat, 4))
+    == ["x... .... ....", ".... x... ...."]
+}
+
+test "a groove may have the name of a drum or a setting" {
+  name = each("kick", "tempo", "section", "groove", "7", "-")
+  expect complaint_of_extras("groove {name}\ngroove {name}\nkick x x") == "no complaint"
+}
+
+test "a mistake in a groove names its line, though no section plays it" {
+  expect complaint("{smallest}groove {each("", "a b", "a_b", "é", "a,")}\nkick x x")
+    == "4: a groove's name is ASCII letters, digits and hyphens"
+  expect complaint("{smallest}groove a\nkick x x\ngroove\ta\nhat x x")
+    == "6: groove a was already given on line 4"
+  expect complaint("{smallest}groove a\n{each("", "groove b\nkick x x")}")
+    == "4: groove a has no rows"
+  expect complaint("groove a\ngroove b\n{smallest}") == "1: groove a has no rows"
+  expect complaint("{smallest}groove a\nkick x x\nkick x x")
+    == "6: kick was already given on line 5"
+  expect complaint("{smallest}groove a\nkick x x\nhat x x x x")
+    == "6: expected 2 beats in each bar, but found 4"
+  expect complaint("swing 60\ngroove a\nhat xxx x\ngroove b\n{smallest.trim()}, groove b")
+    == "1: a groove in triplets can't also be swung"
+}
+
+test "a section can't ask for the unnamed groove" {
+  expect complaint_of_extras("groove") == "4: a groove's name is ASCII letters, digits and hyphens"
 }
 
 test "a damaged file is read or refused, without a panic" (position: u16, damage: Char?) {

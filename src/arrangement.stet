@@ -5,7 +5,7 @@ import ./fill
 import ./kit { Drum }
 import ./note { Note, in_time_order }
 import ./performance { Performance }
-import ./song { Section, Song }
+import ./song { Section, Song, is_count_in }
 import ./sticking
 import ./timeline { Measure, Timeline }
 import ./timing { Meter, steps_stay_in_order }
@@ -26,9 +26,8 @@ pub data Passage { bars: List<Bar>, cue: Cue }
 
 fn cue_after(song: Song, at: Size) -> Cue {
   section = song.sections[at]
-  is_count_in = section.energy == 0 and section.bars == 1
   match song.sections.get(at + 1) {
-    some(next) if not is_count_in => :fill_into(next.name)
+    some(next) if not is_count_in(section.bars, section.energy) => :fill_into(next.name)
     none if section.energy > 0 => :ending
     else => :groove
   }

@@ -580,3 +580,91 @@ test "a section can't swing its triplets" with scenarios {
     """
   expect_mistake(text, ":8: a groove in triplets can't also be swung")
 }
+
+test "a count-in counts in what follows" with scenarios {
+  text = """
+    tempo 190
+    hat xx xx xx xx
+    snare . X . X
+    kick x . x .
+    groove waltz
+    hat x x x
+    snare . x x
+    kick x . .
+    section Count-in, 1 bar, energy 0
+    section Intro, 4 bars, energy 3, tempo 70, groove waltz
+    section Count-in, 1 bar, energy 0
+    section Verse, 16 bars, energy 2
+    section Outro, 2 bars, energy 2, tempo 90
+    """
+  expect_output(
+    text,
+    "190 bpm, 4 beats to the bar, straight",
+    """
+      Count-in: 1 bar, energy 0 (70 bpm, 3 beats to the bar, straight)
+        Bar 1
+                 1e&a 2e&a 3e&a   1e&a 2e&a 3e&a
+          hat    X... x... x...   R... R... R...
+
+      Intro: 4 bars, energy 3, groove waltz (70 bpm, 3 beats to the bar, straight)
+        Bar 2
+                 1e&a 2e&a 3e&a   1e&a 2e&a 3e&a
+          crash  X... .... ....   R... .... ....
+          hat    .... x... x...   .... R... R...
+          snare  .... x... x...   .... L... L...
+          kick   x... .... ....   R... .... ....
+        Bars 3-4
+                 1e&a 2e&a 3e&a   1e&a 2e&a 3e&a
+          hat    x... x... x...   R... R... R...
+          snare  .... x... x...   .... L... L...
+          kick   x... .... ....   R... .... ....
+        Bar 5: fill into Count-in
+                 1e&a 2e&a 3e&a   1e&a 2e&a 3e&a
+          hat    x... x... ....   R... R... ....
+          snare  .... x... Xx..   .... L... RL..
+          floor  .... .... ..xx   .... .... ..RR
+          kick   x... .... x...   R... .... R...
+
+      Count-in: 1 bar, energy 0 (190 bpm, 4 beats to the bar, straight)
+        Bar 6
+                 1e&a 2e&a 3e&a 4e&a   1e&a 2e&a 3e&a 4e&a
+          hat    X... x... x... x...   L... R... R... R...
+
+      Verse: 16 bars, energy 2 (190 bpm, 4 beats to the bar, straight)
+        Bar 7
+                 1e&a 2e&a 3e&a 4e&a   1e&a 2e&a 3e&a 4e&a
+          crash  X... .... .... ....   L... .... .... ....
+          hat    ..x. x.x. x.x. x.x.   ..R. R.R. R.R. R.R.
+          snare  .... X... .... X...   .... L... .... L...
+          kick   x... .... x... ....   R... .... R... ....
+        Bars 8-21
+                 1e&a 2e&a 3e&a 4e&a   1e&a 2e&a 3e&a 4e&a
+          hat    x.x. x.x. x.x. x.x.   R.R. R.R. R.R. R.R.
+          snare  .... X... .... X...   .... L... .... L...
+          kick   x... .... x... ....   R... .... R... ....
+        Bar 22: fill into Outro
+                 1e&a 2e&a 3e&a 4e&a   1e&a 2e&a 3e&a 4e&a
+          hat    x.x. x.x. .... ....   R.R. R.R. .... ....
+          snare  .... X... X.x. ....   .... L... L.L. ....
+          floor  .... .... .... X.x.   .... .... .... R.R.
+          kick   x... .... x... x...   R... .... R... R...
+
+      Outro: 2 bars, energy 2 (90 bpm, 4 beats to the bar, straight)
+        Bar 23
+                 1e&a 2e&a 3e&a 4e&a   1e&a 2e&a 3e&a 4e&a
+          crash  X... .... .... ....   L... .... .... ....
+          hat    ..x. x.x. x.x. x.x.   ..R. R.R. R.R. R.R.
+          snare  .... X... .... X...   .... L... .... L...
+          kick   x... .... x... ....   R... .... R... ....
+        Bar 24: ending
+                 1e&a 2e&a 3e&a 4e&a   1e&a 2e&a 3e&a 4e&a
+          crash  .... .... .... X...   .... .... .... L...
+          hat    x.x. x.x. .... ....   R.R. R.R. .... ....
+          snare  .... X... Xx.. ....   .... L... RL.. ....
+          floor  .... .... ..xx ....   .... .... ..RR ....
+          kick   x... .... x... X...   R... .... R... R...
+
+      24 bars in 0:39. Dropped: 0 ornaments and 0 main beats.
+      """,
+  )
+}

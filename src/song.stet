@@ -8,6 +8,8 @@ import ./timing { Feel, Meter, Swing, Tempo }
 pub type Energy = Int where 0 <= it <= 5
 pub type BarCount = Size where it >= 1
 
+pub fn is_count_in(bars: BarCount, energy: Energy) -> Bool { bars == 1 and energy == 0 }
+
 pub data Section {
   name: Text,
   bars: BarCount,
@@ -161,29 +163,47 @@ fn read_grooves(drafts: [Draft]) -> Map<Text, Frozen<Groove>> {
   grooves
 }
 
+// Returns each section's extras, with those that a count-in shares with the next section.
+fn shared_extras(outlines: [Outline]) -> List<Extras> {
+  var extras = outlines.map(outline => outline.extras)
+  for at, outline in reverse outlines {
+    if is_count_in(outline.bars, outline.energy) and extras.get(at + 1) is some(next) {
+      extras[at] = Extras {
+        groove: outline.extras.groove else next.groove,
+        tempo: outline.extras.tempo else next.tempo,
+        swing: outline.extras.swing else next.swing,
+      }
+    }
+  }
+
+  extras
+}
+
 // Gives each section whatever its line leaves out.
 fn complete(outlines: [Outline], song: Setup, grooves: Map<Text, Frozen<Groove>>) -> List<Section> {
   var sections = List<Section>()
-  for outline in outlines {
-    Outline { line, name, bars, energy, extras } = outline
-    var setup = copy song
+  for at, extras in shared_extras(outlines) {
+    Outline { line, name, bars, energy, extras: own } = outlines[at]
+    var setup = Setup {
+      ..song,
+      tempo: extras.tempo else song.tempo,
+      swing: extras.swing else song.swing,
+    }
+
     if extras.groove is some(wanted) {
+      // An unknown name that a count-in only shares is reported on the line that gives it.
+      if not grooves.has(wanted) and own.groove is none { continue }
       setup.groove = grooves.get(wanted)
         else fail Mistake { line, message: "there's no groove named {wanted}" }
     }
 
-    if extras.tempo is some(tempo) { setup.tempo = tempo }
-    if extras.swing is some(swing) {
-      check_swing(setup.groove, swing, line)
-      setup.swing = swing
-    }
-
+    if own.swing is some(swing) { check_swing(setup.groove, swing, line) }
     sections.push(Section {
       name,
       bars,
       energy,
       groove: setup.groove,
-      groove_name: extras.groove,
+      groove_name: own.groove,
       meter: setup.meter(),
     })
   }

@@ -147,6 +147,50 @@ test "a section can't ask for the unnamed groove" {
   expect complaint_of_extras("groove") == "4: a groove's name is ASCII letters, digits and hyphens"
 }
 
+// Returns a swung song in four, whose sections start on line 8 and have what's given after a name.
+fn with_sections(lines: [Str]) -> Text {
+  grooves = "hat x x x x\ngroove waltz\nhat x x x\ngroove blues\nhat xxx xxx"
+  "tempo 120\nswing 60\n{grooves}\n{lines.map(line => "section A, {line}").join("\n")}"
+}
+
+fn first_meter(lines: [Str]) -> Meter { read(with_sections(lines)).sections[0].meter }
+
+const count_in = "1 bar, energy 0"
+const slow_waltz = "2 bars, energy 3, groove waltz, tempo 70, swing 55 sixteenths"
+
+test "a count-in shares what it doesn't give with the next section, even another count-in" {
+  waltz = Meter { tempo: 70, beats: 3, feel: :sixteenths(55) }
+  expect first_meter([count_in, slow_waltz]) == waltz
+  expect first_meter(["{count_in}, swing 50", slow_waltz]) == Meter { ..waltz, feel: :eighths(50) }
+  expect first_meter([count_in, "{count_in}, tempo 90", slow_waltz]) == Meter { ..waltz, tempo: 90 }
+}
+
+test "any other section has the song's settings, and so does a count-in that comes last" {
+  usual = Meter { tempo: 120, beats: 4, feel: :eighths(60) }
+  expect first_meter([each("2 bars, energy 0", "1 bar, energy 1"), slow_waltz]) == usual
+  expect read(with_sections([slow_waltz, count_in])).sections[1].meter == usual
+}
+
+test "a count-in's swing is only a mistake if it gives it to triplets itself" {
+  blues = "2 bars, energy 3, groove blues"
+  expect first_meter(["{count_in}, groove blues", slow_waltz]).feel == :triplets
+  expect first_meter(["{count_in}, groove waltz", blues]).feel == :eighths(60)
+  expect first_meter(["{count_in}, groove waltz", "{blues}, swing 50"]).feel == :eighths(50)
+  expect complaint(with_sections(["{count_in}, swing 60", blues]))
+    == "8: a groove in triplets can't also be swung"
+}
+
+test "an unknown groove is the mistake of the section that names it, and not of its count-in" {
+  expect complaint(with_sections([count_in, "1 bar, energy 3, groove polka"]))
+    == "9: there's no groove named polka"
+}
+
+test "of several sections with mistakes, the first is named" {
+  polka = "1 bar, energy 3, groove polka"
+  swung = "1 bar, energy 3, groove blues, swing 60"
+  expect complaint(with_sections([each(polka, swung), each(polka, swung)])).starts_with("8: ")
+}
+
 test "a damaged file is read or refused, without a panic" (position: u16, damage: Char?) {
   at = Int(position) % full.size
   _ = complaint(

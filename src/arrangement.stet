@@ -27,7 +27,8 @@ pub data Passage { bars: List<Bar>, cue: Cue }
 fn cue_after(song: Song, at: Size) -> Cue {
   section = song.sections[at]
   match song.sections.get(at + 1) {
-    some(next) if not is_count_in(section.bars, section.energy) => :fill_into(next.name)
+    some(next) if next.is_cued and not is_count_in(section.bars, section.energy) =>
+      :fill_into(next.name)
     none if section.energy > 0 => :ending
     else => :groove
   }
@@ -82,7 +83,7 @@ fn compose_passage(song: Song, at: Size, freedom: Freedom) -> Passage {
     energy.shape(section.meter, written, section.energy, position, freedom.may_ride)
   })
 
-  if at > 0 and section.energy > 0 {
+  if at > 0 and section.is_cued and section.energy > 0 {
     fill.land(edit bars[0], 0, section.energy, freedom.crash_may_stand_in)
   }
 

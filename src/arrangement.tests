@@ -56,3 +56,28 @@ test "a single bar of energy 0 is a count-in in mid-song too" {
   expect passages[1].cue == :groove and bar.row(:hat, 4) == "X... x... x... x..."
   expect Drum.all.filter(drum => bar.plays(drum)) == [:hat]
 }
+
+fn compose_sections(sections: Str) -> List<Passage> {
+  compose_freely(song.read("tempo 100\nhat x x x x\n{sections}"))
+}
+
+test "a section with no cue has no fill before it and no arrival, and keeps all else" {
+  passages = compose_sections("""
+    section Intro, 1 bar, energy 3, no cue
+    section Verse, 1 bar, energy 3, no cue
+    section Chorus, 5 bars, energy 5, no cue
+    section Count-in, 1 bar, energy 0
+    section Outro, 1 bar, energy 3, no cue
+    """)
+  expect passages.map(passage => passage.cue)
+    == [:groove, :groove, :fill_into("Count-in"), :groove, :ending]
+  expect Drum.all.filter(drum => passages[1].bars[0].plays(drum)) == [:hat]
+  expect passages[2].bars[0].row(:kick, 4) == "x... x.x. x... x..."
+  expect passages[2].bars.map(bar => bar.has(0, :crash)) == [false, false, false, false, true]
+}
+
+test "on the first section, no cue does nothing" {
+  rest = "\nsection B, 2 bars, energy 4"
+  expect compose_sections("section A, 2 bars, energy 3, no cue{rest}")
+    == compose_sections("section A, 2 bars, energy 3{rest}")
+}

@@ -668,3 +668,128 @@ test "a count-in counts in what follows" with scenarios {
       """,
   )
 }
+
+test "a short bar and a stop come with no cue" with scenarios {
+  text = """
+    tempo 120
+    hat xx xx xx xx
+    snare . X . X
+    kick x . x .
+    groove short
+    hat xx xx
+    snare . X
+    kick x .
+    groove stop
+    crash X . . .
+    kick X . . .
+    section Verse, 2 bars, energy 2
+    section Turn, 1 bar, energy 2, groove short, no cue
+    section Chorus, 2 bars, energy 5
+    section Stop, 1 bar, energy 3, no cue, groove stop
+    section Outro, 2 bars, energy 1, no cue
+    """
+  expect_output(
+    text,
+    "120 bpm, 4 beats to the bar, straight",
+    """
+      Verse: 2 bars, energy 2 (120 bpm, 4 beats to the bar, straight)
+        Bars 1-2
+                 1e&a 2e&a 3e&a 4e&a   1e&a 2e&a 3e&a 4e&a
+          hat    x.x. x.x. x.x. x.x.   R.R. R.R. R.R. R.R.
+          snare  .... X... .... X...   .... L... .... L...
+          kick   x... .... x... ....   R... .... R... ....
+
+      Turn: 1 bar, energy 2, groove short (120 bpm, 2 beats to the bar, straight)
+        Bar 3: fill into Chorus
+                 1e&a 2e&a   1e&a 2e&a
+          hat    x.x. ....   R.R. ....
+          snare  .... Xx..   .... RL..
+          floor  .... ..xx   .... ..RL
+          kick   x... x...   R... R...
+
+      Chorus: 2 bars, energy 5 (120 bpm, 4 beats to the bar, straight)
+        Bar 4
+                 1e&a 2e&a 3e&a 4e&a   1e&a 2e&a 3e&a 4e&a
+          crash  X... .... .... ....   R... .... .... ....
+          ride   ..x. x.x. x.x. x.x.   ..R. R.R. R.R. R.R.
+          snare  .... X..g .... X..g   .... L..L .... L..L
+          kick   x... x.x. x... x...   R... R.R. R... R...
+          pedal  .... x... .... x...   .... L... .... L...
+        Bar 5
+                 1e&a 2e&a 3e&a 4e&a   1e&a 2e&a 3e&a 4e&a
+          ride   x.x. x.x. x.x. x.X.   R.R. R.R. R.R. R.R.
+          snare  .... X..g .... X..g   .... L..L .... L..L
+          kick   x... x.x. x... x...   R... R.R. R... R...
+          pedal  .... x... .... x...   .... L... .... L...
+
+      Stop: 1 bar, energy 3, groove stop (120 bpm, 4 beats to the bar, straight)
+        Bar 6
+                 1e&a 2e&a 3e&a 4e&a   1e&a 2e&a 3e&a 4e&a
+          crash  X... .... .... ....   R... .... .... ....
+          kick   X... .... .... ....   R... .... .... ....
+
+      Outro: 2 bars, energy 1 (120 bpm, 4 beats to the bar, straight)
+        Bar 7
+                 1e&a 2e&a 3e&a 4e&a   1e&a 2e&a 3e&a 4e&a
+          hat    x... x... x... x...   R... R... R... R...
+          snare  .... X... .... X...   .... L... .... L...
+          kick   x... .... x... ....   R... .... R... ....
+        Bar 8: ending
+                 1e&a 2e&a 3e&a 4e&a   1e&a 2e&a 3e&a 4e&a
+          crash  .... .... .... X...   .... .... .... R...
+          hat    x... x... .... ....   R... R... .... ....
+          snare  .... X... Xx.. ....   .... L... RL.. ....
+          floor  .... .... ..xx ....   .... .... ..RL ....
+          kick   x... .... x... X...   R... .... R... R...
+
+      8 bars in 0:15. Dropped: 0 ornaments and 0 main beats.
+      """,
+  )
+}
+
+test "a ghost note is dropped only where the tempo leaves no time for it" with scenarios {
+  text = """
+    tempo 80
+    hat x x x x
+    snare . X . X
+    kick x . x ...g
+    section Slow, 2 bars, energy 3
+    section Fast, 2 bars, energy 3, tempo 140, no cue
+    section Slow, 2 bars, energy 3, no cue
+    """
+  expect_output(
+    text,
+    "80 bpm, 4 beats to the bar, straight",
+    """
+      Slow: 2 bars, energy 3 (80 bpm, 4 beats to the bar, straight)
+        Bars 1-2
+                 1e&a 2e&a 3e&a 4e&a   1e&a 2e&a 3e&a 4e&a
+          hat    x... x... x... x...   R... R... R... R...
+          snare  .... X... .... X...   .... L... .... L...
+          kick   x... .... x... ...g   R... .... R... ...R
+
+      Fast: 2 bars, energy 3 (140 bpm, 4 beats to the bar, straight)
+        Bars 3-4
+                 1e&a 2e&a 3e&a 4e&a   1e&a 2e&a 3e&a 4e&a
+          hat    x... x... x... x...   R... R... R... R...
+          snare  .... X... .... X...   .... L... .... L...
+          kick   x... .... x... ...!   R... .... R... ....
+
+      Slow: 2 bars, energy 3 (80 bpm, 4 beats to the bar, straight)
+        Bar 5
+                 1e&a 2e&a 3e&a 4e&a   1e&a 2e&a 3e&a 4e&a
+          hat    x... x... x... x...   R... R... R... R...
+          snare  .... X... .... X...   .... L... .... L...
+          kick   x... .... x... ...g   R... .... R... ...R
+        Bar 6: ending
+                 1e&a 2e&a 3e&a 4e&a   1e&a 2e&a 3e&a 4e&a
+          crash  .... .... .... X...   .... .... .... L...
+          hat    x... x... .... ....   R... R... .... ....
+          snare  .... X... Xx.. ....   .... L... RL.. ....
+          floor  .... .... ..xx ....   .... .... ..RR ....
+          kick   x... .... x... X...   R... .... R... R...
+
+      6 bars in 0:15. Dropped: 2 ornaments and 0 main beats.
+      """,
+  )
+}

@@ -18,6 +18,8 @@ pub data Section {
   // This is none unless the section's own line names its groove.
   groove_name: Text?,
   meter: Meter,
+  // Without a cue, no fill leads into it, and it has no opening crash or kick.
+  is_cued: Bool,
 } where meter.beats == groove.beats and (meter.feel is :triplets) == groove.has_triplets
 
 // The meter of each bar of these sections, in order.
@@ -36,7 +38,12 @@ pub type Song {
   claim @timeline.measures.map(measure => measure.meter) == meters_of(@sections)
 
 // What a section's line gives after its energy.
-data Extras { groove: Text? = none, tempo: Tempo? = none, swing: Feel? = none }
+data Extras {
+  groove: Text? = none,
+  tempo: Tempo? = none,
+  swing: Feel? = none,
+  is_cued: Bool = true,
+}
 
 // A section as its line gives it. The rest isn't known until the whole file has been read.
 data Outline { line: Int, name: Text, bars: BarCount, energy: Energy, extras: Extras }
@@ -104,7 +111,8 @@ fn Line.read_extras(self, parts: [Str]) -> Extras {
       "groove" => extras.groove = extra.read_groove_name()
       "tempo" => extras.tempo = extra.read_tempo()
       "swing" => extras.swing = extra.read_swing()
-      else => fail @mistake("expected 'groove', 'tempo' or 'swing' after the energy")
+      "no" if extra.rest == "cue" => extras.is_cued = false
+      else => fail @mistake("expected 'groove', 'tempo', 'swing' or 'no cue' after the energy")
     }
   }
 
@@ -169,6 +177,7 @@ fn shared_extras(outlines: [Outline]) -> List<Extras> {
   for at, outline in reverse outlines {
     if is_count_in(outline.bars, outline.energy) and extras.get(at + 1) is some(next) {
       extras[at] = Extras {
+        ..outline.extras,
         groove: outline.extras.groove else next.groove,
         tempo: outline.extras.tempo else next.tempo,
         swing: outline.extras.swing else next.swing,
@@ -205,6 +214,7 @@ fn complete(outlines: [Outline], song: Setup, grooves: Map<Text, Frozen<Groove>>
       groove: setup.groove,
       groove_name: own.groove,
       meter: setup.meter(),
+      is_cued: own.is_cued,
     })
   }
 

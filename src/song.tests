@@ -92,13 +92,17 @@ test "a mistake in a section's extras names its line" {
     == "4: the tempo must be a whole number from 20 to 400"
   expect complaint_of_extras(each("swing 49", "swing 76", "swing"))
     == "4: the swing must be a whole number from 50 to 75"
-  expect complaint_of_extras(each("seed 3", "Tempo 80", "", "tempo 80,"))
-    == "4: expected 'groove', 'tempo' or 'swing' after the energy"
-  expect complaint_of_extras("tempo 80, swing 60, tempo 80")
-    == "4: 'tempo 80' repeats one of the section's extras"
+  expect complaint_of_extras(each("seed 3", "Tempo 80", "", "tempo 80,", "no", "cue", "no cue 2"))
+    == "4: expected 'groove', 'tempo', 'swing' or 'no cue' after the energy"
   expect complaint_of_extras("swing 51\nhat xxx x x x")
     == "4: a groove in triplets can't also be swung"
   expect complaint_of_extras("swing 50 sixteenths\nhat xxx x x x") == "no complaint"
+}
+
+test "no extra may be given twice" {
+  extra = each("groove a", "tempo 80", "swing 60", "no cue")
+  expect complaint_of_extras("no cue, swing 60, groove a, tempo 80, {extra}")
+    == "4: '{extra}' repeats one of the section's extras"
 }
 
 test "a groove owns the rows until the next, whatever stands between them" {
@@ -192,8 +196,10 @@ test "of several sections with mistakes, the first is named" {
 }
 
 test "a damaged file is read or refused, without a panic" (position: u16, damage: Char?) {
-  at = Int(position) % full.size
+  more = "\ngroove b\nhat xxx x\nsection B, 1 bar, energy 3, groove b, tempo 80, swing 50, no cue"
+  text = each(full, full + more)
+  at = Int(position) % text.size
   _ = complaint(
-    if damage is some(char) { "{full[..at]}{char}{full[at + 1..]}" } else { full[..at] }
+    if damage is some(char) { "{text[..at]}{char}{text[at + 1..]}" } else { text[..at] }
   )
 }

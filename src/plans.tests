@@ -12,6 +12,26 @@ pub type Pairing = eighths | sixteenths | triplets
 // A scatter has strokes anywhere on the kit. A beat keeps time on the hat, with a few other drums.
 pub type Style = scatter | beat
 
+pub data OwnGroove {
+  has_triplets: Bool,
+  beats_after_first: Length,
+  bars: Length,
+  style: Style,
+  seed: u16,
+}
+
+// A section's tempo is a percentage of the song's, so that tests can speed up the whole song.
+pub type Pace = Int where 40 <= it <= 250
+pub type Swung = Pairing where it != :triplets
+
+// What a section's line gives after its energy.
+pub data Change {
+  groove: OwnGroove? = none,
+  pace: Pace? = none,
+  swing: (Swing, Swung)? = none,
+  no_cue: Bool = false,
+}
+
 pub data Plan {
   tempo: Tempo,
   swing: Swing,
@@ -23,6 +43,57 @@ pub data Plan {
   foot: Limit,
   seed: u16,
   sections: [(SectionBars, Energy); 3],
+  changes: [Change; 3]? = none,
+}
+
+pub fn Plan.change(self, section: Int) -> Change {
+  changes = @changes else return Change {}
+  changes[section]
+}
+
+// Returns a section's changes, with those that it shares as a count-in. A swing that it gives to
+// triplets becomes 50, since any other is refused.
+fn Plan.in_force(self, section: Int) -> Change {
+  own = @change(section)
+  counts_in = @sections[section] == (1, 0) and section + 1 < @sections.size
+  next = if counts_in { @in_force(section + 1) } else { Change {} }
+  groove = own.groove else next.groove
+  var swing = own.swing else next.swing
+  if own.swing is some((_, pairing)) and (groove?.has_triplets else (@pairing == :triplets)) {
+    swing = (50, pairing)
+  }
+
+  Change { ..own, groove, pace: own.pace else next.pace, swing }
+}
+
+// Returns a plan with no changes, which has one section's groove, tempo and swing all through.
+pub fn Plan.in_section(self, section: Int) -> Plan {
+  change = @in_force(section)
+  var plan = Plan { ..self, changes: none }
+  if change.pace is some(pace) { plan.tempo = (@tempo * pace / 100).clamp(20, 400) }
+
+  var has_triplets = @pairing == :triplets
+  usual: (Swing, Swung) = if has_triplets { (50, :eighths) } else { (@swing, @pairing) }
+  if change.groove is some(groove) {
+    has_triplets = groove.has_triplets
+    plan.beats_after_first = groove.beats_after_first
+    plan.groove_bars = groove.bars
+    plan.style = groove.style
+    plan.seed = groove.seed
+  }
+
+  (swing, pairing) = change.swing else usual
+  Plan { ..plan, swing, pairing: if has_triplets { :triplets } else { pairing } }
+}
+
+pub fn Plan.in_bar(self, bar: Int) -> Plan {
+  var end = 0
+  for section, (bars, _) in @sections {
+    end += bars
+    if bar < end { return @in_section(section) }
+  }
+
+  panic("past the end of the song")
 }
 
 pub fn Plan.beats(self) -> Int { 1 + @beats_after_first }
@@ -70,7 +141,7 @@ pub fn Plan.groove(self) -> Map<Drum, List<u8>> {
   rows
 }
 
-pub fn Plan.text(self) -> Text {
+fn Plan.rows(self) -> Text {
   rows = @groove().map((drum, row) => {
     bars = row.chunks(@marks_per_bar()).map(bar => {
       bar.chunks(@marks_per_beat()).map(beat => beat.utf8_lossy()).join(" ")
@@ -79,22 +150,57 @@ pub fn Plan.text(self) -> Text {
     "{drum.name} {bars.join(" | ")}"
   })
 
-  @text_with(rows.join("\n"))
+  rows.join("\n")
 }
 
-// Returns the song file, with the given rows as its groove.
+pub fn Plan.text(self) -> Text { @text_with(@rows()) }
+
+// Returns the song file, with the given rows as its main groove.
 pub fn Plan.text_with(self, rows: Str) -> Text {
   var text = "tempo {@tempo}\nhand-limit {@hand}\nfoot-limit {@foot}\nseed {@seed}\n{rows}\n"
   if @pairing != :triplets { text.add("swing {@swing} {@pairing.name}\n") }
 
-  for (bars, energy) in @sections { text.add("section Part, {bars} bars, energy {energy}\n") }
+  for section, (bars, energy) in @sections {
+    own = @change(section)
+    text.add("section Part, {bars} bars, energy {energy}")
+    if own.no_cue { text.add(", no cue") }
+    if own.pace is not none { text.add(", tempo {@in_section(section).tempo}") }
+    if own.swing is not none and @in_force(section).swing is some((swing, pairing)) {
+      text.add(", swing {swing} {pairing.name}")
+    }
+
+    if own.groove is not none {
+      text.add(", groove g{section}\ngroove g{section}\n{@in_section(section).rows()}")
+    }
+
+    text.add("\n")
+  }
 
   text
 }
 
-// When a step is due, in whole microseconds. Swing gives the first of each pair its share of the
-// time. Bars count from 0.
+// When a step is due, in whole microseconds. Bars count from 0, and the one after the last gives
+// the song's end. It follows a metronome through the song, and resets it where the tempo changes.
 pub fn Plan.due(self, bar: Int, step: Int) -> Int {
+  var playing = @in_section(0), reset_at = 0, clicks = 0, bars_left = bar
+  for section, (bars, _) in @sections {
+    next = @in_section(section)
+    if next.tempo != playing.tempo {
+      reset_at += clicks * 60_000_000 / playing.tempo
+      clicks = 0
+    }
+
+    playing = next
+    clicks += min(bars, bars_left) * playing.beats()
+    if bars_left < bars { break }
+    bars_left -= bars
+  }
+
+  reset_at + playing.since_reset(clicks, step)
+}
+
+// Swing gives the first of each pair its share of the time.
+fn Plan.since_reset(self, clicks: Int, step: Int) -> Int {
   whole = 1200
   share = whole * @swing / 100
   within = match @pairing {
@@ -103,7 +209,7 @@ pub fn Plan.due(self, bar: Int, step: Int) -> Int {
     :triplets => [0, whole / 3, 2 * whole / 3, whole]
   }
 
-  beat = bar * @beats() + step / @marks_per_beat()
+  beat = clicks + step / @marks_per_beat()
   (beat * whole + within[step % @marks_per_beat()]) * 60_000_000 / (whole * @tempo)
 }
 
@@ -143,10 +249,11 @@ pub fn read_chart(plan: Plan, chart: Str) -> Reading {
     }
 
     drum = Drum.from_name(words.first() else "") else continue
-    expect words.size == 1 + 2 * plan.beats()
-    pattern = words[1..=plan.beats()].join("")
-    sticking = words[plan.beats() + 1..].join("")
-    expect pattern.size == plan.marks_per_bar() and sticking.size == pattern.size
+    grid = plan.in_section(reading.bars_by_section.size - 1)
+    expect words.size == 1 + 2 * grid.beats()
+    pattern = words[1..=grid.beats()].join("")
+    sticking = words[grid.beats() + 1..].join("")
+    expect pattern.size == grid.marks_per_bar() and sticking.size == pattern.size
     for step, side in sticking.bytes {
       mark = pattern[step]
       expect (side == '.') == (mark is '.' | '!')

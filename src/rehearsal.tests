@@ -1,3 +1,4 @@
+import ./bar { Bar }
 import ./chart
 import ./note { Hit, Touch }
 import ./kit { Limits }
@@ -159,6 +160,28 @@ test "eighths are added on a bar's busier cymbal, wherever neither has a mark" (
   expect added == added_eighths(plan)
 }
 
+test "a section with no cue is composed as the first is, and the one before it runs to its end" (
+  plan: Plan,
+) {
+  tune = song.read(plan.text())
+  passages = arrangement.compose(tune, List.filled(tune.sections.size, Freedom.full))
+  for at in 1..tune.sections.size {
+    if not plan.change(at).no_cue { continue }
+    expect passages[at].bars[0].steps[0] == played_alone(plan, at)[0].steps[0]
+
+    // The first step is left out, since the section before may have its own arrival there.
+    last = passages[at - 1].bars.size - 1
+    expect passages[at - 1].bars[last].steps[1..] == played_alone(plan, at - 1)[last].steps[1..]
+  }
+}
+
+// Returns a section's bars from a song that has its groove and settings, and goes on for longer.
+fn played_alone(plan: Plan, section: Int) -> List<Bar> {
+  (bars, energy) = plan.sections[section]
+  tune = song.read("section A, {bars + 1} bars, energy {energy}\n{plan.in_section(section).text()}")
+  arrangement.compose(tune, List.filled(tune.sections.size, Freedom.full))[0].bars
+}
+
 type LongSection = Int where 5 <= it <= 40
 
 test "inside a section, the only crash that's added is energy 5's, every four bars" (
@@ -307,7 +330,7 @@ fn missing_when_alone(plan: Plan) -> List<Beat> {
       time,
       bar: beat.bar,
       step: beat.step,
-      step_of_beat: beat.step % plan.marks_per_beat(),
+      step_of_beat: beat.step % plan.in_bar(beat.bar).marks_per_beat(),
       drum: beat.drum,
       hit: Hit { touch, role: :main },
     }

@@ -43,27 +43,31 @@ fn thinned(plan: Plan, drum: Drum, row: [u8], energy: Int) -> List<u8> {
   marks
 }
 
+fn is_cued(plan: Plan, section: Int) -> Bool { section > 0 and not plan.change(section).no_cue }
+
 // Returns how many beats of a section's last bar go to a fill or to the ending.
 fn beats_of_fill(plan: Plan, section: Int) -> Int {
   (bars, energy) = plan.sections[section]
   wanted = match plan.sections.get(section + 1) {
     none => if energy == 0 { 0 } else { 2 }
     some(_) if bars == 1 and energy == 0 => 0
+    some(_) if not is_cued(plan, section + 1) => 0
     some((_, next)) => if next >= energy + 2 { 3 } else if next < energy { 1 } else { 2 }
   }
 
-  min(wanted, plan.beats() - 1)
+  min(wanted, plan.in_section(section).beats() - 1)
 }
 
 // Returns the main beats that thinning and fills leave, in order.
-pub fn main_beats(plan: Plan) -> List<Beat> {
+pub fn main_beats(song: Plan) -> List<Beat> {
   var beats = List<Beat>(), bar = 0
-  groove = plan.groove()
-  size = plan.marks_per_bar()
-  last_and = size - plan.marks_per_beat() + 2
-  for section, (bars, energy) in plan.sections {
+  for section, (bars, energy) in song.sections {
+    plan = song.in_section(section)
+    groove = plan.groove()
+    size = plan.marks_per_bar()
+    last_and = size - plan.marks_per_beat() + 2
     for position in 0..bars {
-      fill = if position == bars - 1 { beats_of_fill(plan, section) } else { 0 }
+      fill = if position == bars - 1 { beats_of_fill(song, section) } else { 0 }
       rows = Drum.all.map(drum => {
         thinned(plan, drum, groove[drum][position % plan.groove_bars * size..][..size], energy)
       })
@@ -75,7 +79,7 @@ pub fn main_beats(plan: Plan) -> List<Beat> {
       for step in 0..size {
         is_in_fill = step / plan.marks_per_beat() >= plan.beats() - fill
         has = Drum.all.filter(drum => rows[Int(drum)][step] != '.')
-        opens = section > 0 and position == 0 and step == 0 and not has.has(:crash)
+        opens = is_cued(song, section) and position == 0 and step == 0 and not has.has(:crash)
         for drum in has {
           keeps_time = drum is :kick | :pedal and step % plan.marks_per_beat() == 0
           if is_in_fill and not keeps_time { continue }
@@ -101,13 +105,14 @@ pub fn main_beats(plan: Plan) -> List<Beat> {
 
 // Returns the bar, step and cymbal of each eighth that energy 4 and 5 add and fills leave, in
 // order.
-pub fn added_eighths(plan: Plan) -> List<(Int, Int, Drum)> {
+pub fn added_eighths(song: Plan) -> List<(Int, Int, Drum)> {
   var eighths = List<(Int, Int, Drum)>(), bar = 0
-  groove = plan.groove()
-  size = plan.marks_per_bar()
-  for section, (bars, energy) in plan.sections {
+  for section, (bars, energy) in song.sections {
+    plan = song.in_section(section)
+    groove = plan.groove()
+    size = plan.marks_per_bar()
     for position in 0..bars {
-      fill = if position == bars - 1 { beats_of_fill(plan, section) } else { 0 }
+      fill = if position == bars - 1 { beats_of_fill(song, section) } else { 0 }
       hat = groove[:hat][position % plan.groove_bars * size..][..size]
       ride = groove[:ride][position % plan.groove_bars * size..][..size]
       hats = hat.count(mark => mark != '.')
@@ -131,10 +136,11 @@ pub fn added_eighths(plan: Plan) -> List<(Int, Int, Drum)> {
 pub fn arrivals(plan: Plan) -> List<(Int, Int)> {
   var places = List<(Int, Int)>(), bar = 0
   for section, (bars, energy) in plan.sections {
-    if section > 0 and energy > 0 { places.push((bar, 0)) }
+    if is_cued(plan, section) and energy > 0 { places.push((bar, 0)) }
     bar += bars
     if section == plan.sections.size - 1 and energy > 0 {
-      places.push((bar - 1, plan.marks_per_bar() - plan.marks_per_beat()))
+      last = plan.in_section(section)
+      places.push((bar - 1, last.marks_per_bar() - last.marks_per_beat()))
     }
   }
 

@@ -69,8 +69,9 @@
 - The crash and the kick that open a section or end the song are the last ornaments to be dropped, so
   a fill gives up its last note for them. They replace a ghost note on their own drum. If a bar opens
   on both cymbals, the crash replaces the ride, unless only the hat is a main beat.
-- If holding back the sections that lose a main beat doesn't save it, the whole song stays on the
-  written cymbals, and ornaments only get the limbs that are left over.
+- If holding back the sections that lose a main beat doesn't save it, the sections that meet them at
+  a `no cue` stay on the hat. If that fails too, the whole song stays on the written cymbals, and
+  ornaments only get the limbs that are left over.
 - The song ends with a crash on its last beat, after a beat of fill if the bar has three beats or
   more, unless its last energy is 0. The WAV then rings on for three seconds.
 - The drummer is right-handed, and has one kick pedal.

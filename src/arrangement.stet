@@ -21,6 +21,10 @@ pub table Freedom | may_ride: Bool | crash_may_stand_in: Bool {
   as_written      | false          | false
 }
 
+pub fn Freedom.without_ride(self) -> Freedom {
+  if @crash_may_stand_in { :crash_only } else { :as_written }
+}
+
 // The drum part of one section.
 pub data Passage { bars: List<Bar>, cue: Cue }
 

@@ -92,16 +92,53 @@ fn attempt(song: Song, freedoms: [Freedom], given_up: Set<Place>) -> Part {
   Part { passages, played }
 }
 
-// Gives a freedom to each section that has one of these bars.
-fn restrain(song: Song, edit freedoms: List<Freedom>, bars: Set<Int>, freedom: Freedom) {
-  var first = 0
+// Returns the sections that have one of these bars.
+fn sections_with(song: Song, bars: Set<Int>) -> Set<Int> {
+  var found = Set<Int>(), first = 0
   for at, section in song.sections {
     for bar in first..first + section.bars {
-      if bars.has(bar) { freedoms[at] = freedom }
+      if bars.has(bar) { found.add(at) }
     }
 
     first += section.bars
   }
+
+  found
+}
+
+// Returns the sections that meet one of these at a `no cue`.
+fn uncued_neighbors(song: Song, sections: Set<Int>) -> Set<Int> {
+  var neighbors = Set<Int>()
+  for at in 1..song.sections.size {
+    if song.sections[at].is_cued { continue }
+    if sections.has(at) { neighbors.add(at - 1) }
+    if sections.has(at - 1) { neighbors.add(at) }
+  }
+
+  neighbors
+}
+
+// Improves on a first attempt, by taking one freedom after another from the sections that lose a
+// playable main beat. A section that starts without its ride never gets it.
+fn hold_back(song: Song, start: [Freedom], take first: Part, unplayable: Set<Place>) -> Part {
+  proved require first.is_true_to(song, :full)
+  claim result.is_true_to(song, :full)
+
+  var freedoms = copy start, part = first
+  for freedom in Freedom.all {
+    invariant part.is_true_to(song, :full)
+
+    bars = part.bars_that_lose(unplayable)
+    if bars.is_empty() { return part }
+    if freedom == :full and unplayable.is_empty() { continue }  // That was the first attempt.
+    for at in sections_with(song, bars) {
+      freedoms[at] = if start[at].may_ride { freedom } else { freedom.without_ride() }
+    }
+
+    part = attempt(song, freedoms, unplayable)
+  }
+
+  part
 }
 
 pub fn rehearse(song: Song) -> Part {
@@ -117,14 +154,13 @@ pub fn rehearse(song: Song) -> Part {
   if part.bars_that_lose(Set()).is_empty() { return part }
 
   unplayable = play_plainly(song).lost_beats()
-  for freedom in Freedom.all {
-    invariant part.is_true_to(song, :full)
+  part = hold_back(song, freedoms, part, unplayable)
 
-    bars = part.bars_that_lose(unplayable)
-    if bars.is_empty() { return part }
-    if freedom == :full and unplayable.is_empty() { continue }  // That was the first attempt.
-    restrain(song, edit freedoms, bars, freedom)
-    part = attempt(song, freedoms, unplayable)
+  // With no fill between two sections, one's reach to the ride can cost the other a main beat.
+  suspects = uncued_neighbors(song, sections_with(song, part.bars_that_lose(unplayable)))
+  if not suspects.is_empty() {
+    for at in suspects { freedoms[at] = :crash_only }
+    part = hold_back(song, freedoms, attempt(song, freedoms, Set()), unplayable)
   }
 
   if part.bars_that_lose(unplayable).is_empty() { part } else { play_plainly(song) }

@@ -3,7 +3,7 @@ import ./chart
 import ./note { Hit, Touch }
 import ./kit { Limits }
 import ./performance
-import ./plans { Plan, read_chart }
+import ./plans { Change, OwnGroove, Plan, read_chart }
 import ./song { Energy }
 import ./sticking
 import ./timing { Tempo }
@@ -69,6 +69,26 @@ test "only the section that loses a stroke gives up its crash" {
   expect part.row(2, :crash) == "X... .... .... ...."
   expect part.row(2, :hat) == "..x. x.x. x.x. x.x."
   expect part.row(4, :crash) == "!... .... .... ...."
+}
+
+test "a ride that would cost a stroke across a 'no cue' is all that's given up" {
+  // The stroke that would go is in the section after the ride, and then in the one before it.
+  (last_hat, before, after) = each(("X", 5, 3), ("x", 3, 5))
+  part = rehearse(song.read("""
+    tempo 100
+    hat x x
+    snare X .
+    groove push
+    hat x .{last_hat}
+    snare X .x
+    section Intro, 1 bar, energy 3
+    section Push, 2 bars, energy {before}, groove push, swing 75
+    section Verse, 2 bars, energy {after}, no cue
+    section Chorus, 2 bars, energy 5
+    """))
+  expect part.lost_beats().is_empty()
+  expect [1, 5].all(bar => part.row(bar, :crash) == "X... ....")
+  expect part.passages.map(passage => passage.bars[0].plays(:ride)) == [false, false, false, true]
 }
 
 test "a stroke that can't be played anyway doesn't cost the crash or the ride" {
@@ -316,6 +336,27 @@ test "a crash that was once dropped for the hat, since it was written as a ghost
     foot: 40,
     seed: 16,
     sections: [(1, 0), (1, 0), (1, 3)],
+  })
+}
+
+test "a crash that was once dropped for the ride of the next section, which has no cue" {
+  groove = OwnGroove { has_triplets: true, beats_after_first: 1, bars: 1, style: :beat, seed: 0 }
+  check_arrivals(Plan {
+    tempo: 400,
+    swing: 50,
+    pairing: :eighths,
+    beats_after_first: 1,
+    groove_bars: 1,
+    style: :scatter,
+    hand: 100,
+    foot: 40,
+    seed: 0,
+    sections: [(1, 0), (1, 1), (1, 5)],
+    changes: [
+      Change {},
+      Change { groove },
+      Change { groove: OwnGroove { ..groove, has_triplets: false }, no_cue: true },
+    ],
   })
 }
 

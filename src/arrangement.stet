@@ -5,7 +5,7 @@ import ./fill
 import ./kit { Drum }
 import ./note { Note, in_time_order }
 import ./performance { Performance }
-import ./song { Section, Song, is_count_in }
+import ./song { Section, Song, is_count_in, meters_of }
 import ./sticking
 import ./timeline { Measure, Timeline }
 import ./timing { Meter, steps_stay_in_order }
@@ -251,9 +251,12 @@ fn notes_of_bar(measure: Measure, number: Size, bar: Bar) -> List<Note> {
   notes
 }
 
+spec fn fill_the_meters(meters: [Meter], bars: [Bar]) -> Bool {
+  bars.size == meters.size and every number, bar in bars { meters[number].fits(bar.steps.size) }
+}
+
 fn notes_of(timeline: Timeline, bars: [Bar]) -> List<Note> {
-  proved require bars.size == timeline.measures.size
-  proved require every number, bar in bars { timeline.measures[number].meter.fits(bar.steps.size) }
+  proved require fill_the_meters(timeline.meters(), bars)
   claim in_time_order(result) and are_notes_of(timeline, bars, result)
 
   var notes = List<Note>()
@@ -277,6 +280,7 @@ pub fn play(song: Song, passages: [Passage], is_wanted: fn(Note) -> Bool) -> Per
   var bars = List<Bar>()
   for at, passage in passages {
     invariant bars == bars_of(passages[..at])
+    invariant fill_the_meters(meters_of(song.sections[..at]), bars)
 
     bars.extend(passage.bars)
   }

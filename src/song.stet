@@ -22,9 +22,11 @@ pub data Section {
   is_cued: Bool,
 } where meter.beats == groove.beats and (meter.feel is :triplets) == groove.has_triplets
 
+spec fn repeated(meter: Meter, bars: Int) -> [Meter] { range_list(0, bars).map(_ => meter) }
+
 // The meter of each bar of these sections, in order.
 pub spec fn meters_of(sections: [Section]) -> [Meter] {
-  sections.flat_map(section => range_list(0, section.bars).map(_ => section.meter))
+  sections.flat_map(section => repeated(section.meter, section.bars))
 }
 
 pub type Song {
@@ -35,7 +37,7 @@ pub type Song {
   pub readonly sections: List<Section>,
   pub readonly timeline: Timeline,
 }
-  claim @timeline.measures.map(measure => measure.meter) == meters_of(@sections)
+  claim @timeline.meters() == meters_of(@sections)
 
 // What a section's line gives after its energy.
 data Extras {
@@ -222,9 +224,15 @@ fn complete(outlines: [Outline], song: Setup, grooves: Map<Text, Frozen<Groove>>
 }
 
 fn lay_out(sections: [Section]) -> Timeline {
+  claim if succeeds { result.meters() == meters_of(sections) }
+
   var timeline = Timeline()
-  for section in sections {
-    for _ in 0..section.bars {
+  for at, section in sections {
+    invariant timeline.meters() == meters_of(sections[..at])
+
+    for bar in 0..section.bars {
+      invariant timeline.meters() == meters_of(sections[..at]) + repeated(section.meter, bar)
+
       timeline.add_bar(section.meter)
       if timeline.length() > max_hours * 3600 * 1_000_000 {
         fail Mistake {

@@ -34,6 +34,8 @@ pub type Timeline { pub readonly measures: List<Measure> }
   claim if @measures.first() is some(first) { first.reset_at == 0 and first.first_beat == 0 }
   claim every bar in 1..@measures.size { follows_on(@measures[bar - 1], @measures[bar]) }
 
+pub spec fn Timeline.meters(self) -> [Meter] { @measures.map(measure => measure.meter) }
+
 pub fn Timeline.new() -> Timeline { Timeline { measures: [] } }
 
 // Returns when the last bar ends.
@@ -46,6 +48,8 @@ pub fn Timeline.length(self) -> Microseconds {
 }
 
 pub fn Timeline.add_bar(edit self, meter: Meter) {
+  claim @meters() == (old self).meters() + [meter]
+
   measure = if @measures.last() is some(last) and last.meter.tempo == meter.tempo {
     Measure { meter, reset_at: last.reset_at, first_beat: last.first_beat + last.meter.beats }
   } else {

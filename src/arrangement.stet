@@ -42,16 +42,17 @@ fn cue_after(song: Song, at: Size) -> Cue {
 // though a fill may have taken those from the step `end` on. It also has no cymbal added on top of
 // the other, and has energy 5's crash if that's due.
 spec fn follows_its_bar(
-  meter: Meter,
+  section: Section,
   written: Bar,
   bar: Bar,
-  level: Int,
   position: Int,
   freedom: Freedom,
   end: Int,
 ) -> Bool {
   opaque
-  may_crash = freedom.crash_may_stand_in and position == 0
+  meter = section.meter
+  level = section.energy
+  may_crash = freedom.crash_may_stand_in and section.is_cued and position == 0
   energy.adds_no_main_beat(written, bar, freedom.may_ride, may_crash)
     and energy.keeps_main_beats(meter, written, bar, level, end)
     and energy.keeps_marks(meter, written, bar, level, position)
@@ -60,26 +61,26 @@ spec fn follows_its_bar(
 }
 
 // Whether each bar of a section follows its bar of that section's groove. Only the last may have a
-// fill.
-pub spec fn follows_the_groove(section: Section, bars: [Bar], freedom: Freedom) -> Bool {
+// fill, and not if the next section has no cue.
+pub spec fn follows_the_groove(song: Song, at: Int, bars: [Bar], freedom: Freedom) -> Bool {
+  section = song.sections.get(at) else return false
+  may_have_fill = song.sections.get(at + 1)?.is_cued else true
   section.groove.bars.size > 0 and every position in 0..bars.size {
     written = section.groove.bars[position % section.groove.bars.size]
-    end = if position == bars.size - 1 {
+    end = if position == bars.size - 1 and may_have_fill {
       fill.earliest_step(section.meter)
     } else {
       written.steps.size
     }
 
-    follows_its_bar(section.meter, written, bars[position], section.energy, position, freedom, end)
+    follows_its_bar(section, written, bars[position], position, freedom, end)
   }
 }
 
 fn compose_passage(song: Song, at: Size, freedom: Freedom) -> Passage {
   claim result.bars.size == song.sections[at].bars
   claim every bar in result.bars { song.sections[at].meter.fits(bar.steps.size) }
-  claim if song.sections[at].energy > 0 {
-    follows_the_groove(song.sections[at], result.bars, freedom)
-  }
+  claim if song.sections[at].energy > 0 { follows_the_groove(song, at, result.bars, freedom) }
 
   section = song.sections[at]
   var bars = List.filled_by(section.bars, position => {
@@ -95,9 +96,7 @@ fn compose_passage(song: Song, at: Size, freedom: Freedom) -> Passage {
   prove if section.energy > 0 {
     every position, bar in bars {
       written = section.groove.bars[position % section.groove.bars.size]
-      follows_its_bar(
-        section.meter, written, bar, section.energy, position, freedom, bar.steps.size,
-      )
+      follows_its_bar(section, written, bar, position, freedom, bar.steps.size)
     }
   }
 
@@ -114,7 +113,7 @@ fn compose_passage(song: Song, at: Size, freedom: Freedom) -> Passage {
     position = section.bars - 1
     written = section.groove.bars[position % section.groove.bars.size]
     end = fill.earliest_step(section.meter)
-    follows_its_bar(section.meter, written, last, section.energy, position, freedom, end)
+    follows_its_bar(section, written, last, position, freedom, end)
   }
 
   Passage { bars, cue }
@@ -136,7 +135,7 @@ pub fn compose(song: Song, freedoms: [Freedom]) -> List<Passage> {
   claim every at, section in song.sections { result[at].bars.size == section.bars }
   claim fill_the_sections(song.sections, result)
   claim every at, section in song.sections {
-    if section.energy > 0 { follows_the_groove(section, result[at].bars, freedoms[at]) }
+    if section.energy > 0 { follows_the_groove(song, at, result[at].bars, freedoms[at]) }
   }
 
   List.filled_by(song.sections.size, at => compose_passage(song, at, freedoms[at]))

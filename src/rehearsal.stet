@@ -18,7 +18,7 @@ pub spec fn Part.is_true_to(self, song: Song, freedom: Freedom) -> Bool {
     and every at, section in song.sections {
       bars = @passages[at].bars
       bars.size == section.bars
-        and (section.energy == 0 or follows_the_groove(section, bars, freedom))
+        and (section.energy == 0 or follows_the_groove(song, at, bars, freedom))
     }
     and are_notes_of(song.timeline, bars_of(@passages), @played.notes)
     and @played.limits == song.limits

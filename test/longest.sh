@@ -24,3 +24,20 @@ section Chorus, 8550 bars, energy 5
 END
 "$PROGRAM" song > chart
 grep -q '^17,100 bars in 360:00.* and 0 main beats' chart
+
+# This one changes its groove and its tempo on every bar line. Each pair of bars lasts a second.
+cat > song <<'END'
+tempo 240
+hat   xx xx
+snare . X
+groove waltz
+ride  x.x x x
+END
+awk 'BEGIN {
+  for (pair = 0; pair < 21600; pair++) {
+    print "section A, 1 bar, energy 5"
+    print "section B, 1 bar, energy 3, groove waltz, tempo 360, no cue"
+  }
+}' >> song
+"$PROGRAM" song > chart
+grep -q '^43,200 bars in 360:00.* and 0 main beats' chart

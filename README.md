@@ -1,6 +1,6 @@
 # A Drummer for Practice
 
-Builds a whole song's drum part from one groove and a list of sections. It thins or thickens the
+Builds a whole song's drum part from its grooves and a list of sections. It thins or thickens a
 groove to suit each section, plays a fill before each change so that you hear the chorus coming,
 and gives every stroke to a hand or a foot that has time to get there. It prints the pattern with
 its sticking, and synthesizes the kit into a WAV.
@@ -51,6 +51,38 @@ it's a tie, and never on a step where the other has a mark.
 A fill replaces the groove for its beats. At very fast tempos or with slow hands, no hand may have
 time for it. The hands then rest there, and that short stop tells you that a change is coming.
 
+## Changes of groove, meter and tempo
+
+    tempo 120
+    hat xx xx xx xx
+    snare . X . X
+
+    groove short
+    hat xx xx
+
+    section Intro, 4 bars, energy 1, tempo 80, swing 60
+    section Verse, 8 bars, energy 2
+    section Turn, 1 bar, energy 2, groove short, no cue
+    section Chorus, 8 bars, energy 5
+
+`groove NAME` starts a groove, which owns the drum rows until the next such line, and has its own
+beats, bars and triplets. A name is ASCII letters, digits and hyphens, and case matters. The file's
+first groove, named or not, is the main one. Sections and settings may stand anywhere, and a setting
+is always the whole song's.
+
+After its energy, a section may have these, once each and in any order. They last for that section
+alone. examples/changes.song also has a half-time bridge and a stop.
+
+| Extra | Meaning |
+|-|-|
+| `groove short` | play this groove in place of the main one |
+| `tempo 80`, `swing 60` | use these in place of the song's |
+| `no cue` | no fill leads into this section, and it gets no opening crash or kick |
+
+A count-in shares whichever of groove, tempo and swing it doesn't give with the next section. A
+groove in triplets ignores a swing that its section didn't give. It's a mistake for a section to
+swing triplets, or for the song to if they're its main groove.
+
 ## The chart
 The pattern is on the left and its sticking on the right. `!` marks a note that was dropped since no
 limb was free. This is the way into the chorus above:
@@ -62,22 +94,28 @@ limb was free. This is the way into the chorus above:
         floor  .... .... .... ..xx   .... .... .... ..RL
         kick   x... x... x... x...   R... R... R... R...
 
+The first line gives the song's settings with the main groove. If it would read differently for any
+section, every heading ends with its own:
+
+    Turn: 1 bar, energy 2, groove short (120 bpm, 2 beats to the bar, straight)
+
 ## What's proved
 The proofs start from the song as it was read. They end at one list of strokes, which is handed to
-both the chart and the mixer.
+both the chart and the mixer. They hold across any change of groove, meter, tempo or swing.
 - No limb plays two things at once, or two strokes closer together than its limit plus a millisecond
   for each whole centimeter between the drums.
 - Every section has exactly the bars that were asked for.
 - Each note that's composed is in the list once, on its own drum, bar and step, with a limb or marked
   as dropped. Nothing else is in it.
-- Each note is at the time that the tempo and the swing give, inside its own bar. On a bar's first
-  beat that's where a metronome puts it, to the microsecond.
-- From energy 1 up, the only main beats are strokes that you wrote, and no ghost note is one. Each is
-  on its own drum, except that the hat may move to the ride, and either to the crash in a section's
-  first bar.
+- Each bar has its own section's beats, tempo and feel, and starts just when the one before ends.
+- Each note is at the time that those give, inside its own bar. On a bar's first beat that's where a
+  metronome puts it, rounded down to the microsecond, if it's only reset where the tempo changes.
+- From energy 1 up, the only main beats are strokes that you wrote in that section's groove, and no
+  ghost note is one. Each is on its own drum, except that the hat may move to the ride, and either to
+  the crash in the first bar of a section that doesn't have `no cue`.
 - From energy 3 up, every such stroke is a main beat. At 1 and 2, those with an accent or on a beat
   are. This leaves out where a fill may be: the last three beats of a section's last
-  bar, though never that bar's first beat.
+  bar, though never that bar's first beat. Before a section with `no cue`, it leaves out nothing.
 - From energy 1 up, each main beat has the mark that you wrote, with three exceptions. Energy 4 and 5
   open the hat on the last "and" of every other bar, unless the pedal is there. An open hat is an
   accent on the ride. So is a cymbal that becomes the crash on a section's first beat.
@@ -94,8 +132,11 @@ both the chart and the mixer.
 - The mixer is given each stroke that a limb plays, once and in order, and no dropped note.
 
 ## What's only tested
-- Reading the song file. That the groove's bars fit the meter, and that its only ornaments are ghost
+- Reading the song file, including the six-hour limit, and which groove, tempo and swing a section or
+  a count-in gets. That a groove's bars fit its section's meter, and that its only ornaments are ghost
   notes, is also checked on every run.
+- That no fill's notes, and no opening crash or kick, are added at a `no cue`, on generated songs.
+- The chart's headings and its total time, on examples.
 - That only the right foot plays the kick, the left the pedal, and the hands the rest.
 - Which cymbal is filled out to eighths, and on which steps, against a model on generated songs.
 - That a ghost note on the hat is still one on the ride, and that no crash but energy 5's is added
@@ -115,6 +156,6 @@ both the chart and the mixer.
 - That the chart shows the list: generated songs are printed, read back, and compared note by note.
 - That what you hear is what's printed. On generated songs, the saved WAV is compared with a slow mix
   of the printed chart, at each stroke and about 200 times a second. That covers each stroke's drum,
-  mark and time, and bars that are drawn once for several. The chart doesn't show a stroke's volume,
-  so that's taken from the list.
+  mark and time, its ring across a change, and bars that are drawn once for several. The chart doesn't
+  show a stroke's volume, so that's taken from the list.
 - That each drum sounds like itself, by its pitch, its brightness and how long it rings.

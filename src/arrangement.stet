@@ -1,4 +1,4 @@
-// Lays the groove out over the song's sections, and has it played.
+// Lays the grooves out over the song's sections, and has it played.
 import ./bar { Bar }
 import ./energy
 import ./fill

@@ -1,4 +1,4 @@
-// Reads the groove, which has a row such as "x.x. x.xo | x.x. x.x." for each drum. Spaces separate
+// Reads a groove, which has a row such as "x.x. x.xo | x.x. x.x." for each drum. Spaces separate
 // the beats and "|" the bars, so the rows give the time signature too.
 import ./bar { Bar }
 import ./kit { Drum }

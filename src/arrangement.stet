@@ -243,6 +243,7 @@ fn notes_of_bar(measure: Measure, number: Size, bar: Bar) -> List<Note> {
 
   var notes = List<Note>()
   for step in 0..bar.steps.size {
+    // The notes stay in time order, since no swing takes a step past the next.
     proof steps_stay_in_order(measure.meter, measure.first_beat, step, step + 1)
     notes.append(notes_of_step(measure, number, bar, step))
   }

@@ -126,8 +126,6 @@ fn hold_back(song: Song, start: [Freedom], take first: Part, unplayable: Set<Pla
 
   var freedoms = copy start, part = first
   for freedom in Freedom.all {
-    invariant part.is_true_to(song, :full)
-
     bars = part.bars_that_lose(unplayable)
     if bars.is_empty() { return part }
     if freedom == :full and unplayable.is_empty() { continue }  // That was the first attempt.

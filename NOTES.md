@@ -1,9 +1,15 @@
 # Notes
 
 ## Open questions
-- When the metronome is reset at a change of tempo, does it start from the bar line as it was rounded
-  down? Here it does, so each change can lose up to a microsecond. Nobody can hear that, but the total
-  time is rounded down too, so a song of exactly 16 seconds with such changes can print 0:15.
+- How should a flam print when its grace note can't be played, as under a hat that takes the other
+  hand? Rules 1 to 3 drop the grace note, and then an `f` would break rule 6. Here it prints as the `X`
+  that's heard, and counts as a dropped ornament. I take rule 8 to hold, since a flam's main beat is
+  its accent.
+- Should a flam on the song's very first beat have its grace note? That would come before the WAV
+  starts, and a lead-in would break rules 5 and 10. Here it's dropped in the same way, unless a
+  count-in comes first.
+- Which ornaments should a grace note outrank? Here it's all but a section's opening crash. So a flam
+  keeps off a hat that energy 4 adds, but on a section's first beat it needs `no cue`.
 
 ## Rules that must always hold
 1. No hand or foot plays two things at once.
@@ -19,6 +25,8 @@
    section's opening crash.
 9. Each section plays its own groove, and starts just when the one before ends. Rules 1 to 3 hold
    across any change of groove, meter, tempo or swing.
+10. A flam's accent sounds just when an `X` there would.
+11. A song with no flam prints and sounds exactly as it did before there were flams.
 
 ## Other rules
 - Main beats are the written strokes other than ghost notes, and the click. Ghost notes and all else
@@ -27,6 +35,8 @@
 - If the main beats can't all be played, some are left out with a warning on standard error, and the
   song is still made, with exit code 0.
 - A song lasts at most six hours, with or without `-o`, since a WAV can't hold much more.
+- At a change of tempo the metronome restarts from the rounded-down bar line. The total time is
+  rounded down too, even if 16 seconds then prints as 0:15.
 - A bar has at least two beats. A limb's limit is from 1 to 1,000 milliseconds.
 - A groove in triplets can't have beats of 2 or 4 marks. It ignores a swing that its section didn't
   give. A swing above 50 is a mistake if its section gives it, or if it's the song's and this is the
@@ -74,6 +84,13 @@
   ornaments only get the limbs that are left over.
 - The song ends with a crash on its last beat, after a beat of fill if the bar has three beats or
   more, unless its last energy is 0. The WAV then rings on for three seconds.
+- A flam is an accent, which is a main beat, and a grace note, which is an ornament. That's a ghost note
+  on the same drum, by the other hand, 30 milliseconds earlier. It has the volume of the flam's
+  section, even if it sounds in the section before.
+- Thinning, thickening and fills treat a flam as an `X`, and the drummer adds none. If its accent is
+  replaced, so is its grace note. If its accent is dropped, so is its grace note, and both are counted.
+- A grace note changes the sticking if that's what it takes to play it, but never for comfort. A
+  section doesn't give up its ride for one.
 - The drummer is right-handed, and has one kick pedal.
 - When main beats compete, the drums and the crash outrank the hat and the ride. Within each of
   those, strokes on the beat or with an accent outrank the others. One stroke is kept at the cost of

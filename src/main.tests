@@ -793,3 +793,15 @@ test "a ghost note is dropped only where the tempo leaves no time for it" with s
       """,
   )
 }
+
+test "16 seconds print as 0:15 if a change of tempo has rounded a bar line down" with scenarios {
+  text = """
+    tempo 90
+    hat x x x x
+    section A, 1 bar, energy 3
+    section B, 10 bars, energy 3, tempo 180
+    """
+  with_song(text, () => {
+    expect run_command("song").stdout.contains("11 bars in 0:15.")
+  })
+}

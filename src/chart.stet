@@ -6,10 +6,13 @@ import ./performance { Performance }
 import ./song { Section, Song }
 import ./timing { Meter }
 
-const legend = """
-  x stroke, X accent, g ghost note, o open hat, ! dropped since no limb is free
-  R right, L left: feet on the kick and the pedal, and hands on the rest
+fn legend(song: Song) -> Text {
+  flam = if song.has_flam { "f flam, " } else { "" }
   """
+    x stroke, X accent, {flam}g ghost note, o open hat, ! dropped since no limb is free
+    R right, L left: feet on the kick and the pedal, and hands on the rest
+    """
+}
 
 table side(limb: Limb) -> Str {
   :right_hand or :right_foot => "R"
@@ -120,7 +123,7 @@ fn heading(section: Section, with_meter: Bool) -> Text {
 pub fn draw(song: Song, passages: [Passage], played: Performance) -> Text {
   // This goes by the words, since a swing of 50 is straight whichever notes it pairs.
   has_changes = song.sections.any(section => describe(section.meter) != describe(song.meter))
-  var text = "{describe(song.meter)}\n{legend}\n", bars = 0
+  var text = "{describe(song.meter)}\n{legend(song)}\n", bars = 0
   for at, section in song.sections {
     length = passages[at].bars.size
     text.add("\n{heading(section, has_changes)}\n")

@@ -41,6 +41,7 @@ fn as_printed(note: Note, limb: Limb?) -> Stroke {
     :ghost => 'g'
     :normal => 'x'
     :accent => 'X'
+    :flam => 'f'
     :open => 'o'
   }
 

@@ -43,7 +43,7 @@ fn click(meter: Meter) -> Bar {
 spec fn is_strong(meter: Meter, bar: Bar, step: Int, drum: Drum) -> Bool {
   bar.at(step, drum) is some(hit)
     and hit.touch != :ghost
-    and (hit.touch == :accent or step % meter.steps_per_beat() == 0)
+    and (hit.touch.is_accented or step % meter.steps_per_beat() == 0)
 }
 
 spec fn keeps_the_strong(meter: Meter, before: Bar, after: Bar) -> Bool {
@@ -73,7 +73,7 @@ fn thin(meter: Meter, edit bar: Bar, kept_steps: [Int]) {
       hit = bar.get(step, drum) else continue
       if hit.touch == :ghost {
         bar.set(step, drum, none)
-      } else if hit.touch == :accent or kept_steps.has(step % meter.steps_per_beat()) {
+      } else if hit.touch.is_accented or kept_steps.has(step % meter.steps_per_beat()) {
         has_strong = true
       } else {
         weak.push(step)

@@ -34,6 +34,14 @@ test "thinning keeps accents, and a drum that's only off the beat" {
   expect shaped("hat .x .x\nkick x..X .x", 1) == ["hat ..x. ..x.", "kick x..X ...."]
 }
 
+test "each energy treats a flam as an accent" {
+  level: Energy = each(0..=5)
+  groove = "hat xx xx xx\nsnare f.xg .f.. x\ntom1 ...f .x ."
+  expect shaped(groove, level).map(row => row.replace("f", "X"))
+    == shaped(groove.replace("f", "X"), level)
+  expect shaped(groove, 1)[1..] == ["tom1 ...f .... ....", "snare f... .f.. x..."]
+}
+
 test "a shuffle's ghost notes go in the middle of the triplet" {
   expect shaped("swing 66\nsnare . X", 4).has("snare .... Xg..")
   expect shaped("snare ... X", 4).has("snare ... Xg.")
@@ -49,9 +57,12 @@ test "a ghost note counts for its cymbal, and keeps the other off its step" {
   expect shaped("ride ..g ...\nhat x x", 4)[..2] == ["ride ..g ...", "hat x.. x.x"]
 }
 
+// A flam on the hat is refused.
+type HatTouch = Touch where it != :flam
+
 // The claims leave out ghost notes, since they aren't main beats.
 test "any hat keeps its mark on the ride, but an open one is an accent" (
-  touches: [Touch; 6],
+  touches: [HatTouch; 6],
   position: u16,
 ) {
   var marks = touches.map(touch => touch.mark)

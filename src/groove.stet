@@ -15,6 +15,10 @@ pub data Groove { beats: Beats, has_triplets: Bool, bars: List<Bar> }
     bar.steps.size == beats * (if has_triplets { 3 } else { 4 }) and bar.is_as_written()
   })
 
+pub fn Groove.has_flam(self) -> Bool {
+  @bars.any(bar => bar.steps.any(hits => hits.any(hit => hit?.touch == :flam)))
+}
+
 fn Row.mistake(self, message: Str) -> Mistake { Mistake { line: @line, message } }
 
 // Returns the marks of each beat of each bar.
@@ -27,8 +31,12 @@ const row_edges = ascii_set("| \t")
 fn Row.read_mark(self, mark: Char) -> Hit? {
   if mark is '.' | '-' { return none }
   touch = Touch.all.first_where(touch => touch.mark == "{mark}")
-    else fail @mistake("'{mark}' isn't a mark: use x, X, g, o or a dot")
+    else fail @mistake("'{mark}' isn't a mark: use x, X, f, g, o or a dot")
   if touch == :open and @drum != :hat { fail @mistake("only the hat can be open (o)") }
+  if touch == :flam and @drum is not :snare | :tom1 | :tom2 | :floor {
+    fail @mistake("a flam (f) can only go on snare, tom1, tom2 or floor")
+  }
+
   Hit { touch, role: if touch == :ghost { :ornament } else { :main } }
 }
 

@@ -30,11 +30,21 @@ test "only ghost notes are ornaments" {
   expect List.filled_by(4, step => bar.get(step, :hat)?.role) == [:main, :main, :main, :ornament]
 }
 
+test "a flam goes on the snare or a tom, and nowhere else" {
+  drum = each(Drum.all)
+  expect complaint([(drum, "x .f")])
+    == if drum is :crash | :ride | :hat | :kick | :pedal {
+      "1: a flam (f) can only go on snare, tom1, tom2 or floor"
+    } else {
+      "no complaint"
+    }
+}
+
 test "each mistake names its line" {
   expect complaint([(:hat, each("", "|", "x.x.x.x."))])
     == "1: a bar has at least 2 beats: put a space between beats"
   expect complaint([(:hat, "x.x.x x")]) == "1: a beat has 1 to 4 marks: put a space between beats"
-  expect complaint([(:hat, "x é")]) == "1: 'é' isn't a mark: use x, X, g, o or a dot"
+  expect complaint([(:hat, "x é")]) == "1: 'é' isn't a mark: use x, X, f, g, o or a dot"
   expect complaint([(:kick, "o x")]) == "1: only the hat can be open (o)"
   expect complaint([(:hat, "xxx xx")]) == "1: a groove with triplets can't have a beat of 2 marks"
   expect complaint([(:hat, "x x"), (:kick, "x x x")])

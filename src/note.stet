@@ -3,11 +3,12 @@ import ./kit { Drum, Limb }
 import ./timing { Microseconds }
 
 // How a drum is struck, with the mark that stands for it in a song file and in the chart.
-pub table Touch | mark: Str {
-  ghost         | "g"
-  normal        | "x"
-  accent        | "X"
-  open          | "o"
+pub table Touch | mark: Str | is_accented: Bool {
+  ghost         | "g"       | false
+  normal        | "x"       | false
+  accent        | "X"       | true
+  flam          | "f"       | true
+  open          | "o"       | false
 }
 
 pub type Role = main | ornament

@@ -34,6 +34,8 @@ pub type Song {
   pub readonly meter: Meter,
   pub readonly limits: Limits,
   pub readonly seed: Int,
+  // Whether any groove in the file has a flam, even one that no section plays.
+  pub readonly has_flam: Bool,
   pub readonly sections: List<Section>,
   pub readonly timeline: Timeline,
 }
@@ -300,5 +302,6 @@ pub fn read(text: Str) -> Song {
 
   sections = complete(outlines, setup, grooves)
   timeline = lay_out(sections)
-  Song { meter: setup.meter(), limits, seed, sections, timeline }
+  has_flam = grooves.any((_, written) => written.has_flam())
+  Song { meter: setup.meter(), limits, seed, has_flam, sections, timeline }
 }

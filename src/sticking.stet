@@ -49,7 +49,7 @@ const travel_times: List<Int> = Drum.all.flat_map(from => Drum.all.map(to => tra
 // It goes by what was written, so that a hat doesn't outrank the snare by becoming a crash.
 fn rank_of(note: Note) -> Rank {
   written = note.hit.as_written(note.drum)
-  is_strong = written.touch == :accent or note.step_of_beat == 0
+  is_strong = written.touch.is_accented or note.step_of_beat == 0
   if written.drum is :hat | :ride | :pedal {
     if is_strong { :strong_cymbal } else { :weak_cymbal }
   } else {
@@ -62,7 +62,7 @@ fn importance(note: Note) -> Int {
   written = note.hit.as_written(note.drum)
   is_background = written.drum is :hat | :ride | :pedal or written.touch == :ghost
   place = if note.step_of_beat == 0 { 4 } else if note.step_of_beat == 2 { 2 } else { 1 }
-  place * (if is_background { 1 } else { 8 }) * (if written.touch == :accent { 2 } else { 1 })
+  place * (if is_background { 1 } else { 8 }) * (if written.touch.is_accented { 2 } else { 1 })
 }
 
 // The drummer is right-handed.

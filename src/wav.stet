@@ -24,7 +24,7 @@ const master_gain: F32 = 0.62
 table loudness(touch: Touch) -> F32 {
   :ghost           => 0.2
   :normal or :open => 0.72
-  :accent          => 1.0
+  :accent or :flam => 1.0
 }
 
 fn frame_at(time: Microseconds) -> Int { time * sample_rate / 1_000_000 }

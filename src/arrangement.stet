@@ -2,6 +2,7 @@
 import ./bar { Bar }
 import ./energy
 import ./fill
+import ./flam
 import ./kit { Drum }
 import ./note { Note, in_time_order }
 import ./performance { Performance }
@@ -285,6 +286,6 @@ pub fn play(song: Song, passages: [Passage], is_wanted: fn(Note) -> Bool) -> Per
     bars.extend(passage.bars)
   }
 
-  notes = notes_of(song.timeline, bars)
+  notes = flam.with_grace_notes(notes_of(song.timeline, bars))
   performance.perform(song.limits, notes, sticking.propose(song.limits, notes, is_wanted))
 }

@@ -1,9 +1,10 @@
 // Writes out a performance: each bar's pattern on the left, and its sticking on the right.
 import ./arrangement { Cue, Passage }
 import ./kit { Drum, Limb }
-import ./note { Note, Role }
+import ./note { Role, Touch }
 import ./performance { Performance }
 import ./song { Section, Song }
+import ./timeline { Measure, Timeline }
 import ./timing { Meter }
 
 fn legend(song: Song) -> Text {
@@ -44,16 +45,25 @@ fn counting(meter: Meter) -> Text {
   List.filled_by(meter.beats, beat => "{(beat + 1) % 10}{rest}").join(" ")
 }
 
-fn draw_bar(meter: Meter, notes: [Note], limbs: [Limb?]) -> Text {
+// A grace note has no mark of its own. Its flam is an `f` if it's played, and otherwise an `X`.
+fn draw_bar(measure: Measure, played: Performance) -> Text {
+  meter = measure.meter
+  start = measure.time_of(0)
+  end = measure.time_of(meter.steps_per_bar())
+  from = played.notes.partition_point(note => note.time < start)
+  to = played.notes.partition_point(note => note.time < end)
+
   var text = line("", counting(meter), counting(meter))
   for drum in Drum.all {
-    if not notes.any(note => note.drum == drum) { continue }
+    if not played.notes[from..to].any(note => note.drum == drum and not note.is_grace) { continue }
     var pattern: List<Str> = List.filled(meter.steps_per_bar(), ".")
     var sticking: List<Str> = List.filled(meter.steps_per_bar(), ".")
-    for at, note in notes {
-      if note.drum != drum { continue }
-      if limbs[at] is some(limb) {
-        pattern[note.step] = note.hit.touch.mark
+    for at in from..to {
+      note = played.notes[at]
+      if note.drum != drum or note.is_grace { continue }
+      if played.limbs[at] is some(limb) {
+        touch = if played.drops_grace_of(at) { Touch.accent } else { note.hit.touch }
+        pattern[note.step] = touch.mark
         sticking[note.step] = side(limb)
       } else {
         pattern[note.step] = "!"
@@ -90,13 +100,11 @@ fn describe_cue(cue: Cue) -> Text {
 }
 
 // Draws a passage's bars. Those that are played the same way are drawn once.
-fn draw_passage(meter: Meter, played: Performance, first_bar: Int, passage: Passage) -> Text {
+fn draw_passage(timeline: Timeline, played: Performance, first_bar: Int, passage: Passage) -> Text {
   var numbers_by_drawing = Map<Text, List<Int>>()
   end = first_bar + passage.bars.size
   for bar in first_bar..end {
-    from = played.notes.partition_point(note => note.bar < bar)
-    to = played.notes.partition_point(note => note.bar <= bar)
-    drawing = draw_bar(meter, played.notes[from..to], played.limbs[from..to])
+    drawing = draw_bar(timeline.measures[bar], played)
     remark = if bar == end - 1 { describe_cue(passage.cue) } else { "" }
     numbers_by_drawing.get_or_insert("{remark}\n{drawing}", []).push(bar + 1)
   }
@@ -107,7 +115,10 @@ fn draw_passage(meter: Meter, played: Performance, first_bar: Int, passage: Pass
 pub fn count_dropped(played: Performance, role: Role) -> Int {
   var count = 0
   for at, note in played.notes {
-    if note.hit.role == role and played.limbs[at] is none { count += 1 }
+    if note.hit.role == role and not note.is_grace and played.limbs[at] is none { count += 1 }
+
+    // A grace note is counted at its accent, since one before the song's start isn't in the list.
+    if role == :ornament and played.drops_grace_of(at) { count += 1 }
   }
 
   count
@@ -127,7 +138,7 @@ pub fn draw(song: Song, passages: [Passage], played: Performance) -> Text {
   for at, section in song.sections {
     length = passages[at].bars.size
     text.add("\n{heading(section, has_changes)}\n")
-    text.add(draw_passage(section.meter, played, bars, passages[at]))
+    text.add(draw_passage(song.timeline, played, bars, passages[at]))
     bars += length
   }
 

@@ -1,4 +1,5 @@
 // Checks the spec's rules on generated songs, by reading the printed chart as a drummer would.
+import ./note { Note }
 import ./plans { Plan, Reading, Stroke, read_chart }
 import ./rehearsal { Part }
 import ./song

@@ -48,7 +48,9 @@ pub data Note {
   step_of_beat: Size,
   drum: Drum,
   hit: Hit,
-}
+  // A flam is two notes. Its grace note has the accent's bar and step, and an earlier time.
+  is_grace: Bool = false,
+} where not is_grace or hit.role == :ornament
 
 pub spec fn in_time_order(notes: [Note]) -> Bool {
   every i in 0..notes.size {

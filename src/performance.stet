@@ -1,5 +1,6 @@
 // Gives notes to limbs. This is the only way to make a Performance, which is what the chart and the
 // sound are made from, so its claims hold whatever is composed and whatever sticking is proposed.
+import ./flam { grace_lead, grace_of, is_grace_of }
 import ./kit { Limb, Limits, can_reach, is_distance, longest_travel }
 import ./note { Note, Role, in_time_order }
 
@@ -18,23 +19,35 @@ spec fn too_close(limits: Limits, limb: Limb, a: Note, b: Note) -> Bool {
   (a.time - b.time).abs() < limits.time_needed(limb, a.drum, b.drum)
 }
 
+// Whether a note is a grace note, and no other limb than this one plays its accent.
+spec fn lacks_accent(notes: [Note], limbs: [Limb?], note: Note, limb: Limb) -> Bool {
+  limbs.size == notes.size and note.is_grace and every j in 0..notes.size {
+    if is_grace_of(note, notes[j]) { limbs[j] is none or limbs[j] == limb }
+  }
+}
+
 spec fn is_playable(limits: Limits, notes: [Note], limbs: [Limb?]) -> Bool {
   limbs.size == notes.size and every i in 0..notes.size {
     if limbs[i] is some(limb) {
-      can_reach(limb, notes[i].drum) and every j in 0..notes.size {
-        if j != i and limbs[j] == limb { not too_close(limits, limb, notes[i], notes[j]) }
-      }
+      can_reach(limb, notes[i].drum)
+        and not lacks_accent(notes, limbs, notes[i], limb)
+        and every j in 0..notes.size {
+          if j != i and limbs[j] == limb { not too_close(limits, limb, notes[i], notes[j]) }
+        }
     }
   }
 }
 
-// Whether a limb can't play a note, since it can't reach the drum or is playing too close to it.
+// Whether a limb can't play a note, since it can't reach the drum or is playing too close to it, or
+// since it's a grace note whose accent the other hand doesn't play.
 spec fn is_ruled_out(limits: Limits, notes: [Note], limbs: [Limb?], at: Int, limb: Limb) -> Bool {
   limbs.size == notes.size
     and 0 <= at < notes.size
-    and (not can_reach(limb, notes[at].drum) or any j in 0..notes.size {
-      limbs[j] == limb and too_close(limits, limb, notes[at], notes[j])
-    })
+    and (not can_reach(limb, notes[at].drum)
+      or lacks_accent(notes, limbs, notes[at], limb)
+      or any j in 0..notes.size {
+        limbs[j] == limb and too_close(limits, limb, notes[at], notes[j])
+      })
 }
 
 // The same, counting only the main beats that the limb plays.
@@ -54,12 +67,26 @@ spec fn is_ruled_out_by_main(
     })
 }
 
+fn other_hand_plays_accent(notes: [Note], limbs: [Limb?], at: Size, limb: Limb) -> Bool {
+  proved require limbs.size == notes.size and at < notes.size and in_time_order(notes)
+  claim if notes[at].is_grace { result == not lacks_accent(notes, limbs, notes[at], limb) }
+
+  grace = notes[at]
+  for j in at..notes.size {
+    if notes[j].time - grace.time > grace_lead { break }
+    if grace_of(notes[j]) == grace and limbs[j] is some(other) and other != limb { return true }
+  }
+
+  false
+}
+
 fn can_play(limits: Limits, notes: [Note], limbs: [Limb?], at: Size, limb: Limb) -> Bool {
   proved require limbs.size == notes.size and at < notes.size and in_time_order(notes)
   claim result == not is_ruled_out(limits, notes, limbs, at, limb)
 
   note = notes[at]
   if not can_reach(limb, note.drum) { return false }
+  if note.is_grace and not other_hand_plays_accent(notes, limbs, at, limb) { return false }
 
   // Only nearby notes can be in the way.
   horizon = limits.repeat_time(limb) + longest_travel
@@ -155,6 +182,23 @@ pub fn perform(limits: Limits, take notes: List<Note>, proposal: [Limb?]) -> Per
   follow_proposal(limits, notes, edit limbs, :ornament, proposal)
   use_spare_limbs(limits, notes, edit limbs, :ornament)
   Performance { limits, notes, limbs }
+}
+
+// Whether a note is a flam's accent, and no limb plays its grace note.
+pub fn Performance.drops_grace_of(self, at: Size) -> Bool {
+  require at < @notes.size
+  claim result
+    == (@notes[at].hit.touch == :flam and every j in 0..@notes.size {
+      if is_grace_of(@notes[j], @notes[at]) { @limbs[j] is none }
+    })
+
+  grace = grace_of(@notes[at]) else return @notes[at].hit.touch == :flam
+  for j in reverse 0..at {
+    if @notes[j].time < grace.time { break }
+    if @notes[j] == grace and @limbs[j] is not none { return false }
+  }
+
+  true
 }
 
 // No limb plays two things at once or twice within its limit, and a change of drum takes a

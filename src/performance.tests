@@ -37,3 +37,16 @@ test "an ornament gives way to a main beat that comes after it" {
   notes: List<Note> = [note_at(0, :kick, :ornament), note_at(129, :kick)]
   expect all_proposed_for(each(none, :right_foot), notes) == [none, :right_foot]
 }
+
+test "a grace note is only played by the other hand, and only with its accent" {
+  accent = Note { ..note_at(500, :snare), hit: Hit { touch: :flam, role: :main } }
+  grace = grace_of(accent) else panic("it's a flam")
+  quick = Limits { hand: 1 }
+  expect perform(quick, [grace, accent], [:right_hand, :right_hand]).limbs
+    == [:left_hand, :right_hand]
+
+  // The right hand would have time for the grace note, but neither has for the accent.
+  notes: List<Note> = [grace, accent, note_at(520, :hat), note_at(520, :floor)]
+  expect perform(quick, notes, [:right_hand, none, :left_hand, :right_hand]).limbs
+    == [none, none, :left_hand, :right_hand]
+}

@@ -86,7 +86,7 @@ fn attempt(song: Song, freedoms: [Freedom], given_up: Set<Place>) -> Part {
 
   passages = arrangement.compose(song, freedoms)
   played = arrangement.play(song, passages, note => {
-    note.hit.role == :ornament or not given_up.has(place_of(note))
+    not note.is_grace and (note.hit.role == :ornament or not given_up.has(place_of(note)))
   })
 
   Part { passages, played }

@@ -77,3 +77,55 @@ test "a fill or an ending that replaces a flam takes its grace note too" {
   expect snare_strokes(text) == snare_strokes(text.replace("f f", ". ."))
   expect printed(text).ends_with("Dropped: 0 ornaments and 0 main beats.\n")
 }
+
+test "the hands swap if only that leaves time for the grace note" {
+  text = "tempo 100\nhat ...x .\nsnare . f\n{one_bar}"
+  expect printed(text.replace(". f", ". X")).contains("snare  .... X...   .... L...")
+  expect printed(text).contains("hat    ...x ....   ...R ....")
+  expect printed(text).contains("snare  .... f...   .... R...")
+}
+
+test "the accent has the hand that an X would, however little time the grace note has to spare" {
+  (drum, tempo) = each(("snare", 180), ("tom1", 177), ("tom2", 156), ("floor", 144))
+  hands = ["f", "X"].map(mark => {
+    played = rehearse(song.read("tempo {tempo}\nhat xx .x\n{drum} . {mark}\n{one_bar}")).played
+    expect played.limbs.all(limb => limb is not none)
+    played.limbs[
+      played.notes.find_last_where(note => note.drum.name == drum) else panic("no accent")
+    ]
+  })
+
+  expect hands[0] == hands[1]
+}
+
+test "a grace note outranks the hat that energy 4 adds, and the crash that energy 5 does" {
+  thick = printed("tempo 90\nhat xx .x\nsnare . f\nsection A, 1 bar, energy 4\n{click}")
+  expect thick.contains("hat    x.x. !.x.") and thick.contains("snare  .... f..g")
+  driven = printed("tempo 90\nsnare f .\nsection A, 5 bars, energy 5\n{click}")
+  expect driven.contains("crash  !... ....   .... ....\n    snare  f..g ....")
+}
+
+test "a section's opening crash outranks a grace note" {
+  text = "tempo 90\nsnare f .\nsection In, 1 bar, energy 0\n{one_bar}"
+  expect printed(text).contains("crash  X... ....   R... ....\n    snare  X... ....   L... ....")
+}
+
+test "a flam whose accent is dropped is silent, and both of its notes are counted" {
+  text = "tempo 160\ntom1 . X\nfloor . X\nsnare ...f .\n{one_bar}"
+  expect snare_strokes(text) == [] and printed(text).contains("snare  ...! ....")
+  expect printed(text).ends_with("Dropped: 1 ornament and 1 main beat.\n")
+}
+
+test "a grace note may come before the last stroke of the bar before" {
+  text = """
+    tempo 400
+    swing 75
+    hand-limit 1
+    snare . ...x | f .
+    section A, 2 bars, energy 3
+    {click}
+    """
+  expect snare_strokes(text)
+    == ["270000 left_hand g 80", "281250 left_hand x 80", "300000 right_hand f 80"]
+  expect printed(text).contains("snare  .... ...x") and printed(text).contains("snare  f... ....")
+}

@@ -80,13 +80,14 @@ pub fn play_plainly(song: Song) -> Part {
   Part { passages, played }
 }
 
-// Plans for all but some main beats, so that it can't keep those at the cost of others.
+// Plans for all but some main beats, so that it can't keep those at the cost of others. A grace
+// note has its accent's place, so it's given up with it.
 fn attempt(song: Song, freedoms: [Freedom], given_up: Set<Place>) -> Part {
   claim result.is_true_to(song, :full)
 
   passages = arrangement.compose(song, freedoms)
   played = arrangement.play(song, passages, note => {
-    not note.is_grace and (note.hit.role == :ornament or not given_up.has(place_of(note)))
+    (note.hit.role == :ornament and not note.is_grace) or not given_up.has(place_of(note))
   })
 
   Part { passages, played }

@@ -1,6 +1,7 @@
 // Searches for a good sticking. It goes through the notes in order, and keeps the cheapest way to
 // reach each position of the limbs, so it can lead with the left hand now to free the right later.
 // Its answer is only a proposal: the performance module has the last word on what can be played.
+import ./flam { grace_lead, grace_of }
 import ./kit { Drum, Limb, Limits, can_reach, longest_travel, travel_time }
 import ./note { Note }
 
@@ -16,17 +17,25 @@ const no_losses: Losses = [0; Rank.all.size]
 data Cost {
   lost_main: Losses = no_losses,
   lost_arrivals: Int = 0,
+  lost_graces: Int = 0,
   lost_ornament: Int = 0,
   effort: Int = 0,
 }
 
 Cost is Ordered
 
-// The notes that a pair of limbs last played, or none for a limb that has had time to rest.
-data Stance { right: Size? = none, left: Size? = none }
+data Grace { at: Size, hand: Limb }
 
-// A pair of numbers is much quicker to hash than a pair of optionals.
-fn Stance.key(self) -> (Int, Int) { (@right else -1, @left else -1) }
+// The notes that a pair of limbs last played, or none for a limb that has had time to rest. The
+// latest grace note is kept apart, since it takes a hand's time but counts for no effort. That way
+// a flam's accent prefers the same hand as any other.
+data Stance { right: Size? = none, left: Size? = none, grace: Grace? = none }
+
+// Numbers are much quicker to hash than optionals.
+fn Stance.key(self) -> (Int, Int, Int) {
+  grace = @grace.map(latest => latest.at * Limb.all.size + Int(latest.hand))
+  (@right else -1, @left else -1, grace else -1)
+}
 
 type Choice = right | left | drop
 
@@ -34,6 +43,14 @@ type Choice = right | left | drop
 data Move { from: u8, choice: Choice }
 data Candidate { stance: Stance, cost: Cost, move: Move }
 data Pair { right: Limb, left: Limb }
+
+fn Pair.limb(self, choice: Choice) -> Limb? {
+  match choice {
+    :right => @right
+    :left => @left
+    :drop => none
+  }
+}
 
 // The search is exact until there are more stances than this, and then keeps only the cheapest.
 const max_candidates = 64
@@ -101,6 +118,15 @@ fn Search.if_recent(self, limb: Limb, previous: Size?, note: Note) -> Size? {
   }
 }
 
+// Whether a grace note keeps a limb from a later note. Flams are planned one at a time.
+fn Search.is_in_the_way(self, grace: Grace, limb: Limb, note: Note) -> Bool {
+  played = @notes[grace.at]
+  elapsed = note.time - played.time
+  if note.is_grace and elapsed <= grace_lead { return true }
+  limb == grace.hand
+    and (grace_of(note) == played or elapsed < @limits.time_needed(limb, played.drum, note.drum))
+}
+
 // Returns the candidate after a move is made for one note, or none if the move is impossible.
 fn Search.extend(self, candidate: Candidate, at: Size, move: Move) -> Candidate? {
   note = @notes[at]
@@ -108,6 +134,27 @@ fn Search.extend(self, candidate: Candidate, at: Size, move: Move) -> Candidate?
   var stance = Stance {
     right: @if_recent(@pair.right, candidate.stance.right, note),
     left: @if_recent(@pair.left, candidate.stance.left, note),
+  }
+
+  if candidate.stance.grace is some(grace) and @if_recent(grace.hand, grace.at, note) is not none {
+    stance.grace = grace
+    if @pair.limb(move.choice) is some(limb) {
+      if @is_in_the_way(grace, limb, note) { return none }
+    } else if grace_of(note) == @notes[grace.at] {
+      // To play a grace note and drop its accent is worse than to drop both.
+      cost.lost_graces += 2
+    }
+  }
+
+  if note.is_grace {
+    if @pair.limb(move.choice) is some(hand) {
+      _ = try @effort(hand, if move.choice == :right { stance.right } else { stance.left }, note)
+      stance.grace = Grace { at, hand }
+    } else {
+      cost.lost_graces += 1
+    }
+
+    return Candidate { stance, cost, move }
   }
 
   match move.choice {
@@ -135,7 +182,7 @@ fn Search.extend(self, candidate: Candidate, at: Size, move: Move) -> Candidate?
 
 // Returns the best way to reach each stance after one more note, cheapest first.
 fn Search.advance(self, candidates: [Candidate], at: Size) -> List<Candidate> {
-  var best = Map<(Int, Int), Candidate>()
+  var best = Map<(Int, Int, Int), Candidate>()
   for from, candidate in candidates {
     for choice in Choice.all {
       next = @extend(candidate, at, Move { from: u8(from), choice }) else continue
@@ -185,13 +232,7 @@ fn Search.run(self, edit proposal: List<Limb?>) {
     if bare.cost.lost_main < route.cost.lost_main { route = bare }
   }
 
-  for (at, choice) in route.choices {
-    proposal[at] = match choice {
-      :right => @pair.right
-      :left => @pair.left
-      :drop => none
-    }
-  }
+  for (at, choice) in route.choices { proposal[at] = @pair.limb(choice) }
 }
 
 pub fn every_note(_note: Note) -> Bool { true }

@@ -122,6 +122,62 @@ test "no sticking loses less, and the proposal is played as it stands" (
   expect perform(Limits {}, notes, proposal).limbs == proposal
 }
 
+// Returns what a sticking loses of the main beats, of the grace notes, and of all the ornaments.
+fn flam_losses(notes: [Note], limbs: [Limb?]) -> (Losses, Int, Int) {
+  var graces = 0
+  for at, note in notes {
+    if note.is_grace and limbs[at] is none { graces += 1 }
+  }
+
+  (main, ornament) = losses(notes, limbs)
+  (main, graces, ornament)
+}
+
+// Tries every sticking in which each grace note that's played has its accent in the other hand.
+fn least_flam_losses(limits: Limits, notes: [Note], chosen: List<Limb?>) -> (Losses, Int, Int)? {
+  note = notes.get(chosen.size) else return flam_losses(notes, chosen)
+  var hands: List<Limb?> = [none, :right_hand, :left_hand]
+  for at, other in chosen {
+    busy = other else continue
+    earlier = notes[at]
+    if note.time - earlier.time < limits.time_needed(busy, earlier.drum, note.drum) {
+      hands.retain(hand => hand != busy)
+    }
+
+    if earlier.is_grace and earlier.step == note.step and earlier.drum == note.drum {
+      hands.retain(hand => hand is not none and hand != busy)
+    }
+  }
+
+  hands.filter_map(hand => least_flam_losses(limits, notes, chosen + [hand])).min()
+}
+
+// Quicker hands could play two flams at once, which the search doesn't plan for.
+type OneFlamAtATime = Int where 31 <= it <= 200
+
+test "nor does any sticking of flams" (tempo: Tempo, hand: OneFlamAtATime, seed: u16) {
+  meter = Meter { tempo, beats: 4, feel: :eighths(each(50, 75)) }
+  var rng = random.new(seed), hits = List<(Size, Drum, Role)>()
+  for step in 1..8 {
+    for drum in [Drum.hat, Drum.tom1, Drum.snare] {
+      if rng.chance(0.3) {
+        hits.push((step, drum, if rng.chance(0.7) { :main } else { :ornament }))
+      }
+    }
+  }
+
+  var written = notes_of(meter, hits.first_items(6))
+  for edit note in written {
+    if note.drum != :hat and note.hit.role == :main and rng.chance(0.7) { note.hit.touch = :flam }
+  }
+
+  limits = Limits { hand }
+  notes = flam.with_grace_notes(written)
+  proposal = propose(limits, notes)
+  expect flam_losses(notes, proposal) == least_flam_losses(limits, notes, [])
+  expect perform(limits, notes, proposal).limbs == proposal
+}
+
 // The order that NOTES.md gives main beats, which knows nothing of the search's weights.
 fn standing(note: Note) -> (Bool, Bool) {
   (note.drum is not :hat | :ride, note.step % 4 == 0 or note.hit.touch == :accent)

@@ -1,6 +1,6 @@
 // Checks the spec's rules on generated songs, by reading the printed chart as a drummer would.
 import ./note { Note }
-import ./plans { Plan, Reading, Stroke, read_chart }
+import ./plans { Plan, Reading, Stroke, places_of_graces, read_chart }
 import ./rehearsal { Part }
 import ./song
 
@@ -21,14 +21,14 @@ test "each section has its own bars, once each" (plan: Plan) {
 
 test "no limb in the chart plays two things at once, or moves too fast" (plan: Plan) {
   var last_by_limb = Map<(Bool, u8), Stroke>()
-  for stroke in printed(plan).played() {
+  for stroke in printed(plan).played(plan) {
     is_foot = stroke.drum is :kick | :pedal
     if is_foot {
       expect stroke.side == if stroke.drum == :kick { 'R' } else { 'L' }
     }
 
     if last_by_limb.get((is_foot, stroke.side)) is some(last) {
-      gap = plan.due(stroke.bar, stroke.step) - plan.due(last.bar, last.step)
+      gap = plan.time_of(stroke) - plan.time_of(last)
       expect gap >= plan.time_between(last.drum, stroke.drum)
     }
 
@@ -36,13 +36,13 @@ test "no limb in the chart plays two things at once, or moves too fast" (plan: P
   }
 }
 
-fn as_printed(note: Note, limb: Limb?) -> Stroke {
+fn as_printed(note: Note, limb: Limb?, has_grace: Bool) -> Stroke {
   mark: u8 = match note.hit.touch {
     _ if limb is none => '!'
     :ghost => 'g'
     :normal => 'x'
     :accent => 'X'
-    :flam => 'f'
+    :flam => if has_grace { 'f' } else { 'X' }
     :open => 'o'
   }
 
@@ -52,23 +52,31 @@ fn as_printed(note: Note, limb: Limb?) -> Stroke {
     none => '.'
   }
 
-  Stroke { bar: note.bar, step: note.step, drum: note.drum, mark, side }
+  Stroke { bar: note.bar, step: note.step, drum: note.drum, mark, side, is_grace: note.is_grace }
 }
 
 test "the chart shows every note, with its drum, mark and limb, and nothing else" (plan: Plan) {
   tune = song.read(plan.text())
   Part { passages, played } = rehearsal.rehearse(tune)
   chart = draw(tune, passages, played)
-  strokes = read_chart(plan, chart).strokes
-  expect strokes
-    == List.filled_by(played.notes.size, at => as_printed(played.notes[at], played.limbs[at]))
-  expect strokes.map(stroke => plan.due(stroke.bar, stroke.step))
-    == played.notes.map(note => note.time)
+  graced = places_of_graces(played)
+  strokes = List.filled_by(played.notes.size, at => {
+    note = played.notes[at]
+    as_printed(note, played.limbs[at], graced.has((note.bar, note.step, note.drum)))
+  })
 
-  // The last line owns up to each "!".
+  reading = read_chart(plan, chart)
+  expect reading.strokes == strokes.filter(stroke => not stroke.is_grace)
+  expect reading.played(plan) == strokes.filter(stroke => stroke.mark != '!')
+  expect strokes.map(stroke => plan.time_of(stroke)) == played.notes.map(note => note.time)
+
+  // The last line owns up to each "!", and to each flam that isn't an "f".
+  flams = played.notes.count(note => note.hit.touch == :flam)
   totals = chart.cut_text("Dropped: ").1 else panic("no last line")
   expect totals.replace(",", "").words().filter_map(word => word.to_int()).sum()
-    == strokes.count(stroke => stroke.mark == '!')
+    == reading.strokes.count(stroke => stroke.mark == '!')
+      + flams
+      - reading.strokes.count(stroke => stroke.mark == 'f')
 }
 
 fn headings(text: Str) -> List<Text> {

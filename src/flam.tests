@@ -1,4 +1,6 @@
 import ./chart
+import ./arrangement { Freedom }
+import ./plans { Plan }
 import ./rehearsal { Part, rehearse }
 import ./song
 
@@ -128,4 +130,21 @@ test "a grace note may come before the last stroke of the bar before" {
   expect snare_strokes(text)
     == ["270000 left_hand g 80", "281250 left_hand x 80", "300000 right_hand f 80"]
   expect printed(text).contains("snare  .... ...x") and printed(text).contains("snare  f... ....")
+}
+
+fn composed(plan: Plan) -> List<Note> {
+  tune = song.read(plan.text())
+  passages = arrangement.compose(tune, List.filled(tune.sections.size, Freedom.full))
+  arrangement.play(tune, passages, _ => false).notes
+}
+
+test "apart from its grace notes, a song is composed and timed as if each f were an X" (
+  plan: Plan,
+) {
+  var notes = composed(Plan { ..plan, has_flams: true }).filter(note => not note.is_grace)
+  for edit note in notes {
+    if note.hit.touch == :flam { note.hit.touch = :accent }
+  }
+
+  expect notes == composed(Plan { ..plan, has_flams: false })
 }

@@ -9,14 +9,12 @@ const rate = 44_100
 data Sound { samples: Frozen<List<F32>>, start: Int, closed: Int?, gain: F64, pan: F64 }
 
 table loudness(mark: u8) -> F64 {
-  'g'  => 0.2
-  'X'  => 1.0
-  else => 0.72
+  'g'        => 0.2
+  'X' or 'f' => 1.0
+  else       => 0.72
 }
 
-fn start_of(plan: Plan, stroke: Stroke) -> Int {
-  plan.due(stroke.bar, stroke.step) * rate / 1_000_000
-}
+fn start_of(plan: Plan, stroke: Stroke) -> Int { plan.time_of(stroke) * rate / 1_000_000 }
 
 fn sounds_of(plan: Plan, strokes: [Stroke], volume: fn(Stroke) -> Int) -> List<Sound> {
   var voices = Map<(Drum, Bool, Int), Frozen<List<F32>>>(), sounds = List<Sound>()

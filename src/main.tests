@@ -91,14 +91,14 @@ test "never saves over the song" with scenarios {
 
 // Runs the command, checks its WAV against its chart, and returns the chart.
 fn listen_to(plan: Plan, text: Str) -> Text {
-  notes = rehearsal.rehearse(song.read(text)).played.notes
+  notes = rehearsal.rehearse(song.read(text)).played.notes.filter(note => not note.is_grace)
   volumes = Map.of(notes, note => ((note.bar, note.step, note.drum), note.hit.volume))
   var printed = ""
   with_song(text, () => {
     printed = run_command("song -o out.wav").stdout
     listener.expect_to_hear(
       plan,
-      read_chart(plan, printed).played(),
+      read_chart(plan, printed).played(plan),
       stroke => volumes[(stroke.bar, stroke.step, stroke.drum)],
       read_file_bytes("out.wav") else panic("no WAV was saved"),
     )
@@ -139,14 +139,14 @@ test "so it does with every drum and mark, and with bars that are drawn once for
     tom1  . . x     | . . .
     tom2  . . .     | .X . .
     floor . . .     | . .x .
-    snare . X..g .  | . . X
+    snare . X..g .  | . . Xf
     kick  xx.. . x  | X . .
     pedal . .x .    | x . .
     """))
   strokes = read_chart(plan, printed).strokes
   expect printed.contains("Bars 1, 3") and printed.contains("Bars 2, 4")
   expect Drum.all.all(drum => strokes.any(stroke => stroke.drum == drum and stroke.mark != '!'))
-  expect "xXgo!".bytes.all(mark => strokes.any(stroke => stroke.mark == mark))
+  expect "xXfgo!".bytes.all(mark => strokes.any(stroke => stroke.mark == mark))
 }
 
 // Expects all that's printed for a song. `sections` is what follows the legend.

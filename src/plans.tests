@@ -1,6 +1,7 @@
 // Generates song files for the tests, and reads a printed chart as a drummer would.
 import random
 import ./kit { Drum }
+import ./performance { Performance }
 import ./song { Energy }
 import ./timing { Swing, Tempo }
 
@@ -44,6 +45,8 @@ pub data Plan {
   seed: u16,
   sections: [(SectionBars, Energy); 3],
   changes: [Change; 3]? = none,
+  // Whether most accents on the snare and the toms are flams.
+  has_flams: Bool = false,
 }
 
 pub fn Plan.change(self, section: Int) -> Change {
@@ -131,6 +134,12 @@ pub fn Plan.groove(self) -> Map<Drum, List<u8>> {
     }
 
     rows[drum] = row
+  }
+
+  for drum in [Drum.snare, Drum.tom1, Drum.tom2, Drum.floor] {
+    for edit mark in rows[drum] {
+      if @has_flams and mark == 'X' and rng.chance(0.8) { mark = 'f' }
+    }
   }
 
   // A song with an open hat and the pedal on the same step is refused.
@@ -221,11 +230,22 @@ pub fn Plan.time_between(self, from: Drum, to: Drum) -> Int {
 }
 
 // One mark of the chart. A note that was dropped has the mark '!' and the side '.'.
-pub data Stroke { bar: Int, step: Int, drum: Drum, mark: u8, side: u8 }
+pub data Stroke { bar: Int, step: Int, drum: Drum, mark: u8, side: u8, is_grace: Bool = false }
+
+pub fn Plan.time_of(self, stroke: Stroke) -> Int {
+  @due(stroke.bar, stroke.step) - if stroke.is_grace { 30_000 } else { 0 }
+}
 
 pub data Reading { bars_by_section: List<List<Int>> = [], strokes: List<Stroke> = [] }
 
-pub fn Reading.played(self) -> List<Stroke> { @strokes.filter(stroke => stroke.mark != '!') }
+// Returns what the chart says to play, in order. An `f` is also a ghost note for the other hand.
+pub fn Reading.played(self, plan: Plan) -> List<Stroke> {
+  graces = @strokes.filter(stroke => stroke.mark == 'f').map(accent => {
+    Stroke { ..accent, mark: 'g', side: if accent.side == 'R' { 'L' } else { 'R' }, is_grace: true }
+  })
+
+  (@strokes.filter(stroke => stroke.mark != '!') + graces).sorted_by(stroke => plan.time_of(stroke))
+}
 
 fn read_bar_numbers(heading: Str) -> List<Int> {
   var numbers = List<Int>()
@@ -266,4 +286,16 @@ pub fn read_chart(plan: Plan, chart: Str) -> Reading {
 
   reading.strokes.sort_by(stroke => (stroke.bar, stroke.step, Int(stroke.drum)))
   reading
+}
+
+// Returns the bar, step and drum of each grace note that a hand plays.
+pub fn places_of_graces(played: Performance) -> Set<(Int, Int, Drum)> {
+  var places = Set<(Int, Int, Drum)>()
+  for at, note in played.notes {
+    if note.is_grace and played.limbs[at] is not none {
+      places.add((note.bar, note.step, note.drum))
+    }
+  }
+
+  places
 }

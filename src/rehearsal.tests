@@ -3,7 +3,7 @@ import ./chart
 import ./note { Hit, Touch }
 import ./kit { Limits }
 import ./performance
-import ./plans { Change, OwnGroove, Plan, read_chart }
+import ./plans { Change, OwnGroove, Plan, places_of_graces, read_chart }
 import ./song { Energy }
 import ./sticking
 import ./timing { Tempo }
@@ -233,7 +233,7 @@ test "inside a section, the only crash that's added is energy 5's, every four ba
 }
 
 // Returns the song's main beats that its chart doesn't play. Each has to be shown, either as
-// dropped or with its own mark.
+// dropped or with its own mark. That's an X for a flam whose grace note isn't played.
 fn missing_from_chart(plan: Plan) -> List<Beat> {
   tune = song.read(plan.text())
   Part { passages, played } = rehearse(tune)
@@ -242,6 +242,7 @@ fn missing_from_chart(plan: Plan) -> List<Beat> {
   beats = main_beats(plan)
   expect played.notes.count(note => note.hit.role == :main) == beats.size
 
+  graced = places_of_graces(played)
   var missing = List<Beat>()
   for beat in beats {
     var drums: List<Drum> = [beat.drum]
@@ -250,7 +251,13 @@ fn missing_from_chart(plan: Plan) -> List<Beat> {
     drums.retain(drum => shown.has((beat.bar, beat.step, drum)))
     expect not drums.is_empty()
     mark = shown[(beat.bar, beat.step, drums[0])]
-    if mark == '!' { missing.push(beat) } else { expect mark == beat.mark_on(drums[0]) }
+    if mark == '!' {
+      missing.push(beat)
+    } else if beat.mark == 'f' and not graced.has((beat.bar, beat.step, beat.drum)) {
+      expect mark == 'X'
+    } else {
+      expect mark == beat.mark_on(drums[0])
+    }
   }
 
   missing

@@ -33,7 +33,7 @@ fn thinned(plan: Plan, drum: Drum, row: [u8], energy: Int) -> List<u8> {
   for level in reverse energy..=2 {
     kept: List<u8> = List.filled_by(marks.size, step => {
       is_strong =
-        marks[step] == 'X' or step % per_beat == 0 or (level == 2 and step % per_beat == 2)
+        marks[step] is 'X' | 'f' or step % per_beat == 0 or (level == 2 and step % per_beat == 2)
       if is_strong { marks[step] } else { '.' }
     })
 

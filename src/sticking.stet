@@ -32,7 +32,9 @@ data Grace { at: Size, hand: Limb }
 data Stance { right: Size? = none, left: Size? = none, grace: Grace? = none }
 
 // Numbers are much quicker to hash than optionals.
-fn Stance.key(self) -> (Int, Int, Int) {
+type StanceKey = (Int, Int, Int)
+
+fn Stance.key(self) -> StanceKey {
   grace = @grace.map(latest => latest.at * Limb.all.size + Int(latest.hand))
   (@right else -1, @left else -1, grace else -1)
 }
@@ -180,9 +182,15 @@ fn Search.extend(self, candidate: Candidate, at: Size, move: Move) -> Candidate?
   Candidate { stance, cost, move }
 }
 
-// Returns the best way to reach each stance after one more note, cheapest first.
-fn Search.advance(self, candidates: [Candidate], at: Size) -> List<Candidate> {
-  var best = Map<(Int, Int, Int), Candidate>()
+// Returns the best way to reach each stance after one more note, cheapest first. `best` is only
+// working space, which is passed in so that it needn't be allocated for each note.
+fn Search.advance(
+  self,
+  candidates: [Candidate],
+  at: Size,
+  edit best: Map<StanceKey, Candidate>,
+) -> List<Candidate> {
+  best.clear()
   for from, candidate in candidates {
     for choice in Choice.all {
       next = @extend(candidate, at, Move { from: u8(from), choice }) else continue
@@ -203,11 +211,11 @@ data Route { cost: Cost, choices: List<(Size, Choice)> }
 fn Search.best_route(self, with_ornaments: Bool) -> Route {
   start = Candidate { stance: Stance {}, cost: Cost {}, move: Move { from: 0, choice: :drop } }
   var candidates: List<Candidate> = [start]
-  var history = List<(Size, List<Move>)>()
+  var history = List<(Size, List<Move>)>(), best = Map<StanceKey, Candidate>()
   for at, note in @notes {
     if not can_reach(@pair.right, note.drum) and not can_reach(@pair.left, note.drum) { continue }
     if not @wanted[at] or (note.hit.role == :ornament and not with_ornaments) { continue }
-    candidates = @advance(candidates, at)
+    candidates = @advance(candidates, at, edit best)
     history.push((at, candidates.map(candidate => candidate.move)))
   }
 

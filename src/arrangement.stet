@@ -2,7 +2,7 @@
 import ./bar { Bar }
 import ./energy
 import ./fill
-import ./flam
+import ./flam { has_its_graces, without_graces }
 import ./kit { Drum }
 import ./note { Note, in_time_order }
 import ./performance { Performance }
@@ -153,7 +153,9 @@ spec fn is_on_the_grid(measure: Measure, note: Note) -> Bool {
     and note.step_of_beat == note.step % measure.meter.steps_per_beat()
 }
 
-spec fn is_hit_of(bar: Bar, note: Note) -> Bool { bar.at(note.step, note.drum) == note.hit }
+spec fn is_hit_of(bar: Bar, note: Note) -> Bool {
+  not note.is_grace and bar.at(note.step, note.drum) == note.hit
+}
 
 spec fn has_note(notes: [Note], bar: Int, step: Int, drum: Drum) -> Bool {
   any note in notes { note.bar == bar and note.step == step and note.drum == drum }
@@ -276,7 +278,8 @@ fn notes_of(timeline: Timeline, bars: [Bar]) -> List<Note> {
 pub fn play(song: Song, passages: [Passage], is_wanted: fn(Note) -> Bool) -> Performance {
   proved require fill_the_sections(song.sections, passages)
   claim result.limits == song.limits
-  claim are_notes_of(song.timeline, bars_of(passages), result.notes)
+  claim are_notes_of(song.timeline, bars_of(passages), without_graces(result.notes))
+  claim has_its_graces(result.notes)
 
   var bars = List<Bar>()
   for at, passage in passages {

@@ -223,3 +223,17 @@ pub proof fn no_limb_is_rushed(performance: Performance, i: Size, j: Size, limb:
     }
   }
 }
+
+// A grace note is never heard alone: the other hand plays its flam on that drum, 30 ms later.
+pub proof fn no_grace_note_is_stray(performance: Performance, at: Size, limb: Limb) {
+  require at < performance.notes.size
+  require performance.notes[at].is_grace and performance.limbs[at] == limb
+
+  claim any j, accent in performance.notes {
+    accent.hit.touch == :flam
+      and accent.drum == performance.notes[at].drum
+      and accent.time == performance.notes[at].time + 30_000
+      and performance.limbs[j] is some(other)
+      and other != limb
+  }
+}

@@ -1,6 +1,7 @@
 // Plays the song through, and takes back whatever the drummer did that cost a written stroke. A
 // crash or a ride in place of the hat is a longer reach, and an ornament can change the sticking.
 import ./arrangement { Freedom, Passage, are_notes_of, bars_of, follows_the_groove }
+import ./flam { has_its_graces, without_graces }
 import ./kit { Drum }
 import ./note { Note }
 import ./performance { Performance }
@@ -20,7 +21,8 @@ pub spec fn Part.is_true_to(self, song: Song, freedom: Freedom) -> Bool {
       bars.size == section.bars
         and (section.energy == 0 or follows_the_groove(song, at, bars, freedom))
     }
-    and are_notes_of(song.timeline, bars_of(@passages), @played.notes)
+    and are_notes_of(song.timeline, bars_of(@passages), without_graces(@played.notes))
+    and has_its_graces(@played.notes)
     and @played.limits == song.limits
 }
 

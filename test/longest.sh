@@ -41,3 +41,14 @@ awk 'BEGIN {
 }' >> song
 "$PROGRAM" song > chart
 grep -q '^43,200 bars in 360:00.* and 0 main beats' chart
+
+# This one has a flam on every beat but the first, and each keeps its grace note.
+cat > song <<'END'
+tempo 400
+snare . f f f
+kick  x . x .
+section Verse, 35999 bars, energy 3
+section Click, 1 bar, energy 0, no cue
+END
+"$PROGRAM" song > chart
+grep -q '^36,000 bars in 360:00. Dropped: 0 ornaments and 0 main beats' chart

@@ -7,7 +7,7 @@
   its accent.
 - Should a flam on the song's very first beat have its grace note? That would come before the WAV
   starts, and a lead-in would break rules 5 and 10. Here it's dropped in the same way, unless a
-  count-in comes first.
+  count-in comes first and the section has `no cue`.
 - Which ornaments should a grace note outrank? Here it's all but a section's opening crash. So a flam
   keeps off a hat that energy 4 adds, but on a section's first beat it needs `no cue`.
 
@@ -89,8 +89,8 @@
   section, even if it sounds in the section before.
 - Thinning, thickening and fills treat a flam as an `X`, and the drummer adds none. If its accent is
   replaced, so is its grace note. If its accent is dropped, so is its grace note, and both are counted.
-- A grace note changes the sticking if that's what it takes to play it, but never for comfort. A
-  section doesn't give up its ride for one.
+- A flam's accent changes hands if that's what it takes to play the grace note, but not to make that
+  more comfortable. A section doesn't give up its ride for a grace note.
 - The drummer is right-handed, and has one kick pedal.
 - When main beats compete, the drums and the crash outrank the hat and the ride. Within each of
   those, strokes on the beat or with an accent outrank the others. One stroke is kept at the cost of

@@ -24,9 +24,9 @@ option or a file that can't be read or saved.
     section Chorus,   8 bars, energy 5   # a comment
 
 The groove has a row for each drum that it uses: `crash`, `ride`, `hat`, `tom1`, `tom2`, `snare`,
-`floor`, `kick` and `pedal` (the hi-hat's). `x` is a stroke, `X` an accent, `g` a ghost note, `o` an
-open hat, and `.` or `-` a rest. Spaces separate the beats, so three groups make a waltz. A beat has
-1, 2 or 4 marks, or 3 for triplets. For a groove of several bars, put `|` between them.
+`floor`, `kick` and `pedal` (the hi-hat's). `x` is a stroke, `X` an accent, `f` a flam, `g` a ghost
+note, `o` an open hat, and `.` or `-` a rest. Spaces separate the beats, so three groups make a waltz.
+A beat has 1, 2 or 4 marks, or 3 for triplets. For a groove of several bars, put `|` between them.
 
 | Setting | Meaning | Default |
 |-|-|-|
@@ -50,6 +50,24 @@ it's a tie, and never on a step where the other has a mark.
 
 A fill replaces the groove for its beats. At very fast tempos or with slow hands, no hand may have
 time for it. The hands then rest there, and that short stop tells you that a change is coming.
+
+## Flams
+
+    hat   xx .x xx .x
+    snare .  f  .  f
+
+A flam goes on `snare`, `tom1`, `tom2` or `floor`. It's an accent with a grace note: a ghost note on
+the same drum, which the other hand plays 30 milliseconds earlier. Thinning, thickening and fills
+treat it as an `X`. The pattern shows one `f`, and the sticking shows the accent's hand.
+
+A flam takes both hands. If the other one isn't free, the grace note is dropped and counted among the
+ornaments, and the chart shows the `X` that you hear. examples/flams.song avoids the usual causes:
+
+| The flam is | To hear its grace note |
+|-|-|
+| on the same step as a cymbal or another drum that takes a hand | leave that stroke out, as above |
+| on a section's first beat, with the opening crash | give the section `no cue` |
+| on the song's very first beat, with no time before it | add a count-in, and then `no cue` |
 
 ## Changes of groove, meter and tempo
 
@@ -103,27 +121,33 @@ section, every heading ends with its own:
 The proofs start from the song as it was read. They end at one list of strokes, which is handed to
 both the chart and the mixer. They hold across any change of groove, meter, tempo or swing.
 - No limb plays two things at once, or two strokes closer together than its limit plus a millisecond
-  for each whole centimeter between the drums.
+  for each whole centimeter between the drums. That includes grace notes.
 - Every section has exactly the bars that were asked for.
 - Each note that's composed is in the list once, on its own drum, bar and step, with a limb or marked
-  as dropped. Nothing else is in it.
+  as dropped. Nothing else is in it but grace notes.
+- Each flam that's a main beat has one grace note in the list, unless that would come before the song
+  starts, and there are no others. It's an ornament: a ghost note on the flam's drum and at its volume,
+  30 milliseconds earlier. It's only played if another limb plays its accent.
 - Each bar has its own section's beats, tempo and feel, and starts just when the one before ends.
-- Each note is at the time that those give, inside its own bar. On a bar's first beat that's where a
-  metronome puts it, rounded down to the microsecond, if it's only reset where the tempo changes.
+- Each note but a grace note is at the time that those give, inside its own bar, whatever its mark. On
+  a bar's first beat that's where a metronome puts it, rounded down to the microsecond, if it's only
+  reset where the tempo changes.
 - From energy 1 up, the only main beats are strokes that you wrote in that section's groove, and no
   ghost note is one. Each is on its own drum, except that the hat may move to the ride, and either to
   the crash in the first bar of a section that doesn't have `no cue`.
-- From energy 3 up, every such stroke is a main beat. At 1 and 2, those with an accent or on a beat
-  are. This leaves out where a fill may be: the last three beats of a section's last
+- From energy 3 up, every such stroke is a main beat. At 1 and 2, the accents, the flams and those on
+  a beat are. This leaves out where a fill may be: the last three beats of a section's last
   bar, though never that bar's first beat. Before a section with `no cue`, it leaves out nothing.
 - From energy 1 up, each main beat has the mark that you wrote, with three exceptions. Energy 4 and 5
   open the hat on the last "and" of every other bar, unless the pedal is there. An open hat is an
-  accent on the ride. So is a cymbal that becomes the crash on a section's first beat.
+  accent on the ride. So is a cymbal that becomes the crash on a section's first beat. A flam stays
+  one in the list, even if it prints as `X` for want of its grace note.
 - From energy 1 up, the hat and the ride only share a step where you wrote both.
 - At energy 5, a section's bars 5, 9, 13 and so on open with a note on the crash, however long the
   section is. Like any note, it's dropped if no hand is free.
 - A note is only dropped if every limb that could reach it is busy, and a main beat only if they're
-  all busy with other main beats.
+  all busy with other main beats. A grace note is also dropped if its accent is, and can't have the
+  accent's hand.
 - A main beat is only dropped if it's also dropped when the song is played plainly, with every main
   beat on the drum that it was written for. This is checked on every song that drops one, and the
   plain version is used if nothing else passes. That ornaments have no say in the plain version's
@@ -153,9 +177,14 @@ both the chart and the mixer. They hold across any change of groove, meter, temp
 - That the sticking loses as little as possible, and never a main beat for strokes that it outranks
   (NOTES.md has the order), against trying every sticking of short phrases. In very dense grooves or
   with very slow hands the search is cut short, so it may drop more, or the wrong stroke.
-- That the chart shows the list: generated songs are printed, read back, and compared note by note.
+- That a song is composed as if each `f` were an `X`, on generated songs. That the sticking keeps as
+  many grace notes as it can, against trying every sticking of short phrases, for hand limits from 31
+  to 200. That a flam's accent has the hand that an `X` would, and that an opening crash outranks its
+  grace note, on examples.
+- That the chart shows the list, with an `f` just where a grace note is played: generated songs are
+  printed, read back, and compared note by note.
 - That what you hear is what's printed. On generated songs, the saved WAV is compared with a slow mix
   of the printed chart, at each stroke and about 200 times a second. That covers each stroke's drum,
-  mark and time, its ring across a change, and bars that are drawn once for several. The chart doesn't
-  show a stroke's volume, so that's taken from the list.
+  mark and time, its ring across a change, grace notes, and bars that are drawn once for several. The
+  chart doesn't show a stroke's volume, so that's taken from the list.
 - That each drum sounds like itself, by its pitch, its brightness and how long it rings.

@@ -43,7 +43,7 @@ fn click(meter: Meter) -> Bar {
 spec fn is_strong(meter: Meter, bar: Bar, step: Int, drum: Drum) -> Bool {
   bar.at(step, drum) is some(hit)
     and hit.touch != :ghost
-    and (hit.touch.is_accented or step % meter.steps_per_beat() == 0)
+    and (hit.touch is :accent | :flam or step % meter.steps_per_beat() == 0)
 }
 
 spec fn keeps_the_strong(meter: Meter, before: Bar, after: Bar) -> Bool {

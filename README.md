@@ -118,41 +118,50 @@ section, every heading ends with its own:
     Turn: 1 bar, energy 2, groove short (120 bpm, 2 beats to the bar, straight)
 
 ## What's proved
-The proofs start from the song as it was read. They end at one list of strokes, which is handed to
-both the chart and the mixer. They hold across any change of groove, meter, tempo or swing.
+The proofs start from the song as it was read. They end at one list of notes, from which both the
+chart and the WAV are made. They hold across any change of groove, meter, tempo or swing.
+
+The *main beats* are your written strokes other than ghost notes, and the click. All else is an
+*ornament*, including fills and grace notes.
+
+**Limbs and time**
 - No limb plays two things at once, or two strokes closer together than its limit plus a millisecond
   for each whole centimeter between the drums. That includes grace notes.
-- Every section has exactly the bars that were asked for.
+- Every section has exactly the bars that you asked for.
+- Each bar has its own section's beats, tempo and swing, and starts just when the one before ends.
+- Each note but a grace note is at the time that the tempo and swing give, inside its own bar. A bar's
+  first beat is where a metronome puts it, rounded down to the microsecond. That metronome is only
+  reset where the tempo changes.
+
+**Your groove, from energy 1 up**
+- The only main beats are strokes that you wrote in that section's groove. Each is on its own drum,
+  except that the hat may move to the ride, and either may move to the crash in the first bar of a
+  section that doesn't have `no cue`.
+- Energy 3 and up keep all of your main beats. Energy 1 and 2 keep the accents, the flams and those on
+  a beat. This leaves out where a fill may be: the last three beats of a section's last bar, though
+  never that bar's first beat. Before a section with `no cue`, it leaves out nothing.
+- Each main beat has the mark that you wrote, with three exceptions. Energy 4 and 5 open the hat on the
+  last "and" of every other bar, unless the pedal is there. An open hat that moves to the ride becomes
+  an accent. So does a cymbal that becomes a section's opening crash.
+- The hat and the ride only share a step where you wrote both.
+- At energy 5, a section's bars 5, 9, 13 and so on are given a note on the crash on their first beat.
+- Each of your flams that's kept is given one grace note, unless that would come before the song
+  starts, and there are no others. It's a ghost note on the same drum, 30 milliseconds earlier. It's
+  only played if another limb plays its accent.
+
+**Dropped notes**
+
+Any of those notes may still be dropped, so being kept or given doesn't prove that it's heard.
 - Each note that's composed is in the list once, on its own drum, bar and step, with a limb or marked
   as dropped. Nothing else is in it but grace notes.
-- Each flam that's a main beat has one grace note in the list, unless that would come before the song
-  starts, and there are no others. It's an ornament: a ghost note on the flam's drum and at its volume,
-  30 milliseconds earlier. It's only played if another limb plays its accent.
-- Each bar has its own section's beats, tempo and feel, and starts just when the one before ends.
-- Each note but a grace note is at the time that those give, inside its own bar, whatever its mark. On
-  a bar's first beat that's where a metronome puts it, rounded down to the microsecond, if it's only
-  reset where the tempo changes.
-- From energy 1 up, the only main beats are strokes that you wrote in that section's groove, and no
-  ghost note is one. Each is on its own drum, except that the hat may move to the ride, and either to
-  the crash in the first bar of a section that doesn't have `no cue`.
-- From energy 3 up, every such stroke is a main beat. At 1 and 2, the accents, the flams and those on
-  a beat are. This leaves out where a fill may be: the last three beats of a section's last
-  bar, though never that bar's first beat. Before a section with `no cue`, it leaves out nothing.
-- From energy 1 up, each main beat has the mark that you wrote, with three exceptions. Energy 4 and 5
-  open the hat on the last "and" of every other bar, unless the pedal is there. An open hat is an
-  accent on the ride. So is a cymbal that becomes the crash on a section's first beat. A flam stays
-  one in the list, even if it prints as `X` for want of its grace note.
-- From energy 1 up, the hat and the ride only share a step where you wrote both.
-- At energy 5, a section's bars 5, 9, 13 and so on open with a note on the crash, however long the
-  section is. Like any note, it's dropped if no hand is free.
-- A note is only dropped if every limb that could reach it is busy, and a main beat only if they're
-  all busy with other main beats. A grace note is also dropped if its accent is, and can't have the
-  accent's hand.
+- A note is only dropped if, in the sticking that was chosen, every limb that could reach it is busy.
+  For a main beat, they must all be busy with other main beats. A grace note is also dropped if its
+  accent is. It isn't proved that no other sticking would keep the note, or which of two ornaments
+  gives way.
 - A main beat is only dropped if it's also dropped when the song is played plainly, with every main
-  beat on the drum that it was written for. This is checked on every song that drops one, and the
-  plain version is used if nothing else passes. That ornaments have no say in the plain version's
-  sticking is only tested.
-- Each energy has a higher volume than the one below it. The click has its own.
+  beat on the drum that it was written for. This is checked on every song that drops one. If nothing
+  else passes, the whole song is played plainly, and no hat moves to the ride or the crash. That
+  ornaments have no say in the plain version's sticking is only tested.
 - The mixer is given each stroke that a limb plays, once and in order, and no dropped note.
 
 ## What's only tested
@@ -165,12 +174,15 @@ both the chart and the mixer. They hold across any change of groove, meter, temp
 - Which cymbal is filled out to eighths, and on which steps, against a model on generated songs.
 - That a ghost note on the hat is still one on the ride, and that no crash but energy 5's is added
   inside a section, on generated grooves.
+- That each energy from 1 to 5 is played louder than the one below, on examples. Only the order of the
+  volume settings is proved, and not that the strokes get them. The click is as loud as energy 4.
 - The click of energy 0, the rest of what thinning keeps, the other ornaments that each energy adds,
-  and each fill's length, notes and swell. That a section keeps its ride when it costs nothing is
-  only tried on examples.
+  and each fill's length, notes and swell.
 - That the crash and the kick that open a section or end the song are played whenever the main beats
-  leave time for them. That's tried on generated songs whose main beats can all be played, at the
-  usual hand limit. Other songs may, rarely, lose one that a better sticking would keep.
+  leave time for them, on generated songs at the usual hand limit. That a section keeps its ride when
+  it costs nothing, and that an opening crash outranks a grace note, on examples. These don't always
+  hold: one hard passage can cost other sections their crashes or their ride, even at the usual limits
+  and with every main beat played. REVIEWS.md has two such songs.
 - That if two hands and two feet can play all the main beats, the chart does. Generated songs are
   compared with a model that tries every sticking, up to the fastest tempo that's possible. Where
   they can't, the chart loses only main beats that are also lost with nothing else to play.
@@ -179,8 +191,7 @@ both the chart and the mixer. They hold across any change of groove, meter, temp
   with very slow hands the search is cut short, so it may drop more, or the wrong stroke.
 - That a song is composed as if each `f` were an `X`, on generated songs. That the sticking keeps as
   many grace notes as it can, against trying every sticking of short phrases, for hand limits from 31
-  to 200. That a flam's accent has the hand that an `X` would, and that an opening crash outranks its
-  grace note, on examples.
+  to 200. That a flam's accent has the hand that an `X` would, on examples.
 - That the chart shows the list, with an `f` just where a grace note is played: generated songs are
   printed, read back, and compared note by note.
 - That what you hear is what's printed. On generated songs, the saved WAV is compared with a slow mix

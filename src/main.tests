@@ -149,8 +149,9 @@ test "so it does with every drum and mark, and with bars that are drawn once for
   expect "xXfgo!".bytes.all(mark => strokes.any(stroke => stroke.mark == mark))
 }
 
-// Expects all that's printed for a song. `sections` is what follows the legend.
-fn expect_output(text: Str, first_line: Str, sections: Str, has_flam: Bool = false) {
+// Expects all that's printed for a song. `sections` is what follows the legend, and `lost` is how
+// many main beats are warned of.
+fn expect_output(text: Str, first_line: Str, sections: Str, has_flam: Bool = false, lost: Int = 0) {
   flam = if has_flam { "f flam, " } else { "" }
   expected = """
     {first_line}
@@ -160,8 +161,11 @@ fn expect_output(text: Str, first_line: Str, sections: Str, has_flam: Bool = fal
     {sections}
 
     """
+  beats = lost.with_noun("main beat", "main beats")
+  warning = "drummer: dropped {beats} that no limb is free for (marked !)\n"
   with_song("{text}\n", () => {
-    expect run_command("song") == CommandResult { stdout: expected }
+    expect run_command("song")
+      == CommandResult { stdout: expected, stderr: if lost > 0 { warning } else { "" } }
   })
 }
 
@@ -1050,4 +1054,107 @@ test "a flam on the kick is a mistake" with scenarios {
     section Verse, 2 bars, energy 3
     """
   expect_mistake(text, ":3: a flam (f) can only go on snare, tom1, tom2 or floor")
+}
+
+test "a ghost note gives way to a written stroke on the ride" with scenarios {
+  text = """
+    tempo 222
+    hat   xx . x .
+    tom2  . .x .g.. .
+    snare .X.. X..x .x.. .
+    section Verse, 2 bars, energy 5
+    section Chorus, 2 bars, energy 3
+    """
+  expect_output(
+    text,
+    "222 bpm, 4 beats to the bar, straight",
+    """
+      Verse: 2 bars, energy 5
+        Bar 1
+                 1e&a 2e&a 3e&a 4e&a   1e&a 2e&a 3e&a 4e&a
+          ride   x.x. x.!. x.x. x.x.   R.R. R... R.R. R.L.
+          tom2   .... ..x. .!.. ....   .... ..R. .... ....
+          snare  .X.. X..x .x.. ....   .L.. L..L .L.. ....
+          kick   x... x.x. x... x...   R... R.R. R... R...
+          pedal  .... x... .... x...   .... L... .... L...
+        Bar 2: fill into Chorus
+                 1e&a 2e&a 3e&a 4e&a   1e&a 2e&a 3e&a 4e&a
+          ride   x.x. x.!. x.x. ....   R.R. R... R.R. ....
+          tom2   .... ..x. .!.. ..x.   .... ..R. .... ..R.
+          snare  .X.. X..x .x.. X...   .L.. L..L .L.. L...
+          kick   x... x.x. x... x...   R... R.R. R... R...
+          pedal  .... x... .... x...   .... L... .... L...
+
+      Chorus: 2 bars, energy 3
+        Bar 3
+                 1e&a 2e&a 3e&a 4e&a   1e&a 2e&a 3e&a 4e&a
+          crash  !... .... .... ....   .... .... .... ....
+          hat    x.x. .... !... ....   L.L. .... .... ....
+          tom2   .... ..x. .g.. ....   .... ..L. .L.. ....
+          snare  .X.. X..x .x.. ....   .R.. R..R .R.. ....
+          kick   X... .... .... ....   R... .... .... ....
+        Bar 4: ending
+                 1e&a 2e&a 3e&a 4e&a   1e&a 2e&a 3e&a 4e&a
+          crash  .... .... .... X...   .... .... .... R...
+          hat    x.x. .... .... ....   R.R. .... .... ....
+          tom2   .... ..x. .... ....   .... ..R. .... ....
+          snare  .X.. X..x !.x. ....   .L.. L..L ..L. ....
+          kick   .... .... x... X...   .... .... R... R...
+
+      4 bars in 0:04. Dropped: 6 ornaments and 1 main beat.
+      """,
+    lost: 1,
+  )
+}
+
+test "a grace note gives way to a written accent on the ride" with scenarios {
+  text = """
+    tempo 181
+    swing 60 sixteenths
+    hat   ..X. . . .
+    tom2  .X.f . . .
+    floor XX.. . . .
+    section Verse, 2 bars, energy 5
+    section Chorus, 2 bars, energy 3, no cue
+    """
+  expect_output(
+    text,
+    "181 bpm, 4 beats to the bar, sixteenths swung 60%",
+    """
+      Verse: 2 bars, energy 5
+        Bar 1
+                 1e&a 2e&a 3e&a 4e&a   1e&a 2e&a 3e&a 4e&a
+          ride   !.X. x.x. x.x. x.x.   ..R. R.R. R.R. R.R.
+          tom2   .X.X .... .... ....   .L.L .... .... ....
+          floor  X!.. .... .... ....   R... .... .... ....
+          kick   x... x.x. x... x...   R... R.R. R... R...
+          pedal  .... x... .... x...   .... L... .... L...
+        Bar 2
+                 1e&a 2e&a 3e&a 4e&a   1e&a 2e&a 3e&a 4e&a
+          ride   !.X. x.x. x.x. x.X.   ..R. R.R. R.R. R.R.
+          tom2   .X.X .... .... ....   .L.L .... .... ....
+          floor  X!.. .... .... ....   R... .... .... ....
+          kick   x... x.x. x... x...   R... R.R. R... R...
+          pedal  .... x... .... x...   .... L... .... L...
+
+      Chorus: 2 bars, energy 3
+        Bar 3
+                 1e&a 2e&a 3e&a 4e&a   1e&a 2e&a 3e&a 4e&a
+          hat    ..!. .... .... ....   .... .... .... ....
+          tom2   .X.f .... .... ....   .L.R .... .... ....
+          floor  X!.. .... .... ....   R... .... .... ....
+        Bar 4: ending
+                 1e&a 2e&a 3e&a 4e&a   1e&a 2e&a 3e&a 4e&a
+          crash  .... .... .... X...   .... .... .... R...
+          hat    ..!. .... .... ....   .... .... .... ....
+          tom2   .X.f .... ..xx ....   .L.R .... ..RL ....
+          snare  .... .... Xx.. ....   .... .... RL.. ....
+          floor  X!.. .... .... ....   R... .... .... ....
+          kick   .... .... x... X...   .... .... R... R...
+
+      4 bars in 0:05. Dropped: 4 ornaments and 6 main beats.
+      """,
+    has_flam: true,
+    lost: 6,
+  )
 }

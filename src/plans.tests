@@ -11,7 +11,8 @@ pub type Limit = Int where 40 <= it <= 300
 pub type Pairing = eighths | sixteenths | triplets
 
 // A scatter has strokes anywhere on the kit. A beat keeps time on the hat, with a few other drums.
-pub type Style = scatter | beat
+// A tom beat also has strokes on the low toms, which are nearer to the ride than to the hat.
+pub type Style = scatter | beat | tom_beat
 
 pub data OwnGroove {
   has_triplets: Bool,
@@ -47,6 +48,30 @@ pub data Plan {
   changes: [Change; 3]? = none,
   // Whether most accents on the snare and the toms are flams.
   has_flams: Bool = false,
+}
+
+// Returns songs that are a little too fast for the usual hands, and mostly at energy 5. Few other
+// plans have a stroke that can be played on one cymbal and not on another.
+pub fn rushed_plans(seed: u16) -> List<Plan> {
+  var rng = random.new(seed), plans = List<Plan>()
+  for _ in 0..10 {
+    plans.push(Plan {
+      tempo: 150 + rng.below(100),
+      swing: 50 + rng.below(26),
+      pairing: if rng.chance(0.5) { :eighths } else { :sixteenths },
+      beats_after_first: 1 + rng.below(2),
+      groove_bars: 1,
+      style: :tom_beat,
+      hand: 100,
+      foot: 130,
+      seed: u16(rng.below(65_536)),
+      sections: [(1, 3 + rng.below(3)), (2, 5), (2, 5)],
+      changes: [Change {}, Change { no_cue: rng.chance(0.5) }, Change { no_cue: rng.chance(0.5) }],
+      has_flams: rng.chance(0.5),
+    })
+  }
+
+  plans
 }
 
 pub fn Plan.change(self, section: Int) -> Change {
@@ -126,7 +151,8 @@ pub fn Plan.groove(self) -> Map<Drum, List<u8>> {
     for step in 0..@groove_bars * @marks_per_bar() {
       chance = match @style {
         :scatter => density * density
-        :beat => chance_in_a_beat(drum, step % @marks_per_beat(), density)
+        :tom_beat if drum is :snare | :tom2 | :floor => 0.25
+        :beat | :tom_beat => chance_in_a_beat(drum, step % @marks_per_beat(), density)
       }
 
       marks = if drum == :hat { "xXgo" } else { "xXg" }

@@ -3,7 +3,7 @@ import ./chart
 import ./note { Hit, Touch }
 import ./kit { Limits }
 import ./performance
-import ./plans { Change, OwnGroove, Plan, places_of_graces, read_chart }
+import ./plans { Change, OwnGroove, Plan, places_of_graces, read_chart, rushed_plans }
 import ./song { Energy }
 import ./sticking
 import ./timing { Tempo }
@@ -415,4 +415,53 @@ test "hands so slow that one section's crash costs a stroke of the section befor
     seed: 2,
     sections: [(1, 0), (1, 1), (1, 1)],
   })
+}
+
+// Returns a note as a beat on the drum that it was composed for.
+fn as_beat(note: Note) -> Beat {
+  Beat {
+    bar: note.bar,
+    step: note.step,
+    drum: note.drum,
+    mark: note.hit.touch.mark[0],
+    may_ride: false,
+    may_crash: false,
+  }
+}
+
+// Expects that no sticking has room for a dropped main beat beside those that are played.
+fn check_none_could_be_added(plan: Plan, part: Part) {
+  var kept = List<Beat>(), dropped = List<(Size, Beat)>()
+  for at, note in part.played.notes {
+    if part.is_lost(at) {
+      dropped.push((kept.size, as_beat(note)))
+    } else if note.hit.role == :main {
+      kept.push(as_beat(note))
+    }
+  }
+
+  for (at, beat) in dropped {
+    expect not can_all_be_played(plan, kept[..at] + [beat] + kept[at..])
+  }
+}
+
+// Returns a song file with a rest for each ghost note, and an X for each flam. It leaves those of
+// the hat and the ride, since they have a say in which cymbal keeps time.
+fn without_ornaments(text: Str) -> Text {
+  lines = text.lines().map(line => {
+    (name, marks) = line.cut(' ')
+    if Drum.from_name(name) is none | some(:hat | :ride) { return copy line }
+    "{name} {(marks else "").replace("g", ".").replace("f", "X")}"
+  })
+
+  lines.join("\n")
+}
+
+test "no ornament costs a main beat, whichever cymbal it's on" (any_plan: Plan, seed: u16) {
+  set_time_limit(120s)
+  for plan in rushed_plans(seed) + [any_plan] {
+    part = rehearse(song.read(plan.text()))
+    check_none_could_be_added(plan, part)
+    expect part.lost_beats() == rehearse(song.read(without_ornaments(plan.text()))).lost_beats()
+  }
 }

@@ -14,7 +14,7 @@
 ## Rules that must always hold
 1. No hand or foot plays two things at once.
 2. No hand or foot moves faster than its limit, counting the time to travel between drums.
-3. When there's too much to play, I never lose a main beat to make room for an ornament.
+3. No ornament, written or added, costs me a main beat, whichever cymbal that beat is played on.
 4. Every section has just the bars that I asked for, fill or no fill.
 5. However much I swing it, the first beat of each bar stays where a metronome puts it, rounded down
    to the microsecond. That metronome is only reset on the bar lines where the tempo changes.

@@ -7,7 +7,7 @@ import ./kit { Drum }
 import ./note { Note, in_time_order }
 import ./performance { Performance }
 import ./song { Section, Song, is_count_in, meters_of }
-import ./sticking
+import ./sticking { Need }
 import ./timeline { Measure, Timeline }
 import ./timing { Meter, steps_stay_in_order }
 
@@ -274,8 +274,8 @@ fn notes_of(timeline: Timeline, bars: [Bar]) -> List<Note> {
   notes
 }
 
-// The sticking is planned for the notes that are wanted, and the others get any limb that's spare.
-pub fn play(song: Song, passages: [Passage], is_wanted: fn(Note) -> Bool) -> Performance {
+// The sticking isn't planned for the notes that are skipped, but they get any limb that's spare.
+pub fn play(song: Song, passages: [Passage], need_of: fn(Note) -> Need) -> Performance {
   proved require fill_the_sections(song.sections, passages)
   claim result.limits == song.limits
   claim are_notes_of(song.timeline, bars_of(passages), without_graces(result.notes))
@@ -290,5 +290,5 @@ pub fn play(song: Song, passages: [Passage], is_wanted: fn(Note) -> Bool) -> Per
   }
 
   notes = flam.with_grace_notes(notes_of(song.timeline, bars))
-  performance.perform(song.limits, notes, sticking.propose(song.limits, notes, is_wanted))
+  performance.perform(song.limits, notes, sticking.propose(song.limits, notes, need_of))
 }

@@ -20,7 +20,7 @@ test "each section starts the groove again" {
 
 test "bars are counted through the sections, and notes are swung" {
   tune = song.read(two_bar_groove)
-  played = play(tune, compose_freely(tune), _ => true)
+  played = play(tune, compose_freely(tune), _ => :optional)
   main_beats = played.notes.filter(note => note.hit.role == :main)
   expect main_beats.map(note => (note.bar, note.time / 1000))
     == [(0, 0), (1, 2750), (2, 4000), (3, 6000), (4, 8750)]

@@ -135,7 +135,7 @@ test "a grace note may come before the last stroke of the bar before" {
 fn composed(plan: Plan) -> List<Note> {
   tune = song.read(plan.text())
   passages = arrangement.compose(tune, List.filled(tune.sections.size, Freedom.full))
-  arrangement.play(tune, passages, _ => false).notes
+  arrangement.play(tune, passages, _ => :skipped).notes
 }
 
 test "apart from its grace notes, a song is composed and timed as if each f were an X" (

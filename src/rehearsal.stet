@@ -6,6 +6,7 @@ import ./kit { Drum }
 import ./note { Note }
 import ./performance { Performance }
 import ./song { Song }
+import ./sticking { Need }
 
 // A song's drum part: what was composed, and how it's played.
 pub data Part { passages: List<Passage>, played: Performance }
@@ -73,26 +74,33 @@ fn Part.bars_that_lose(self, excused: Set<Place>) -> Set<Int> {
   bars
 }
 
+fn Part.loses_only(self, excused: Set<Place>) -> Bool { @bars_that_lose(excused).is_empty() }
+
 // Leaves each main beat on its own drum, and plans the sticking as if there were no ornaments.
 pub fn play_plainly(song: Song) -> Part {
   claim result.is_true_to(song, :as_written) and result.is_true_to(song, :full)
 
   passages = arrangement.compose(song, List.filled(song.sections.size, Freedom.as_written))
-  played = arrangement.play(song, passages, note => note.hit.role == :main)
-  Part { passages, played }
-}
-
-// Plans for all but some main beats, so that it can't keep those at the cost of others. A grace
-// note has its accent's place, so it's given up with it.
-fn attempt(song: Song, freedoms: [Freedom], given_up: Set<Place>) -> Part {
-  claim result.is_true_to(song, :full)
-
-  passages = arrangement.compose(song, freedoms)
   played = arrangement.play(song, passages, note => {
-    (note.hit.role == :ornament and not note.is_grace) or not given_up.has(place_of(note))
+    if note.hit.role == :main { :optional } else { :skipped }
   })
 
   Part { passages, played }
+}
+
+fn attempt(song: Song, freedoms: [Freedom], need_of: fn(Note) -> Need) -> Part {
+  claim result.is_true_to(song, :full)
+
+  passages = arrangement.compose(song, freedoms)
+  played = arrangement.play(song, passages, need_of)
+  Part { passages, played }
+}
+
+// Plans for all but some main beats, so that it can't keep those at the cost of others.
+fn attempt_without(song: Song, freedoms: [Freedom], given_up: Set<Place>) -> Part {
+  attempt(song, freedoms, note => {
+    if note.hit.role == :main and not given_up.has(place_of(note)) { :optional } else { :skipped }
+  })
 }
 
 // Returns the sections that have one of these bars.
@@ -123,23 +131,58 @@ fn uncued_neighbors(song: Song, sections: Set<Int>) -> Set<Int> {
 
 // Improves on a first attempt, by taking one freedom after another from the sections that lose a
 // playable main beat. A section that starts without its ride never gets it.
-fn hold_back(song: Song, start: [Freedom], take first: Part, unplayable: Set<Place>) -> Part {
-  proved require first.is_true_to(song, :full)
-  claim result.is_true_to(song, :full)
-
-  var freedoms = copy start, part = first
+fn hold_back(song: Song, edit freedoms: List<Freedom>, unplayable: Set<Place>) -> Part {
+  start = copy freedoms
+  var part = attempt_without(song, freedoms, unplayable)
   for freedom in Freedom.all {
     bars = part.bars_that_lose(unplayable)
     if bars.is_empty() { return part }
-    if freedom == :full and unplayable.is_empty() { continue }  // That was the first attempt.
+    if freedom == :full { continue }  // That was the first attempt.
     for at in sections_with(song, bars) {
       freedoms[at] = if start[at].may_ride { freedom } else { freedom.without_ride() }
     }
 
-    part = attempt(song, freedoms, unplayable)
+    part = attempt_without(song, freedoms, unplayable)
   }
 
   part
+}
+
+// Returns freedoms that leave time for each main beat but the unplayable ones.
+fn choose_freedoms(song: Song, unplayable: Set<Place>) -> List<Freedom> {
+  var freedoms = List.filled(song.sections.size, Freedom.full)
+  var part = hold_back(song, edit freedoms, unplayable)
+
+  // With no fill between two sections, one's reach to the ride can cost the other a main beat.
+  suspects = uncued_neighbors(song, sections_with(song, part.bars_that_lose(unplayable)))
+  if not suspects.is_empty() {
+    for at, edit freedom in freedoms {
+      freedom = if suspects.has(at) { :crash_only } else { :full }
+    }
+
+    part = hold_back(song, edit freedoms, unplayable)
+  }
+
+  if part.bars_that_lose(unplayable).is_empty() { return freedoms }
+  List.filled(song.sections.size, Freedom.as_written)
+}
+
+// Returns the main beats that are lost with no ornament to play. One that's unplayable as it was
+// written may be within reach once the hat has moved.
+fn lost_when_alone(song: Song, freedoms: [Freedom], unplayable: Set<Place>) -> Set<Place> {
+  alone = attempt(song, freedoms, note => {
+    if note.hit.role == :ornament { return :skipped }
+    if unplayable.has(place_of(note)) { :optional } else { :required }
+  })
+
+  alone.lost_beats()
+}
+
+// Requires each main beat that isn't lost. A grace note has its accent's place, so it goes with it.
+fn need_around(lost: Set<Place>, note: Note) -> Need {
+  is_main = note.hit.role == :main
+  if (is_main or note.is_grace) and lost.has(place_of(note)) { return :skipped }
+  if is_main { :required } else { :optional }
 }
 
 pub fn rehearse(song: Song) -> Part {
@@ -150,19 +193,20 @@ pub fn rehearse(song: Song) -> Part {
     if result.drops(place) { play_plainly(song).drops(place) }
   }
 
-  var freedoms = List.filled(song.sections.size, Freedom.full)
-  var part = attempt(song, freedoms, Set())
-  if part.bars_that_lose(Set()).is_empty() { return part }
+  free = List.filled(song.sections.size, Freedom.full)
+  first = attempt(song, free, sticking.all_optional)
+  if first.loses_only(Set()) { return first }
 
+  // The main beats are settled first, so that the ornaments have no say in which are lost.
   unplayable = play_plainly(song).lost_beats()
-  part = hold_back(song, freedoms, part, unplayable)
-
-  // With no fill between two sections, one's reach to the ride can cost the other a main beat.
-  suspects = uncued_neighbors(song, sections_with(song, part.bars_that_lose(unplayable)))
-  if not suspects.is_empty() {
-    for at in suspects { freedoms[at] = :crash_only }
-    part = hold_back(song, freedoms, attempt(song, freedoms, Set()), unplayable)
+  freedoms = choose_freedoms(song, unplayable)
+  lost = lost_when_alone(song, freedoms, unplayable)
+  part = if freedoms == free and first.lost_beats() == lost {
+    first
+  } else {
+    attempt(song, freedoms, note => need_around(lost, note))
   }
 
-  if part.bars_that_lose(unplayable).is_empty() { part } else { play_plainly(song) }
+  if not part.loses_only(unplayable) { panic("the sticking dropped a required note") }
+  part
 }

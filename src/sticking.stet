@@ -97,7 +97,14 @@ fn are_crossed(under_right: Drum, under_left: Drum) -> Bool {
   under_left.right > max(under_right.right, Drum.snare.right) and under_left != :kick
 }
 
-data Search { limits: Limits, pair: Pair, notes: [Note], wanted: [Bool] }
+// What the search may do with a note. There has to be a way to play all that are required.
+pub type Need = required | optional | skipped
+
+data Search { limits: Limits, pair: Pair, notes: [Note], needs: [Need], has_required: Bool }
+
+fn Search.new(limits: Limits, pair: Pair, notes: [Note], needs: [Need]) -> Search {
+  Search { limits, pair, notes, needs, has_required: needs.has(:required) }
+}
 
 // Returns the effort for a limb to play a note, or none if it can't.
 fn Search.effort(self, limb: Limb, previous: Size?, note: Note) -> Int? {
@@ -182,6 +189,26 @@ fn Search.extend(self, candidate: Candidate, at: Size, move: Move) -> Candidate?
   Candidate { stance, cost, move }
 }
 
+// Whether only required notes keep the limbs busy.
+fn Search.is_bare(self, stance: Stance) -> Bool {
+  stance.grace is none
+    and [stance.right, stance.left].all(last => @needs[last else return true] == :required)
+}
+
+// Keeps the first candidates, and also those with a bare stance. There are few of those, and one of
+// them can play the rest of the required notes, even if all the others come to a dead end.
+fn Search.cut_short(self, edit ranked: List<Candidate>) {
+  var kept = max_candidates
+  for at in max_candidates..ranked.size {
+    if @has_required and @is_bare(ranked[at].stance) {
+      ranked.swap(kept, at)
+      kept += 1
+    }
+  }
+
+  ranked.truncate(kept)
+}
+
 // Returns the best way to reach each stance after one more note, cheapest first. `best` is only
 // working space, which is passed in so that it needn't be allocated for each note.
 fn Search.advance(
@@ -193,6 +220,7 @@ fn Search.advance(
   best.clear()
   for from, candidate in candidates {
     for choice in Choice.all {
+      if choice == :drop and @needs[at] == :required { continue }
       next = @extend(candidate, at, Move { from: u8(from), choice }) else continue
       edit known = best.get_or_insert(next.stance.key(), next)
       if next.cost < known.cost { known = next }
@@ -201,7 +229,7 @@ fn Search.advance(
 
   var ranked = best.values()
   ranked.sort_with((a, b) => a.cost < b.cost)
-  ranked.truncate(max_candidates)
+  @cut_short(edit ranked)
   ranked
 }
 
@@ -214,7 +242,7 @@ fn Search.best_route(self, with_ornaments: Bool) -> Route {
   var history = List<(Size, List<Move>)>(), best = Map<StanceKey, Candidate>()
   for at, note in @notes {
     if not can_reach(@pair.right, note.drum) and not can_reach(@pair.left, note.drum) { continue }
-    if not @wanted[at] or (note.hit.role == :ornament and not with_ornaments) { continue }
+    if @needs[at] == :skipped or (note.hit.role == :ornament and not with_ornaments) { continue }
     candidates = @advance(candidates, at, edit best)
     history.push((at, candidates.map(candidate => candidate.move)))
   }
@@ -243,19 +271,19 @@ fn Search.run(self, edit proposal: List<Limb?>) {
   for (at, choice) in route.choices { proposal[at] = @pair.limb(choice) }
 }
 
-pub fn every_note(_note: Note) -> Bool { true }
+pub fn all_optional(_note: Note) -> Need { :optional }
 
-// Returns a limb for each note, or none for one that isn't wanted or that it found no room for.
+// Returns a limb for each note, or none for one that's skipped or that it found no room for.
 pub fn propose(
   limits: Limits,
   notes: [Note],
-  is_wanted: fn(Note) -> Bool = every_note,
+  need_of: fn(Note) -> Need = all_optional,
 ) -> List<Limb?> {
-  wanted = notes.map(is_wanted)
+  needs = notes.map(need_of)
   var proposal: List<Limb?> = List.filled(notes.size, none)
   hands = Pair { right: :right_hand, left: :left_hand }
   feet = Pair { right: :right_foot, left: :left_foot }
-  for pair in [hands, feet] { Search { limits, pair, notes, wanted }.run(edit proposal) }
+  for pair in [hands, feet] { Search(limits, pair, notes, needs).run(edit proposal) }
 
   proposal
 }

@@ -1158,3 +1158,147 @@ test "a grace note gives way to a written accent on the ride" with scenarios {
     lost: 6,
   )
 }
+
+test "flams that aren't heard leave earlier sections their crashes" with scenarios {
+  text = """
+    tempo 132
+    hat   .x .x .x .x
+    snare X X X X
+    groove toms
+    hat   . . .g
+    snare x..f . .
+    tom2  ...f . .
+    section Verse, 2 bars, energy 3
+    section Chorus, 2 bars, energy 4
+    section Solo, 6 bars, energy 5, groove toms, tempo 180, swing 66
+    """
+  expect_output(
+    text,
+    "132 bpm, 4 beats to the bar, straight",
+    """
+      Verse: 2 bars, energy 3 (132 bpm, 4 beats to the bar, straight)
+        Bar 1
+                 1e&a 2e&a 3e&a 4e&a   1e&a 2e&a 3e&a 4e&a
+          hat    ..x. ..x. ..x. ..x.   ..R. ..R. ..R. ..R.
+          snare  X... X... X... X...   L... L... L... L...
+        Bar 2: fill into Chorus
+                 1e&a 2e&a 3e&a 4e&a   1e&a 2e&a 3e&a 4e&a
+          hat    ..x. ..x. .... ....   ..R. ..R. .... ....
+          snare  X... X... Xxx. Xx..   L... L... RLR. RL..
+          floor  .... .... .... ..x!   .... .... .... ..R.
+          kick   .... .... x... x...   .... .... R... R...
+
+      Chorus: 2 bars, energy 4 (132 bpm, 4 beats to the bar, straight)
+        Bar 3
+                 1e&a 2e&a 3e&a 4e&a   1e&a 2e&a 3e&a 4e&a
+          crash  X... .... .... ....   R... .... .... ....
+          hat    ..x. x.x. x.x. x.x.   ..R. R.R. R.R. R.R.
+          snare  X..g X..g X..g X..g   L..L L..L L..L L..L
+          kick   X... ..x. .... ....   R... ..R. .... ....
+        Bar 4: fill into Solo
+                 1e&a 2e&a 3e&a 4e&a   1e&a 2e&a 3e&a 4e&a
+          hat    x.x. x.x. .... ....   R.R. R.R. .... ....
+          snare  X..g X..g Xxx. Xx..   L..L L..L RLR. RL..
+          floor  .... .... .... ..x!   .... .... .... ..R.
+          kick   .... ..x. x... x...   .... ..R. R... R...
+
+      Solo: 6 bars, energy 5, groove toms (180 bpm, 3 beats to the bar, eighths swung 66%)
+        Bar 5
+                 1e&a 2e&a 3e&a   1e&a 2e&a 3e&a
+          crash  X... .... ....   R... .... ....
+          ride   ..!. !.x. x.g.   .... ..R. L.R.
+          tom2   ...X .... ....   ...R .... ....
+          snare  xg.X .... ....   LL.L .... ....
+          kick   x.!. x... x...   R... R... R...
+          pedal  .... x... ....   .... L... ....
+        Bar 6
+                 1e&a 2e&a 3e&a   1e&a 2e&a 3e&a
+          ride   x.!. !.x. x.X.   R... ..R. L.R.
+          tom2   ...X .... ....   ...R .... ....
+          snare  xg.X .... ....   LL.L .... ....
+          kick   x.!. x... x...   R... R... R...
+          pedal  .... x... ....   .... L... ....
+        Bar 7
+                 1e&a 2e&a 3e&a   1e&a 2e&a 3e&a
+          ride   x.!. !.x. x.g.   R... ..R. L.R.
+          tom2   ...X .... ....   ...R .... ....
+          snare  xg.X .... ....   LL.L .... ....
+          kick   x.!. x... x...   R... R... R...
+          pedal  .... x... ....   .... L... ....
+        Bar 8
+                 1e&a 2e&a 3e&a   1e&a 2e&a 3e&a
+          ride   x.!. !.x. x.!.   R... ..R. L...
+          tom2   ...X .... ....   ...R .... ....
+          snare  xg.X .... ....   LL.L .... ....
+          kick   x.!. x... x...   R... R... R...
+          pedal  .... x... ....   .... L... ....
+        Bar 9
+                 1e&a 2e&a 3e&a   1e&a 2e&a 3e&a
+          crash  x... .... ....   R... .... ....
+          ride   !.!. !.x. x.g.   .... ..R. L.R.
+          tom2   ...X .... ....   ...R .... ....
+          snare  xg.X .... ....   LL.L .... ....
+          kick   x.!. x... x...   R... R... R...
+          pedal  .... x... ....   .... L... ....
+        Bar 10: ending
+                 1e&a 2e&a 3e&a   1e&a 2e&a 3e&a
+          crash  .... .... X...   .... .... L...
+          ride   x.!. .... ....   R... .... ....
+          tom2   ...X .... ....   ...R .... ....
+          snare  xg.X !x.. ....   LL.L .L.. ....
+          floor  .... ..x. ....   .... ..R. ....
+          kick   x.!. x... x...   R... R... R...
+          pedal  .... x... ....   .... L... ....
+
+      10 bars in 0:13. Dropped: 34 ornaments and 0 main beats.
+      """,
+    has_flam: true,
+  )
+}
+
+test "a fill gives up its last note for the crash, though a flam isn't heard" with scenarios {
+  text = """
+    tempo 247
+    swing 74
+    hat   .  .  x .
+    tom1  .x x. . .
+    floor xx f. . .
+    section Verse, 1 bar, energy 5
+    section Verse, 2 bars, energy 3
+    """
+  expect_output(
+    text,
+    "247 bpm, 4 beats to the bar, eighths swung 74%",
+    """
+      Verse: 1 bar, energy 5
+        Bar 1: fill into Verse
+                 1e&a 2e&a 3e&a 4e&a   1e&a 2e&a 3e&a 4e&a
+          ride   x.!. !.x. x.x. ....   R... ..R. L.R. ....
+          tom1   ..!. x... .... ....   .... L... .... ....
+          snare  .... .... .... X.!.   .... .... .... L...
+          floor  x.!. X... .... ....   L... R... .... ....
+          kick   x... x.!. x... x...   R... R... R... R...
+          pedal  .... x... .... x...   .... L... .... L...
+
+      Verse: 2 bars, energy 3
+        Bar 2
+                 1e&a 2e&a 3e&a 4e&a   1e&a 2e&a 3e&a 4e&a
+          crash  X... .... .... ....   L... .... .... ....
+          hat    .... .... x... ....   .... .... R... ....
+          tom1   ..!. x... .... ....   .... L... .... ....
+          floor  x.!. X... .... ....   R... R... .... ....
+          kick   X... .... .... ....   R... .... .... ....
+        Bar 3: ending
+                 1e&a 2e&a 3e&a 4e&a   1e&a 2e&a 3e&a 4e&a
+          crash  .... .... .... X...   .... .... .... R...
+          tom1   ..!. x... .... ....   .... L... .... ....
+          snare  .... .... X.x. ....   .... .... R.L. ....
+          floor  x.!. X... .... ....   R... R... .... ....
+          kick   .... .... x... X...   .... .... R... R...
+
+      3 bars in 0:02. Dropped: 7 ornaments and 6 main beats.
+      """,
+    has_flam: true,
+    lost: 6,
+  )
+}

@@ -1,6 +1,6 @@
 import ./chart
 import ./arrangement { Freedom }
-import ./plans { Plan }
+import ./plans { Plan, read_chart, rushed_plans }
 import ./rehearsal { Part, rehearse }
 import ./song
 
@@ -147,4 +147,16 @@ test "apart from its grace notes, a song is composed and timed as if each f were
   }
 
   expect notes == composed(Plan { ..plan, has_flams: false })
+}
+
+test "if no grace note is heard, the pattern and sticking are as if each f were an X" (
+  any_plan: Plan,
+  seed: u16,
+) {
+  set_time_limit(120s)
+  for plan in rushed_plans(seed) + [any_plan] {
+    with_flams = read_chart(plan, printed(Plan { ..plan, has_flams: true }.text()))
+    if with_flams.strokes.any(stroke => stroke.mark == 'f') { continue }
+    expect with_flams == read_chart(plan, printed(Plan { ..plan, has_flams: false }.text()))
+  }
 }

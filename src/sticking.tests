@@ -216,7 +216,7 @@ test "a main beat is never dropped for strokes that it outranks" (
   }
 }
 
-fn check_crowd(tempo: Tempo, seed: u16) {
+fn crowd(tempo: Tempo, seed: u16) -> List<Note> {
   var rng = random.new(seed), hits = List<(Size, Drum, Role)>()
   for step in 0..16 {
     for drum in Drum.all {
@@ -226,8 +226,11 @@ fn check_crowd(tempo: Tempo, seed: u16) {
     }
   }
 
-  meter = straight(tempo)
-  notes = notes_of(meter, hits)
+  notes_of(straight(tempo), hits)
+}
+
+fn check_crowd(tempo: Tempo, seed: u16) {
+  notes = crowd(tempo, seed)
   alone = notes.filter(note => note.hit.role == :main)
   expect losses(notes, propose(Limits {}, notes)).0 <= losses(alone, propose(Limits {}, alone)).0
 }
@@ -237,3 +240,22 @@ test "even in a crowd, the ornaments cost no main beat" (tempo: Tempo, seed: u16
 }
 
 test "a crowd that once pushed a main beat out of the search" { check_crowd(101, 64959) }
+
+test "nor do the other ornaments of a crowd cost an arrival" (tempo: Tempo, seed: u16) {
+  var notes = crowd(tempo, seed)
+  for edit note in notes {
+    note.hit.is_arrival = note.drum == :crash and note.step_of_beat == 0
+  }
+
+  limbs = propose(Limits {}, notes)
+  for lost, dropped in notes {
+    if not dropped.hit.is_arrival or limbs[lost] is not none { continue }
+    var rivals = List<Note>()
+    for at, note in notes {
+      is_rival = limbs[at] is not none and (note.hit.role == :main or note.hit.is_arrival)
+      if is_rival or at == lost { rivals.push(note) }
+    }
+
+    expect propose(Limits {}, rivals).has(none)
+  }
+}

@@ -91,6 +91,7 @@
   replaced, so is its grace note. If its accent is dropped, so is its grace note, and both are counted.
 - A flam's accent changes hands if that's what it takes to play the grace note, but not to make that
   more comfortable. A section doesn't give up its ride for a grace note.
+- If no grace note can be played, the song has the same pattern and sticking as with `X` for `f`.
 - The drummer is right-handed, and has one kick pedal.
 - When main beats compete, the drums and the crash outrank the hat and the ride. Within each of
   those, strokes on the beat or with an accent outrank the others. One stroke is kept at the cost of

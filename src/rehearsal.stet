@@ -178,11 +178,39 @@ fn lost_when_alone(song: Song, freedoms: [Freedom], unplayable: Set<Place>) -> S
   alone.lost_beats()
 }
 
-// Requires each main beat that isn't lost. A grace note has its accent's place, so it goes with it.
-fn need_around(lost: Set<Place>, note: Note) -> Need {
-  is_main = note.hit.role == :main
-  if (is_main or note.is_grace) and lost.has(place_of(note)) { return :skipped }
-  if is_main { :required } else { :optional }
+// `graces` says whether the grace notes are optional or skipped.
+fn play_through(song: Song, graces: Need) -> Part {
+  claim result.is_true_to(song, :full)
+  claim every place: Place {
+    if result.drops(place) { play_plainly(song).drops(place) }
+  }
+
+  free = List.filled(song.sections.size, Freedom.full)
+  var part = attempt(song, free, note => if note.is_grace { graces } else { :optional })
+  if part.loses_only(Set()) { return part }
+
+  // The main beats are settled first, so that the ornaments have no say in which are lost.
+  unplayable = play_plainly(song).lost_beats()
+  freedoms = choose_freedoms(song, unplayable)
+  lost = lost_when_alone(song, freedoms, unplayable)
+  if freedoms != free or part.lost_beats() != lost {
+    // A grace note has its accent's place, so it's given up with it.
+    part = attempt(song, freedoms, note => {
+      if note.hit.role == :ornament and not note.is_grace { return :optional }
+      if lost.has(place_of(note)) { :skipped } else if note.is_grace { graces } else { :required }
+    })
+  }
+
+  if not part.loses_only(unplayable) { panic("the sticking dropped a required note") }
+  part
+}
+
+fn Part.drops_every_grace(self) -> Bool {
+  for at, note in @played.notes {
+    if note.is_grace and @played.limbs[at] is not none { return false }
+  }
+
+  @played.notes.any(note => note.is_grace)
 }
 
 pub fn rehearse(song: Song) -> Part {
@@ -193,20 +221,7 @@ pub fn rehearse(song: Song) -> Part {
     if result.drops(place) { play_plainly(song).drops(place) }
   }
 
-  free = List.filled(song.sections.size, Freedom.full)
-  first = attempt(song, free, sticking.all_optional)
-  if first.loses_only(Set()) { return first }
-
-  // The main beats are settled first, so that the ornaments have no say in which are lost.
-  unplayable = play_plainly(song).lost_beats()
-  freedoms = choose_freedoms(song, unplayable)
-  lost = lost_when_alone(song, freedoms, unplayable)
-  part = if freedoms == free and first.lost_beats() == lost {
-    first
-  } else {
-    attempt(song, freedoms, note => need_around(lost, note))
-  }
-
-  if not part.loses_only(unplayable) { panic("the sticking dropped a required note") }
-  part
+  // Even a grace note that's dropped takes up room in the search, and can change the sticking.
+  part = play_through(song, graces: :optional)
+  if part.drops_every_grace() { play_through(song, graces: :skipped) } else { part }
 }

@@ -24,6 +24,13 @@ data Cost {
 
 Cost is Ordered
 
+// The notes that have first call on the limbs, those that have the next, and the rest.
+type Tier = main | arrival | other
+
+fn tier_of(note: Note) -> Tier {
+  if note.hit.role == :main { :main } else if note.hit.is_arrival { :arrival } else { :other }
+}
+
 data Grace { at: Size, hand: Limb }
 
 // The notes that a pair of limbs last played, or none for a limb that has had time to rest. The
@@ -236,13 +243,13 @@ fn Search.advance(
 // What a pair of limbs does with each note that was searched, by the note's position.
 data Route { cost: Cost, choices: List<(Size, Choice)> }
 
-fn Search.best_route(self, with_ornaments: Bool) -> Route {
+fn Search.best_route(self, down_to: Tier = :other) -> Route {
   start = Candidate { stance: Stance {}, cost: Cost {}, move: Move { from: 0, choice: :drop } }
   var candidates: List<Candidate> = [start]
   var history = List<(Size, List<Move>)>(), best = Map<StanceKey, Candidate>()
   for at, note in @notes {
     if not can_reach(@pair.right, note.drum) and not can_reach(@pair.left, note.drum) { continue }
-    if @needs[at] == :skipped or (note.hit.role == :ornament and not with_ornaments) { continue }
+    if @needs[at] == :skipped or Int(tier_of(note)) > Int(down_to) { continue }
     candidates = @advance(candidates, at, edit best)
     history.push((at, candidates.map(candidate => candidate.move)))
   }
@@ -256,16 +263,41 @@ fn Search.best_route(self, with_ornaments: Bool) -> Route {
   Route { cost: candidates[0].cost, choices }
 }
 
+// Returns the needs that hold a search to just the notes of one tier that a route plays.
+fn Search.settled(self, route: Route, tier: Tier) -> List<Need> {
+  var needs = copy @needs
+  for (at, choice) in route.choices {
+    if tier_of(@notes[at]) != tier { continue }
+    needs[at] = if choice == :drop { :skipped } else { :required }
+  }
+
+  needs
+}
+
+fn Search.with_needs(self, needs: [Need]) -> Search { Search(@limits, @pair, @notes, needs) }
+
 // Fills in the proposal for the notes that this pair of limbs can reach.
 fn Search.run(self, edit proposal: List<Limb?>) {
-  var route = @best_route(with_ornaments: true)
+  var route = @best_route()
 
-  // In a very dense groove, ways to play the ornaments can crowd out the candidate that would have
-  // saved a main beat. Then the main beats are planned alone, and ornaments get what's left over.
+  // In a dense groove, ways to play the ornaments can crowd out the candidate that would have saved
+  // a main beat. Then the main beats are chosen alone, and the ornaments are planned around them.
   if route.cost.lost_main != no_losses
       and route.choices.any(((at, _)) => @notes[at].hit.role == :ornament) {
-    bare = @best_route(with_ornaments: false)
-    if bare.cost.lost_main < route.cost.lost_main { route = bare }
+    bare = @best_route(down_to: :main)
+    if bare.cost.lost_main < route.cost.lost_main {
+      route = @with_needs(@settled(bare, :main)).best_route()
+    }
+  }
+
+  // The other ornaments can do the same to an arrival.
+  if route.cost.lost_arrivals > 0 {
+    needs = @settled(route, :main)
+    around = @with_needs(needs)
+    bare = around.best_route(down_to: :arrival)
+    if bare.cost.lost_arrivals < route.cost.lost_arrivals {
+      route = @with_needs(around.settled(bare, :arrival)).best_route()
+    }
   }
 
   for (at, choice) in route.choices { proposal[at] = @pair.limb(choice) }

@@ -1302,3 +1302,91 @@ test "a fill gives up its last note for the crash, though a flam isn't heard" wi
     lost: 6,
   )
 }
+
+test "slow sections keep their crashes and their ride after a fast passage" with scenarios {
+  text = """
+    tempo 186
+    swing 60
+    hat   xx xx xx xx
+    snare X X X X
+    kick  x . x .
+    section Verse, 2 bars, energy 3
+    section Chorus, 2 bars, energy 5, no cue
+    section Solo, 2 bars, energy 5, no cue
+    section Bridge, 2 bars, energy 3, tempo 80
+    section Outro, 2 bars, energy 5, tempo 80
+    """
+  expect_output(
+    text,
+    "186 bpm, 4 beats to the bar, eighths swung 60%",
+    """
+      Verse: 2 bars, energy 3 (186 bpm, 4 beats to the bar, eighths swung 60%)
+        Bars 1-2
+                 1e&a 2e&a 3e&a 4e&a   1e&a 2e&a 3e&a 4e&a
+          hat    x.x. x.x. x.x. x.x.   R.R. R.R. R.R. R.R.
+          snare  X... X... X... X...   L... L... L... L...
+          kick   x... .... x... ....   R... .... R... ....
+
+      Chorus: 2 bars, energy 5 (186 bpm, 4 beats to the bar, eighths swung 60%)
+        Bar 3
+                 1e&a 2e&a 3e&a 4e&a   1e&a 2e&a 3e&a 4e&a
+          hat    x.x. x.x. x.x. x.x.   R.R. R.R. R.R. R.R.
+          snare  X!.. X!.. X!.. X!..   L... L... L... L...
+          kick   x... x.!. x... x...   R... R... R... R...
+        Bar 4
+                 1e&a 2e&a 3e&a 4e&a   1e&a 2e&a 3e&a 4e&a
+          hat    x.x. x.x. x.x. x.o.   R.R. R.R. R.R. R.R.
+          snare  X!.. X!.. X!.. X!..   L... L... L... L...
+          kick   x... x.!. x... x...   R... R... R... R...
+
+      Solo: 2 bars, energy 5 (186 bpm, 4 beats to the bar, eighths swung 60%)
+        Bar 5
+                 1e&a 2e&a 3e&a 4e&a   1e&a 2e&a 3e&a 4e&a
+          hat    x.x. x.x. x.x. x.x.   R.R. R.R. R.R. R.R.
+          snare  X!.. X!.. X!.. X!..   L... L... L... L...
+          kick   x... x.!. x... x...   R... R... R... R...
+        Bar 6: fill into Bridge
+                 1e&a 2e&a 3e&a 4e&a   1e&a 2e&a 3e&a 4e&a
+          hat    x.x. x.x. x.x. ....   R.R. R.R. R.L. ....
+          tom1   .... .... .... .x..   .... .... .... .L..
+          tom2   .... .... .... ..!.   .... .... .... ....
+          snare  X!.. X!.. X!.. X...   L... L... L... R...
+          kick   x... x.!. x... x...   R... R... R... R...
+
+      Bridge: 2 bars, energy 3 (80 bpm, 4 beats to the bar, eighths swung 60%)
+        Bar 7
+                 1e&a 2e&a 3e&a 4e&a   1e&a 2e&a 3e&a 4e&a
+          crash  X... .... .... ....   R... .... .... ....
+          hat    ..x. x.x. x.x. x.x.   ..R. R.R. R.R. R.R.
+          snare  X... X... X... X...   L... L... L... L...
+          kick   x... .... x... ....   R... .... R... ....
+        Bar 8: fill into Outro
+                 1e&a 2e&a 3e&a 4e&a   1e&a 2e&a 3e&a 4e&a
+          hat    x.x. .... .... ....   R.R. .... .... ....
+          tom1   .... .... .... .x..   .... .... .... .L..
+          tom2   .... .... .... ..x.   .... .... .... ..R.
+          snare  X... X.x. X.x. X...   L... L.L. L.L. R...
+          floor  .... X.x. X.x. ....   .... R.R. R.R. ....
+          kick   x... x... x... x...   R... R... R... R...
+
+      Outro: 2 bars, energy 5 (80 bpm, 4 beats to the bar, eighths swung 60%)
+        Bar 9
+                 1e&a 2e&a 3e&a 4e&a   1e&a 2e&a 3e&a 4e&a
+          crash  X... .... .... ....   R... .... .... ....
+          ride   ..x. x.x. x.x. x.x.   ..R. R.R. R.R. R.R.
+          snare  Xg.. Xg.. Xg.. Xg..   LL.. LL.. LL.. LL..
+          kick   x... x.x. x... x...   R... R.R. R... R...
+          pedal  .... x... .... x...   .... L... .... L...
+        Bar 10: ending
+                 1e&a 2e&a 3e&a 4e&a   1e&a 2e&a 3e&a 4e&a
+          crash  .... .... .... X...   .... .... .... R...
+          ride   x.x. x.x. .... ....   R.R. R.R. .... ....
+          snare  Xg.. Xg.. Xx.. ....   LL.. LL.. RL.. ....
+          floor  .... .... ..x. ....   .... .... ..R. ....
+          kick   x... x.x. x... x...   R... R.R. R... R...
+          pedal  .... x... .... x...   .... L... .... L...
+
+      10 bars in 0:19. Dropped: 20 ornaments and 0 main beats.
+      """,
+  )
+}

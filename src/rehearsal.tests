@@ -322,10 +322,10 @@ fn check_arrivals(plan: Plan) {
   }
 }
 
-// The hands have their usual limit, since much slower ones can have the whole song played plainly.
 test "no other ornament costs the crash or the kick of an arrival" (plan: Plan) {
-  usual = Plan { ..plan, hand: Limits {}.hand }
-  if at_full_stretch(usual) is some(stretched) {
+  check_arrivals(plan)
+  for hand in [Limits {}.hand, plan.hand] {
+    stretched = at_full_stretch(Plan { ..plan, hand }) else continue
     check_arrivals(stretched)
     check_arrivals(Plan { ..stretched, tempo: min(plan.tempo, stretched.tempo) })
   }
@@ -463,5 +463,45 @@ test "no ornament costs a main beat, whichever cymbal it's on" (any_plan: Plan, 
     part = rehearse(song.read(plan.text()))
     check_none_could_be_added(plan, part)
     expect part.lost_beats() == rehearse(song.read(without_ornaments(plan.text()))).lost_beats()
+  }
+}
+
+test "an easy section keeps its crash and its ride, however hard the song is elsewhere" (
+  any_plan: Plan,
+  seed: u16,
+) {
+  set_time_limit(120s)
+  easy = """
+    section Verse, 1 bar, energy 3, groove easy, tempo 20
+    section Chorus, 1 bar, energy 5, groove easy, tempo 20
+    """
+  for plan in rushed_plans(seed) + [any_plan] {
+    part = rehearse(song.read("{easy}\n{plan.text()}{easy}\ngroove easy\nhat xx xx\nsnare X X"))
+    for bar in [1, part.passages.sum(passage => passage.bars.size) - 1] {
+      expect part.row(bar, :crash).starts_with("X...") and part.row(bar, :ride).starts_with("..x.")
+    }
+  }
+}
+
+test "at energy 5, a section only stays on the hat if it has no time for the ride" (seed: u16) {
+  set_time_limit(120s)
+  for plan in rushed_plans(seed) {
+    Part { passages, played } = rehearse(song.read(plan.text()))
+    var end = 0
+    for section, (bars, energy) in plan.sections {
+      end += bars
+      if energy < 5 or not passages[section].bars[0].plays(:hat) { continue }
+      var riding = List<Beat>()
+      for at, note in played.notes {
+        if played.limbs[at] is none or not (note.hit.role == :main or note.hit.is_arrival) {
+          continue
+        }
+
+        moves = note.drum == :hat and end - bars <= note.bar < end
+        riding.push(Beat { ..as_beat(note), drum: if moves { :ride } else { note.drum } })
+      }
+
+      expect not can_all_be_played(plan, riding)
+    }
   }
 }

@@ -26,7 +26,9 @@
 9. Each section plays its own groove, and starts just when the one before ends. Rules 1 to 3 hold
    across any change of groove, meter, tempo or swing.
 10. A flam's accent sounds just when an `X` there would.
-11. A song with no flam prints and sounds exactly as it did before there were flams.
+11. A song with no flam prints and sounds exactly as it did before there were flams, except as rules
+    3 and 12, a groove with a busy hat and the message about triplets call for.
+12. An easy section keeps its opening crash and its ride, however hard the song is elsewhere.
 
 ## Other rules
 - Main beats are the written strokes other than ghost notes, and the click. Ghost notes and all else
@@ -79,9 +81,7 @@
 - The crash and the kick that open a section or end the song are the last ornaments to be dropped, so
   a fill gives up its last note for them. They replace a ghost note on their own drum. If a bar opens
   on both cymbals, the crash replaces the ride, unless only the hat is a main beat.
-- If holding back the sections that lose a main beat doesn't save it, the sections that meet them at
-  a `no cue` stay on the hat. If that fails too, the whole song stays on the written cymbals, and
-  ornaments only get the limbs that are left over.
+- If two sections' crashes or rides are out of each other's reach, the earlier section gives way.
 - The song ends with a crash on its last beat, after a beat of fill if the bar has three beats or
   more, unless its last energy is 0. The WAV then rings on for three seconds.
 - A flam is an accent, which is a main beat, and a grace note, which is an ornament. That's a ghost note

@@ -22,10 +22,6 @@ pub table Freedom | may_ride: Bool | crash_may_stand_in: Bool {
   as_written      | false          | false
 }
 
-pub fn Freedom.without_ride(self) -> Freedom {
-  if @crash_may_stand_in { :crash_only } else { :as_written }
-}
-
 // The drum part of one section.
 pub data Passage { bars: List<Bar>, cue: Cue }
 
@@ -274,12 +270,9 @@ fn notes_of(timeline: Timeline, bars: [Bar]) -> List<Note> {
   notes
 }
 
-// The sticking isn't planned for the notes that are skipped, but they get any limb that's spare.
-pub fn play(song: Song, passages: [Passage], need_of: fn(Note) -> Need) -> Performance {
+pub fn notes_of_song(song: Song, passages: [Passage]) -> List<Note> {
   proved require fill_the_sections(song.sections, passages)
-  claim result.limits == song.limits
-  claim are_notes_of(song.timeline, bars_of(passages), without_graces(result.notes))
-  claim has_its_graces(result.notes)
+  claim in_time_order(result) and are_notes_of(song.timeline, bars_of(passages), result)
 
   var bars = List<Bar>()
   for at, passage in passages {
@@ -289,6 +282,16 @@ pub fn play(song: Song, passages: [Passage], need_of: fn(Note) -> Need) -> Perfo
     bars.extend(passage.bars)
   }
 
-  notes = flam.with_grace_notes(notes_of(song.timeline, bars))
+  notes_of(song.timeline, bars)
+}
+
+// The sticking isn't planned for the notes that are skipped, but they get any limb that's spare.
+pub fn play(song: Song, passages: [Passage], need_of: fn(Note) -> Need) -> Performance {
+  proved require fill_the_sections(song.sections, passages)
+  claim result.limits == song.limits
+  claim are_notes_of(song.timeline, bars_of(passages), without_graces(result.notes))
+  claim has_its_graces(result.notes)
+
+  notes = flam.with_grace_notes(notes_of_song(song, passages))
   performance.perform(song.limits, notes, sticking.propose(song.limits, notes, need_of))
 }

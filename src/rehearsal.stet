@@ -2,11 +2,11 @@
 // crash or a ride in place of the hat is a longer reach, and an ornament can change the sticking.
 import ./arrangement { Freedom, Passage, are_notes_of, bars_of, follows_the_groove }
 import ./flam { has_its_graces, without_graces }
-import ./kit { Drum }
+import ./kit { Drum, can_reach }
 import ./note { Note }
 import ./performance { Performance }
 import ./song { Song }
-import ./sticking { Need }
+import ./sticking { Need, Version }
 
 // A song's drum part: what was composed, and how it's played.
 pub data Part { passages: List<Passage>, played: Performance }
@@ -58,23 +58,20 @@ fn Part.lost_beats(self) -> Set<Place> {
   lost
 }
 
-// Returns the bars that lose a main beat other than these.
-fn Part.bars_that_lose(self, excused: Set<Place>) -> Set<Int> {
-  claim if result.is_empty() {
+// Whether it loses no main beat other than these.
+fn Part.loses_only(self, excused: Set<Place>) -> Bool {
+  claim if result {
     every at, note in @played.notes {
       if @is_lost(at) { excused.has(place_of(note)) }
     }
   }
 
-  var bars = Set<Int>()
   for at, note in @played.notes {
-    if @is_lost(at) and not excused.has(place_of(note)) { bars.add(note.bar) }
+    if @is_lost(at) and not excused.has(place_of(note)) { return false }
   }
 
-  bars
+  true
 }
-
-fn Part.loses_only(self, excused: Set<Place>) -> Bool { @bars_that_lose(excused).is_empty() }
 
 // Leaves each main beat on its own drum, and plans the sticking as if there were no ornaments.
 pub fn play_plainly(song: Song) -> Part {
@@ -96,75 +93,43 @@ fn attempt(song: Song, freedoms: [Freedom], need_of: fn(Note) -> Need) -> Part {
   Part { passages, played }
 }
 
-// Plans for all but some main beats, so that it can't keep those at the cost of others.
-fn attempt_without(song: Song, freedoms: [Freedom], given_up: Set<Place>) -> Part {
-  attempt(song, freedoms, note => {
-    if note.hit.role == :main and not given_up.has(place_of(note)) { :optional } else { :skipped }
+// Returns the hands' main beats and arrivals, if every section has the same freedom.
+fn outline(song: Song, freedom: Freedom) -> List<Note> {
+  passages = arrangement.compose(song, List.filled(song.sections.size, freedom))
+  var notes = arrangement.notes_of_song(song, passages)
+  notes.retain(note => {
+    can_reach(:right_hand, note.drum) and (note.hit.role == :main or note.hit.is_arrival)
   })
+
+  notes
 }
 
-// Returns the sections that have one of these bars.
-fn sections_with(song: Song, bars: Set<Int>) -> Set<Int> {
-  var found = Set<Int>(), first = 0
-  for at, section in song.sections {
-    for bar in first..first + section.bars {
-      if bars.has(bar) { found.add(at) }
-    }
-
-    first += section.bars
-  }
-
-  found
-}
-
-// Returns the sections that meet one of these at a `no cue`.
-fn uncued_neighbors(song: Song, sections: Set<Int>) -> Set<Int> {
-  var neighbors = Set<Int>()
-  for at in 1..song.sections.size {
-    if song.sections[at].is_cued { continue }
-    if sections.has(at) { neighbors.add(at - 1) }
-    if sections.has(at - 1) { neighbors.add(at) }
-  }
-
-  neighbors
-}
-
-// Improves on a first attempt, by taking one freedom after another from the sections that lose a
-// playable main beat. A section that starts without its ride never gets it.
-fn hold_back(song: Song, edit freedoms: List<Freedom>, unplayable: Set<Place>) -> Part {
-  start = copy freedoms
-  var part = attempt_without(song, freedoms, unplayable)
-  for freedom in Freedom.all {
-    bars = part.bars_that_lose(unplayable)
-    if bars.is_empty() { return part }
-    if freedom == :full { continue }  // That was the first attempt.
-    for at in sections_with(song, bars) {
-      freedoms[at] = if start[at].may_ride { freedom } else { freedom.without_ride() }
-    }
-
-    part = attempt_without(song, freedoms, unplayable)
-  }
-
-  part
-}
-
-// Returns freedoms that leave time for each main beat but the unplayable ones.
+// Returns the most freedom for each section that leaves time for every playable main beat. They're
+// chosen together, since one section's cymbal can be out of reach of the next one's.
 fn choose_freedoms(song: Song, unplayable: Set<Place>) -> List<Freedom> {
-  var freedoms = List.filled(song.sections.size, Freedom.full)
-  var part = hold_back(song, edit freedoms, unplayable)
-
-  // With no fill between two sections, one's reach to the ride can cost the other a main beat.
-  suspects = uncued_neighbors(song, sections_with(song, part.bars_that_lose(unplayable)))
-  if not suspects.is_empty() {
-    for at, edit freedom in freedoms {
-      freedom = if suspects.has(at) { :crash_only } else { :full }
+  var notes = List<Note>(), sections = List.filled(song.sections.size, List<Version>())
+  for freedom in Freedom.all {
+    whole = outline(song, freedom)
+    var start = 0, bars = 0
+    for at, edit versions in sections {
+      bars += song.sections[at].bars
+      own = whole[start..whole.partition_point(note => note.bar < bars)]
+      start += own.size
+      if versions.first_where(other => notes[other.from..other.to] == own) is some(same) {
+        versions.push(same)
+      } else {
+        versions.push(Version { from: notes.size, to: notes.size + own.size })
+        notes.extend(own)
+      }
     }
-
-    part = hold_back(song, edit freedoms, unplayable)
   }
 
-  if part.bars_that_lose(unplayable).is_empty() { return freedoms }
-  List.filled(song.sections.size, Freedom.as_written)
+  chosen = sticking.choose_versions(song.limits, notes, sections, note => {
+    if note.hit.role == :ornament { return :optional }
+    if unplayable.has(place_of(note)) { :skipped } else { :required }
+  })
+
+  chosen.map(number => Freedom.all[number])
 }
 
 // Returns the main beats that are lost with no ornament to play. One that's unplayable as it was

@@ -19,6 +19,8 @@ data Cost {
   lost_arrivals: Int = 0,
   lost_graces: Int = 0,
   lost_ornament: Int = 0,
+  // When versions are chosen, this is the candidate's rank at the start of the section.
+  origin: Size = 0,
   effort: Int = 0,
 }
 
@@ -52,6 +54,15 @@ type Choice = right | left | drop
 data Move { from: u8, choice: Choice }
 data Candidate { stance: Stance, cost: Cost, move: Move }
 data Pair { right: Limb, left: Limb }
+
+const at_rest = Candidate {
+  stance: Stance {},
+  cost: Cost {},
+  move: Move { from: 0, choice: :drop },
+}
+
+const hands = Pair { right: :right_hand, left: :left_hand }
+const feet = Pair { right: :right_foot, left: :left_foot }
 
 fn Pair.limb(self, choice: Choice) -> Limb? {
   match choice {
@@ -196,24 +207,14 @@ fn Search.extend(self, candidate: Candidate, at: Size, move: Move) -> Candidate?
   Candidate { stance, cost, move }
 }
 
-// Whether only required notes keep the limbs busy.
-fn Search.is_bare(self, stance: Stance) -> Bool {
-  stance.grace is none
+// Whether a candidate of this rank is kept. It always is if only required notes keep its limbs
+// busy. There are few of those, and one can play the rest, even if all the others come to a dead
+// end.
+fn Search.has_room(self, rank: Size, stance: Stance) -> Bool {
+  if rank < max_candidates { return true }
+  @has_required
+    and stance.grace is none
     and [stance.right, stance.left].all(last => @needs[last else return true] == :required)
-}
-
-// Keeps the first candidates, and also those with a bare stance. There are few of those, and one of
-// them can play the rest of the required notes, even if all the others come to a dead end.
-fn Search.cut_short(self, edit ranked: List<Candidate>) {
-  var kept = max_candidates
-  for at in max_candidates..ranked.size {
-    if @has_required and @is_bare(ranked[at].stance) {
-      ranked.swap(kept, at)
-      kept += 1
-    }
-  }
-
-  ranked.truncate(kept)
 }
 
 // Returns the best way to reach each stance after one more note, cheapest first. `best` is only
@@ -236,7 +237,12 @@ fn Search.advance(
 
   var ranked = best.values()
   ranked.sort_with((a, b) => a.cost < b.cost)
-  @cut_short(edit ranked)
+  var rank = -1
+  ranked.retain(candidate => {
+    rank += 1
+    @has_room(rank, candidate.stance)
+  })
+
   ranked
 }
 
@@ -244,8 +250,7 @@ fn Search.advance(
 data Route { cost: Cost, choices: List<(Size, Choice)> }
 
 fn Search.best_route(self, down_to: Tier = :other) -> Route {
-  start = Candidate { stance: Stance {}, cost: Cost {}, move: Move { from: 0, choice: :drop } }
-  var candidates: List<Candidate> = [start]
+  var candidates: List<Candidate> = [at_rest]
   var history = List<(Size, List<Move>)>(), best = Map<StanceKey, Candidate>()
   for at, note in @notes {
     if not can_reach(@pair.right, note.drum) and not can_reach(@pair.left, note.drum) { continue }
@@ -313,9 +318,57 @@ pub fn propose(
 ) -> List<Limb?> {
   needs = notes.map(need_of)
   var proposal: List<Limb?> = List.filled(notes.size, none)
-  hands = Pair { right: :right_hand, left: :left_hand }
-  feet = Pair { right: :right_foot, left: :left_foot }
   for pair in [hands, feet] { Search(limits, pair, notes, needs).run(edit proposal) }
 
   proposal
+}
+
+// One way that the hands might play a section: a run of notes, by their positions.
+pub data Version { from: Size, to: Size }
+
+// Returns which version of each section to play, so that every required note can be. The versions
+// are in order of preference. If two sections can't both have theirs, the earlier one gives way,
+// since it's the one whose pace leaves no time.
+pub fn choose_versions(
+  limits: Limits,
+  notes: [Note],
+  sections: [List<Version>],
+  need_of: fn(Note) -> Need,
+) -> List<Size> {
+  needs = notes.map(need_of)
+  search = Search(limits, hands, notes, needs)
+  var candidates: List<Candidate> = [at_rest]
+  var history = List<List<(Size, Size)>>(), best = Map<StanceKey, Candidate>()
+  for versions in sections {
+    var ends = List<(Size, Candidate)>()
+    for number, version in versions {
+      if versions[..number].has(version) { continue }
+      var reached = copy candidates
+      for at in version.from..version.to { reached = search.advance(reached, at, edit best) }
+
+      for end in reached { ends.push((number, end)) }
+    }
+
+    // The best way to reach each stance goes on to the next section.
+    ends.sort_by(((number, end)) => (number, end.cost))
+    candidates.clear()
+    var links = List<(Size, Size)>(), seen = Set<StanceKey>()
+    for (number, end) in ends {
+      if seen.has(end.stance.key()) or not search.has_room(candidates.size, end.stance) { continue }
+      seen.add(end.stance.key())
+      links.push((number, end.cost.origin))
+      candidates.push(Candidate { ..end, cost: Cost { origin: candidates.size } })
+    }
+
+    history.push(links)
+  }
+
+  var chosen = List<Size>(), rank: Size = 0
+  for links in reverse history {
+    (number, origin) = links[rank]
+    chosen.push(number)
+    rank = origin
+  }
+
+  chosen.reversed()
 }

@@ -159,10 +159,9 @@ fn play_through(song: Song, graces: Need) -> Part {
   freedoms = choose_freedoms(song, unplayable)
   lost = lost_when_alone(song, freedoms, unplayable)
   if freedoms != free or part.lost_beats() != lost {
-    // A grace note has its accent's place, so it's given up with it.
-    part = attempt(song, freedoms, note => {
-      if note.hit.role == :ornament and not note.is_grace { return :optional }
-      if lost.has(place_of(note)) { :skipped } else if note.is_grace { graces } else { :required }
+    part = attempt(song, freedoms, note => match note.hit.role {
+      :main => if lost.has(place_of(note)) { :skipped } else { :required }
+      :ornament => if note.is_grace { graces } else { :optional }
     })
   }
 

@@ -246,6 +246,15 @@ fn Search.advance(
   ranked
 }
 
+// A grace note is skipped if its accent is.
+fn Search.skips(self, at: Size) -> Bool {
+  if @needs[at] == :skipped { return true }
+  if not @notes[at].is_grace { return false }
+  ahead =
+    @notes[at..].find_where(note => grace_of(note) == @notes[at]) else panic("it has no accent")
+  @needs[at + ahead] == :skipped
+}
+
 // What a pair of limbs does with each note that was searched, by the note's position.
 data Route { cost: Cost, choices: List<(Size, Choice)> }
 
@@ -254,7 +263,7 @@ fn Search.best_route(self, down_to: Tier = :other) -> Route {
   var history = List<(Size, List<Move>)>(), best = Map<StanceKey, Candidate>()
   for at, note in @notes {
     if not can_reach(@pair.right, note.drum) and not can_reach(@pair.left, note.drum) { continue }
-    if @needs[at] == :skipped or Int(tier_of(note)) > Int(down_to) { continue }
+    if @skips(at) or Int(tier_of(note)) > Int(down_to) { continue }
     candidates = @advance(candidates, at, edit best)
     history.push((at, candidates.map(candidate => candidate.move)))
   }

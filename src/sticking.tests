@@ -155,7 +155,7 @@ fn least_flam_losses(limits: Limits, notes: [Note], chosen: List<Limb?>) -> (Los
 // Quicker hands could play two flams at once, which the search doesn't plan for.
 type OneFlamAtATime = Int where 31 <= it <= 200
 
-test "nor does any sticking of flams" (tempo: Tempo, hand: OneFlamAtATime, seed: u16) {
+fn check_flams(tempo: Tempo, hand: OneFlamAtATime, seed: u16) {
   meter = Meter { tempo, beats: 4, feel: :eighths(each(50, 75)) }
   var rng = random.new(seed), hits = List<(Size, Drum, Role)>()
   for step in 1..8 {
@@ -177,6 +177,12 @@ test "nor does any sticking of flams" (tempo: Tempo, hand: OneFlamAtATime, seed:
   expect flam_losses(notes, proposal) == least_flam_losses(limits, notes, [])
   expect perform(limits, notes, proposal).limbs == proposal
 }
+
+test "nor does any sticking of flams" (tempo: Tempo, hand: OneFlamAtATime, seed: u16) {
+  check_flams(tempo, hand, seed)
+}
+
+test "a grace note that was once planned without its accent" { check_flams(121, 130, 49_999) }
 
 // The order that NOTES.md gives main beats, which knows nothing of the search's weights.
 fn standing(note: Note) -> (Bool, Bool) {

@@ -104,6 +104,18 @@ test "a stroke that can't be played anyway doesn't cost the crash or the ride" {
   expect part.row(2, :ride) == "..x. x.x. x.x. x.x."
 }
 
+test "the crash doesn't cost a stroke that can only be played on the ride" {
+  part = rehearse(song.read("""
+    tempo 214
+    hat X.X. X.x.
+    snare .x.. X...
+    floor ..x. x...
+    section Verse, 1 bar, energy 5
+    section Chorus, 2 bars, energy 5{each(", no cue", "")}
+    """))
+  expect part.row(1, :ride) == "X.!. !.x."
+}
+
 test "of two strokes that compete, the ride keeps the one that the hat would" {
   (snare, tom, played) = each(
     ("x.xX", ".X", "x.!X"),  // The accent outranks the eighth.

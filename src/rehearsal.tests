@@ -429,27 +429,25 @@ test "hands so slow that one section's crash costs a stroke of the section befor
   })
 }
 
-// Returns a note as a beat on the drum that it was composed for.
-fn as_beat(note: Note) -> Beat {
+fn as_beat(note: Note, drum: Drum) -> Beat {
   Beat {
     bar: note.bar,
     step: note.step,
-    drum: note.drum,
+    drum,
     mark: note.hit.touch.mark[0],
     may_ride: false,
     may_crash: false,
   }
 }
 
-// Expects that no sticking has room for a dropped main beat beside those that are played.
-fn check_none_could_be_added(plan: Plan, part: Part) {
+// Expects that no sticking has room for a dropped main beat beside those that are played, if each
+// is put on the given drum.
+fn check_none_could_be_added(plan: Plan, part: Part, drum_of: fn(Note) -> Drum) {
   var kept = List<Beat>(), dropped = List<(Size, Beat)>()
   for at, note in part.played.notes {
-    if part.is_lost(at) {
-      dropped.push((kept.size, as_beat(note)))
-    } else if note.hit.role == :main {
-      kept.push(as_beat(note))
-    }
+    if note.hit.role != :main { continue }
+    beat = as_beat(note, drum_of(note))
+    if part.is_lost(at) { dropped.push((kept.size, beat)) } else { kept.push(beat) }
   }
 
   for (at, beat) in dropped {
@@ -473,8 +471,29 @@ test "no ornament costs a main beat, whichever cymbal it's on" (any_plan: Plan, 
   set_time_limit(120s)
   for plan in rushed_plans(seed) + [any_plan] {
     part = rehearse(song.read(plan.text()))
-    check_none_could_be_added(plan, part)
+    check_none_could_be_added(plan, part, note => note.drum)
     expect part.lost_beats() == rehearse(song.read(without_ornaments(plan.text()))).lost_beats()
+  }
+}
+
+test "nor does a section's move to the crash or the ride" (seed: u16) {
+  set_time_limit(120s)
+  for plan in rushed_plans(seed) {
+    part = rehearse(song.read(plan.text()))
+    var end = 0
+    for passage in part.passages {
+      first = end
+      end += passage.bars.size
+      cymbal = if passage.bars[0].plays(:ride) { Drum.ride } else { Drum.hat }
+      check_none_could_be_added(plan, part, note => {
+        stands_in = note.bar == first and note.drum == :crash and note.hit.original is not none
+        if stands_in { cymbal } else { note.drum }
+      })
+
+      check_none_could_be_added(plan, part, note => {
+        if first <= note.bar < end { place_of(note).drum } else { note.drum }
+      })
+    }
   }
 }
 
@@ -510,7 +529,7 @@ test "at energy 5, a section only stays on the hat if it has no time for the rid
         }
 
         moves = note.drum == :hat and end - bars <= note.bar < end
-        riding.push(Beat { ..as_beat(note), drum: if moves { :ride } else { note.drum } })
+        riding.push(as_beat(note, if moves { :ride } else { note.drum }))
       }
 
       expect not can_all_be_played(plan, riding)

@@ -104,8 +104,8 @@ fn outline(song: Song, freedom: Freedom) -> List<Note> {
   notes
 }
 
-// Returns the most freedom for each section that leaves time for every playable main beat. They're
-// chosen together, since one section's cymbal can be out of reach of the next one's.
+// Returns the most freedom for each section that costs no main beat. They're chosen together, since
+// one section's cymbal can be out of reach of the next one's.
 fn choose_freedoms(song: Song, unplayable: Set<Place>) -> List<Freedom> {
   var notes = List<Note>(), sections = List.filled(song.sections.size, List<Version>())
   for freedom in Freedom.all {
@@ -125,8 +125,7 @@ fn choose_freedoms(song: Song, unplayable: Set<Place>) -> List<Freedom> {
   }
 
   chosen = sticking.choose_versions(song.limits, notes, sections, note => {
-    if note.hit.role == :ornament { return :optional }
-    if unplayable.has(place_of(note)) { :skipped } else { :required }
+    if note.hit.role == :ornament or unplayable.has(place_of(note)) { :optional } else { :required }
   })
 
   chosen.map(number => Freedom.all[number])

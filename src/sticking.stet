@@ -335,9 +335,9 @@ pub fn propose(
 // One way that the hands might play a section: a run of notes, by their positions.
 pub data Version { from: Size, to: Size }
 
-// Returns which version of each section to play, so that every required note can be. The versions
-// are in order of preference. If two sections can't both have theirs, the earlier one gives way,
-// since it's the one whose pace leaves no time.
+// Returns which version of each section to play, so that every required note can be, and as little
+// as possible of the other main beats is lost. The versions are in order of preference. If two
+// sections can't both have theirs, the earlier one gives way, since its pace leaves no time.
 pub fn choose_versions(
   limits: Limits,
   notes: [Note],
@@ -359,14 +359,15 @@ pub fn choose_versions(
     }
 
     // The best way to reach each stance goes on to the next section.
-    ends.sort_by(((number, end)) => (number, end.cost))
+    ends.sort_by(((number, end)) => (end.cost.lost_main, number, end.cost))
     candidates.clear()
     var links = List<(Size, Size)>(), seen = Set<StanceKey>()
     for (number, end) in ends {
       if seen.has(end.stance.key()) or not search.has_room(candidates.size, end.stance) { continue }
       seen.add(end.stance.key())
       links.push((number, end.cost.origin))
-      candidates.push(Candidate { ..end, cost: Cost { origin: candidates.size } })
+      cost = Cost { lost_main: end.cost.lost_main, origin: candidates.size }
+      candidates.push(Candidate { ..end, cost })
     }
 
     history.push(links)

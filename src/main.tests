@@ -1390,3 +1390,90 @@ test "slow sections keep their crashes and their ride after a fast passage" with
       """,
   )
 }
+
+test "one sixteenth keeps every bar of its groove on the hat" with scenarios {
+  text = """
+    tempo 100
+    hat   xx xx xx xx | xx xx xx x.xx
+    snare . X . X
+    kick  x . x .
+    section Chorus, 4 bars, energy 5
+    """
+  expect_output(
+    text,
+    "100 bpm, 4 beats to the bar, straight",
+    """
+      Chorus: 4 bars, energy 5
+        Bars 1, 3
+                 1e&a 2e&a 3e&a 4e&a   1e&a 2e&a 3e&a 4e&a
+          hat    x.x. x.x. x.x. x.x.   R.R. R.R. R.R. R.R.
+          snare  .... X..g .... X..g   .... L..L .... L..L
+          kick   x... x.x. x... x...   R... R.R. R... R...
+        Bar 2
+                 1e&a 2e&a 3e&a 4e&a   1e&a 2e&a 3e&a 4e&a
+          hat    x.x. x.x. x.x. x.ox   R.R. R.R. R.R. R.RR
+          snare  .... X..g .... X..g   .... L..L .... L..L
+          kick   x... x.x. x... x...   R... R.R. R... R...
+        Bar 4: ending
+                 1e&a 2e&a 3e&a 4e&a   1e&a 2e&a 3e&a 4e&a
+          crash  .... .... .... X...   .... .... .... L...
+          hat    x.x. x.x. .... ....   R.R. R.R. .... ....
+          snare  .... X..g Xx.. ....   .... L..L RL.. ....
+          floor  .... .... ..xx ....   .... .... ..RR ....
+          kick   x... x.x. x... x...   R... R.R. R... R...
+
+      4 bars in 0:09. Dropped: 0 ornaments and 0 main beats.
+      """,
+  )
+}
+
+test "a ghost note that's never reached keeps its own groove on the hat, and no other"
+    with scenarios {
+  text = """
+    tempo 90
+    hat   xx xx xx xx | xx xx xx xx | xx xx xx x.xg
+    snare . X . X
+    groove even
+    hat   xx xx xx xx
+    snare . X . X
+    section Chorus, 2 bars, energy 5
+    section Outro, 2 bars, energy 5, groove even
+    """
+  expect_output(
+    text,
+    "90 bpm, 4 beats to the bar, straight",
+    """
+      Chorus: 2 bars, energy 5
+        Bar 1
+                 1e&a 2e&a 3e&a 4e&a   1e&a 2e&a 3e&a 4e&a
+          hat    x.x. x.x. x.x. x.x.   R.R. R.R. R.R. R.R.
+          snare  .... X..g .... X..g   .... L..L .... L..L
+          kick   x... x.x. x... x...   R... R.R. R... R...
+        Bar 2: fill into Outro
+                 1e&a 2e&a 3e&a 4e&a   1e&a 2e&a 3e&a 4e&a
+          hat    x.x. x.x. .... ....   R.R. R.R. .... ....
+          snare  .... X..g Xxxx Xx..   .... L..L RLRL RL..
+          floor  .... .... .... ..xx   .... .... .... ..RR
+          kick   x... x.x. x... x...   R... R.R. R... R...
+
+      Outro: 2 bars, energy 5, groove even
+        Bar 3
+                 1e&a 2e&a 3e&a 4e&a   1e&a 2e&a 3e&a 4e&a
+          crash  X... .... .... ....   L... .... .... ....
+          ride   ..x. x.x. x.x. x.x.   ..R. R.R. R.R. R.R.
+          snare  .... X..g .... X..g   .... L..L .... L..L
+          kick   x... x.x. x... x...   R... R.R. R... R...
+          pedal  .... x... .... x...   .... L... .... L...
+        Bar 4: ending
+                 1e&a 2e&a 3e&a 4e&a   1e&a 2e&a 3e&a 4e&a
+          crash  .... .... .... X...   .... .... .... L...
+          ride   x.x. x.x. .... ....   R.R. R.R. .... ....
+          snare  .... X..g Xx.. ....   .... L..L RL.. ....
+          floor  .... .... ..xx ....   .... .... ..RR ....
+          kick   x... x.x. x... x...   R... R.R. R... R...
+          pedal  .... x... .... x...   .... L... .... L...
+
+      4 bars in 0:10. Dropped: 0 ornaments and 0 main beats.
+      """,
+  )
+}

@@ -81,3 +81,44 @@ test "on the first section, no cue does nothing" {
   expect compose_sections("section A, 2 bars, energy 3, no cue{rest}")
     == compose_sections("section A, 2 bars, energy 3{rest}")
 }
+
+// Returns a row of three bars of two beats, with a mark for each step.
+fn row_of(per_beat: Int, mark_at: fn(Int) -> Text) -> Text {
+  beats =
+    List.filled_by(6 * per_beat, step => mark_at(step)).chunks(per_beat).map(beat => beat.join(""))
+  beats.chunks(2).map(bar => bar.join(" ")).join(" | ")
+}
+
+test "at energy 5, a hat moves to the ride unless its bar has one or its groove is busy" {
+  (per_beat, between_eighths) = each((3, ".x."), (4, ".x.x"))
+  (extra, mark) = (each(0..6 * per_beat), each("x", "g"))
+  ride_bar = each(0..=3)  // The last of these is past the groove's end.
+  hat = row_of(per_beat, step => if step == extra {
+    mark
+  } else if step % per_beat == 0 {
+    "x"
+  } else {
+    "."
+  })
+
+  ride = row_of(per_beat, step => if step == 2 * per_beat * ride_bar { "x" } else { "." })
+  is_busy = between_eighths[extra % per_beat] == 'x'
+
+  passages = compose_freely(song.read("""
+    tempo 60
+    hat {hat}
+    ride {ride}
+    groove even
+    hat xx xx
+    section A, {each(1, 3, 4)} bars, energy 5
+    section B, 2 bars, energy 5, groove even
+    """))
+  for position, bar in passages[0].bars {
+    has_ride = position % 3 == ride_bar
+    moves = not is_busy and not has_ride
+    expect (bar.plays(:hat), bar.plays(:ride), bar.plays(:pedal))
+      == (not moves, moves or has_ride, moves)
+  }
+
+  expect passages[1].bars.all(bar => bar.plays(:ride) and not bar.plays(:hat))
+}

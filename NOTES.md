@@ -57,8 +57,11 @@
   for itself, before any fill or crash. No eighth is added where the other cymbal has a written mark.
 - At energy 4 and 5, a hat on the last "and" of a section's even bars is opened, unless the pedal is
   on that step.
-- At energy 5, hats that are busier than eighths stay on the hat, and so do those of a bar that has
-  a ride already. So does a whole section, if the reach to the ride would cost it a main beat.
+- At energy 5, if the hat is busier than eighths in any bar of a groove, every bar of that groove stays
+  on the hat, with no added pedal. That's any mark, even a ghost note, on an "e", an "a" or the middle
+  of a triplet, even if a fill covers it or the section ends before its bar.
+- In any other groove, the hat stays in a bar that has a ride already. It stays in a whole section if
+  the reach to the ride would cost a main beat.
 - A hat that moves to the ride keeps its mark, except that an open hat becomes an accent.
 - Energy 5 has a crash every four bars, in a section's bars 5, 9, 13 and so on, however long it is.
   It takes no stroke's place. So it's dropped if the snare and a cymbal take both hands on that beat,

@@ -50,7 +50,8 @@ spec fn follows_its_bar(
   meter = section.meter
   level = section.energy
   may_crash = freedom.crash_may_stand_in and section.is_cued and position == 0
-  energy.adds_no_main_beat(written, bar, freedom.may_ride, may_crash)
+  may_ride = freedom.may_ride and not section.groove.has_busy_hat
+  energy.adds_no_main_beat(written, bar, may_ride, may_crash)
     and energy.keeps_main_beats(meter, written, bar, level, end)
     and energy.keeps_marks(meter, written, bar, level, position)
     and energy.doubles_no_cymbal(written, bar)
@@ -80,9 +81,12 @@ fn compose_passage(song: Song, at: Size, freedom: Freedom) -> Passage {
   claim if song.sections[at].energy > 0 { follows_the_groove(song, at, result.bars, freedom) }
 
   section = song.sections[at]
+
+  // A busy hat may take both hands, and the ride is too far from the snare for that.
+  may_ride = freedom.may_ride and not section.groove.has_busy_hat
   var bars = List.filled_by(section.bars, position => {
     written = section.groove.bars[position % section.groove.bars.size]
-    energy.shape(section.meter, written, section.energy, position, freedom.may_ride)
+    energy.shape(section.meter, written, section.energy, position, may_ride)
   })
 
   if at > 0 and section.is_cued and section.energy > 0 {

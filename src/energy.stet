@@ -145,17 +145,13 @@ spec fn only_rides(before: Bar, after: Bar, step: Int) -> Bool {
   only_moves(before, after, step, :hat, :ride, if touch == :open { :accent } else { touch })
 }
 
-// Moves the hat to the ride, and gives the freed hi-hat to the left foot. Hats that are busier than
-// eighths stay, since they may take both hands and the ride is too far from the snare for that.
+// Moves the hat to the ride, and gives the freed hi-hat to the left foot.
 fn move_to_ride(meter: Meter, edit bar: Bar) {
   claim bar.steps.size == old bar.steps.size and doubles_no_cymbal(old bar, bar)
   claim every step in 0..bar.steps.size { only_rides(old bar, bar, step) }
 
   per_beat = meter.steps_per_beat()
   if bar.plays(:ride) or not bar.plays(:hat) { return }
-  for step in 0..bar.steps.size {
-    if step % per_beat % 2 == 1 and bar.has(step, :hat) { return }
-  }
 
   for step in 0..bar.steps.size {
     invariant every done in 0..step { only_rides(old bar, bar, done) }

@@ -3,7 +3,8 @@ import ./song
 // Returns the rows of a groove's bar at some energy.
 fn shaped(groove: Str, energy: Energy, position: Size = 0) -> List<Text> {
   tune = song.read("tempo 100\nsection A, 1 bar, energy 3\n{groove}")
-  bar = shape(tune.meter, tune.sections[0].groove.bars[0], energy, position)
+  written = tune.sections[0].groove
+  bar = shape(tune.meter, written.bars[0], energy, position, may_ride: not written.has_busy_hat)
   Drum.all
     .filter(drum => bar.plays(drum))
     .map(drum => "{drum.name} {bar.row(drum, tune.meter.steps_per_beat())}")

@@ -10,7 +10,13 @@ pub data Mistake { line: Int?, message: Text }
 
 pub data Row { line: Int, drum: Drum, marks: Str }
 
-pub data Groove { beats: Beats, has_triplets: Bool, bars: List<Bar> }
+pub data Groove {
+  beats: Beats,
+  has_triplets: Bool,
+  bars: List<Bar>,
+  // Whether the hat is busier than eighths in any bar. Ghost notes count.
+  has_busy_hat: Bool,
+}
   where bars.all(bar => {
     bar.steps.size == beats * (if has_triplets { 3 } else { 4 }) and bar.is_as_written()
   })
@@ -80,6 +86,14 @@ fn add_row(edit bars: List<Bar>, beats_per_bar: Beats, steps_per_beat: Int, row:
   }
 }
 
+fn has_hat_between_eighths(bar: Bar, steps_per_beat: Int) -> Bool {
+  for step in 0..bar.steps.size {
+    if step % steps_per_beat % 2 == 1 and bar.has(step, :hat) { return true }
+  }
+
+  false
+}
+
 pub fn read(rows: [Row]) -> Groove {
   require not rows.is_empty()
 
@@ -95,5 +109,6 @@ pub fn read(rows: [Row]) -> Groove {
   var bars = List.filled(length, Bar.silent(beats * steps_per_beat))
   for row in rows { add_row(edit bars, beats, steps_per_beat, row) }
 
-  Groove { beats, has_triplets, bars }
+  has_busy_hat = bars.any(bar => has_hat_between_eighths(bar, steps_per_beat))
+  Groove { beats, has_triplets, bars, has_busy_hat }
 }

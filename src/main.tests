@@ -1477,3 +1477,17 @@ test "a ghost note that's never reached keeps its own groove on the hat, and no 
       """,
   )
 }
+
+test "a dot that's left out is named beside the row that it clashes with" with scenarios {
+  text = """
+    tempo 100
+    hat   xx xx xx xx
+    snare . X . X
+    kick  x... .... x.. ....
+    section Verse, 4 bars, energy 3
+    """
+  expect_mistake(
+    text,
+    ":2: a groove with triplets can't have a beat of 2 marks (the first triplet is 'x..' on line 4)",
+  )
+}

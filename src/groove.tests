@@ -55,3 +55,27 @@ test "each mistake names its line" {
   expect complaint([(:hat, "o x"), (:pedal, "x x")])
     == "2: the hat can't be open while the pedal closes it"
 }
+
+type BeatSize = Int where 1 <= it <= 4
+
+test "a beat that clashes with triplets is reported with the groove's first triplet" (
+  sizes: [[BeatSize; 4]; 3],
+) {
+  var rows = List<Text>(), triplet: Text? = none, clash: Text? = none
+  for at, row in sizes {
+    beats = List.filled_by(4, beat => ["x-gX", "X..x", ".gx-", "-X.g"][beat][..row[beat]])
+    rows.push("{beats[0]} {beats[1]} | {beats[2]} {beats[3]}")
+    for beat in beats {
+      if beat.size == 3 and triplet is none { triplet = "'{beat}' on line {at + 1}" }
+      if beat.size is 2 | 4 and clash is none {
+        clash = "{at + 1}: a groove with triplets can't have a beat of {beat.size} marks"
+      }
+    }
+  }
+
+  expect complaint([(:hat, rows[0]), (:snare, rows[1]), (:kick, rows[2])])
+    == match (clash, triplet) {
+      (some(words), some(first)) => "{words} (the first triplet is {first})"
+      else => "no complaint"
+    }
+}

@@ -27,6 +27,8 @@ The groove has a row for each drum that it uses: `crash`, `ride`, `hat`, `tom1`,
 `floor`, `kick` and `pedal` (the hi-hat's). `x` is a stroke, `X` an accent, `f` a flam, `g` a ghost
 note, `o` an open hat, and `.` or `-` a rest. Spaces separate the beats, so three groups make a waltz.
 A beat has 1, 2 or 4 marks, or 3 for triplets. For a groove of several bars, put `|` between them.
+A groove with triplets can't have a beat of 2 or 4 marks. That mistake's message also names the first
+triplet, since it may be a beat that's missing a dot.
 
 | Setting | Meaning | Default |
 |-|-|-|

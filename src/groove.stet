@@ -46,17 +46,38 @@ fn Row.read_mark(self, mark: Char) -> Hit? {
   Hit { touch, role: if touch == :ghost { :ornament } else { :main } }
 }
 
+// A beat of 3 marks, which puts its whole groove in triplets.
+data Triplet { line: Int, marks: Text }
+
+fn first_triplet(rows: [Row]) -> Triplet? {
+  for row in rows {
+    for bar in row.bars() {
+      marks = bar.first_where(beat => beat.char_count() == 3) else continue
+      return Triplet { line: row.line, marks }
+    }
+  }
+
+  none
+}
+
+fn steps_in_a_beat(triplet: Triplet?) -> Int {
+  if triplet is none { 4 } else { 3 }
+}
+
 // Returns a hit or a rest for each step of a beat.
-fn Row.read_beat(self, marks: Str, steps_per_beat: Int) -> List<Hit?> {
+fn Row.read_beat(self, marks: Str, triplet: Triplet?) -> List<Hit?> {
   hits = marks.char_list().map(mark => @read_mark(mark))
   if hits.size > 4 {
     fail @mistake("a beat has 1 to 4 marks: put a space between beats")
   }
 
-  if steps_per_beat % hits.size != 0 {
-    fail @mistake("a groove with triplets can't have a beat of {hits.size} marks")
+  // A dot that's left out makes a triplet, so the mistake may be in either beat.
+  if triplet is some(first) and hits.size is 2 | 4 {
+    hint = "the first triplet is '{first.marks}' on line {first.line}"
+    fail @mistake("a groove with triplets can't have a beat of {hits.size} marks ({hint})")
   }
 
+  steps_per_beat = steps_in_a_beat(triplet)
   stride = steps_per_beat / hits.size
   List.filled_by(steps_per_beat, step => if step % stride == 0 {
     hits[step / stride]
@@ -65,7 +86,7 @@ fn Row.read_beat(self, marks: Str, steps_per_beat: Int) -> List<Hit?> {
   })
 }
 
-fn add_row(edit bars: List<Bar>, beats_per_bar: Beats, steps_per_beat: Int, row: Row) {
+fn add_row(edit bars: List<Bar>, beats_per_bar: Beats, triplet: Triplet?, row: Row) {
   written = row.bars()
   if bars.size % written.size != 0 {
     fail row.mistake("a row of {written.size} bars doesn't repeat evenly in {bars.size}")
@@ -77,7 +98,7 @@ fn add_row(edit bars: List<Bar>, beats_per_bar: Beats, steps_per_beat: Int, row:
       fail row.mistake("expected {beats_per_bar} beats in each bar, but found {beats.size}")
     }
 
-    for step, hit in beats.flat_map(marks => row.read_beat(marks, steps_per_beat)) {
+    for step, hit in beats.flat_map(marks => row.read_beat(marks, triplet)) {
       bar.set(step, row.drum, hit)
       if bar.get(step, :hat)?.touch == :open and bar.has(step, :pedal) {
         fail row.mistake("the hat can't be open while the pedal closes it")
@@ -100,15 +121,15 @@ pub fn read(rows: [Row]) -> Groove {
   first = rows[0]
   beats = Beats.of(first.bars()[0].size)
     else fail first.mistake("a bar has at least 2 beats: put a space between beats")
-  has_triplets = rows.any(row => row.bars().any(bar => bar.any(beat => beat.char_count() == 3)))
+  triplet = first_triplet(rows)
 
   var length = 1
   for row in rows { length = max(length, row.bars().size) }
 
-  steps_per_beat = if has_triplets { 3 } else { 4 }
+  steps_per_beat = steps_in_a_beat(triplet)
   var bars = List.filled(length, Bar.silent(beats * steps_per_beat))
-  for row in rows { add_row(edit bars, beats, steps_per_beat, row) }
+  for row in rows { add_row(edit bars, beats, triplet, row) }
 
   has_busy_hat = bars.any(bar => has_hat_between_eighths(bar, steps_per_beat))
-  Groove { beats, has_triplets, bars, has_busy_hat }
+  Groove { beats, has_triplets: triplet is not none, bars, has_busy_hat }
 }

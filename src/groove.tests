@@ -46,7 +46,8 @@ test "each mistake names its line" {
   expect complaint([(:hat, "x.x.x x")]) == "1: a beat has 1 to 4 marks: put a space between beats"
   expect complaint([(:hat, "x é")]) == "1: 'é' isn't a mark: use x, X, f, g, o or a dot"
   expect complaint([(:kick, "o x")]) == "1: only the hat can be open (o)"
-  expect complaint([(:hat, "xxx xx")]) == "1: a groove with triplets can't have a beat of 2 marks"
+  expect complaint([(:hat, "xxx xx")])
+    == "1: a groove with triplets can't have a beat of 2 marks (the first triplet is 'xxx' on line 1)"
   expect complaint([(:hat, "x x"), (:kick, "x x x")])
     == "2: expected 2 beats in each bar, but found 3"
   expect complaint([(:hat, "x x||x x")]) == "1: expected 2 beats in each bar, but found 0"

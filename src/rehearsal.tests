@@ -91,6 +91,22 @@ test "a ride that would cost a stroke across a 'no cue' is all that's given up" 
   expect part.passages.map(passage => passage.bars[0].plays(:ride)) == [false, false, false, true]
 }
 
+test "a fast section gives up its ride if that would cost the next one its crash" {
+  (tempo, rides) = each((300, true), (400, false))
+  part = rehearse(song.read("""
+    tempo 60
+    hand-limit 180
+    kick x x
+    groove rush
+    hat .x .
+    snare .x .
+    section Solo, 1 bar, energy 5, groove rush, tempo {tempo}
+    section Outro, 2 bars, energy 3
+    """))
+  expect part.lost_beats().is_empty() and part.row(1, :crash) == "X... ...."
+  expect part.passages[0].bars[0].plays(:ride) == rides
+}
+
 test "a stroke that can't be played anyway doesn't cost the crash or the ride" {
   part = rehearse(song.read("""
     tempo 160

@@ -513,6 +513,28 @@ test "nor does a section's move to the crash or the ride" (seed: u16) {
   }
 }
 
+// At 400 bpm, these are still busy after a fill of one beat.
+type SlowHand = Int where 130 <= it <= 260
+
+test "a crash that's played after energy 4 is also played after energy 5's ride" (
+  hand: SlowHand,
+  seed: u16,
+) {
+  set_time_limit(120s)
+  outro = "section Outro, 2 bars, energy 3, groove easy, tempo 20\ngroove easy\nkick x x"
+  for plan in rushed_plans(seed) {
+    parts = [4, 5].map(energy => {
+      solo = Plan { ..plan, tempo: 400, hand, sections: [(1, 0), (1, 0), (1, energy)] }
+      rehearse(song.read("{solo.text()}{outro}"))
+    })
+
+    // A main beat that only the ride brings within reach outranks the crash.
+    if parts[0].row(3, :crash).starts_with("X") and parts[0].lost_beats() == parts[1].lost_beats() {
+      expect parts[1].row(3, :crash).starts_with("X")
+    }
+  }
+}
+
 test "an easy section keeps its crash and its ride, however hard the song is elsewhere" (
   any_plan: Plan,
   seed: u16,

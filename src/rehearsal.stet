@@ -142,6 +142,14 @@ fn lost_when_alone(song: Song, freedoms: [Freedom], unplayable: Set<Place>) -> S
   alone.lost_beats()
 }
 
+fn Part.drops_an_arrival(self) -> Bool {
+  for at, note in @played.notes {
+    if note.hit.is_arrival and @played.limbs[at] is none { return true }
+  }
+
+  false
+}
+
 // `graces` says whether the grace notes are optional or skipped.
 fn play_through(song: Song, graces: Need) -> Part {
   claim result.is_true_to(song, :full)
@@ -151,7 +159,7 @@ fn play_through(song: Song, graces: Need) -> Part {
 
   free = List.filled(song.sections.size, Freedom.full)
   var part = attempt(song, free, note => if note.is_grace { graces } else { :optional })
-  if part.loses_only(Set()) { return part }
+  if part.loses_only(Set()) and not part.drops_an_arrival() { return part }
 
   // The main beats are settled first, so that the ornaments have no say in which are lost.
   unplayable = play_plainly(song).lost_beats()

@@ -1,15 +1,11 @@
 # Notes
 
 ## Open questions
-- How should a flam print when its grace note can't be played, as under a hat that takes the other
-  hand? Rules 1 to 3 drop the grace note, and then an `f` would break rule 6. Here it prints as the `X`
-  that's heard, and counts as a dropped ornament. I take rule 8 to hold, since a flam's main beat is
-  its accent.
-- Should a flam on the song's very first beat have its grace note? That would come before the WAV
-  starts, and a lead-in would break rules 5 and 10. Here it's dropped in the same way, unless a
-  count-in comes first and the section has `no cue`.
-- Which ornaments should a grace note outrank? Here it's all but a section's opening crash. So a flam
-  keeps off a hat that energy 4 adds, but on a section's first beat it needs `no cue`.
+- Should a ghost note keep the hat from the ride, even if a stroke is then out of reach? One on the
+  hat can make a groove busy, and one on the ride gives its bar a ride already. Here it does, as the
+  ticket asks, and I read rule 3 as being about the cymbals that the groove may use.
+- Which goes if a section's last main beats leave no hand time for the next one's crash or ride? That
+  takes very slow hands, over 320 bpm, or a `no cue`. Here the cymbal goes, since rule 3 comes first.
 
 ## Rules that must always hold
 1. No hand or foot plays two things at once.
@@ -56,7 +52,7 @@
   strokes is filled out to eighths. Ghost notes count, and on a tie it's the ride. Each bar decides
   for itself, before any fill or crash. No eighth is added where the other cymbal has a written mark.
 - At energy 4 and 5, a hat on the last "and" of a section's even bars is opened, unless the pedal is
-  on that step.
+  on that step. That hat may be a ghost note, which then becomes an accent on the ride.
 - At energy 5, if the hat is busier than eighths in any bar of a groove, every bar of that groove stays
   on the hat, with no added pedal. That's any mark, even a ghost note, on an "e", an "a" or the middle
   of a triplet, even if a fill covers it or the section ends before its bar.
@@ -80,20 +76,25 @@
 - Every section but the first opens with a crash and a kick, unless its energy is 0 or it has
   `no cue`. The crash takes the place of the hat or the ride. If that would cost a main beat, the
   cymbal stays and the crash needs a spare hand. A section that can have its crash or its ride, but
-  not both, keeps the ride.
+  not both, keeps the ride, unless the crash saves a main beat.
 - The crash and the kick that open a section or end the song are the last ornaments to be dropped, so
   a fill gives up its last note for them. They replace a ghost note on their own drum. If a bar opens
   on both cymbals, the crash replaces the ride, unless only the hat is a main beat.
 - If two sections' crashes or rides are out of each other's reach, the earlier section gives way.
 - The song ends with a crash on its last beat, after a beat of fill if the bar has three beats or
-  more, unless its last energy is 0. The WAV then rings on for three seconds.
+  more, unless its last energy is 0. It does so even after a stop. The WAV then rings on for three
+  seconds.
 - A flam is an accent, which is a main beat, and a grace note, which is an ornament. That's a ghost note
   on the same drum, by the other hand, 30 milliseconds earlier. It has the volume of the flam's
   section, even if it sounds in the section before.
-- Thinning, thickening and fills treat a flam as an `X`, and the drummer adds none. If its accent is
-  replaced, so is its grace note. If its accent is dropped, so is its grace note, and both are counted.
+- Thinning, thickening and fills treat a flam as an `X`, and the drummer adds none. So a fill may
+  replace a flam, grace note and all. If its accent is dropped, so is its grace note, and both are
+  counted.
 - A flam's accent changes hands if that's what it takes to play the grace note, but not to make that
   more comfortable. A section doesn't give up its ride for a grace note.
+- A flam whose grace note is dropped prints as `X`, and counts as a dropped ornament, with no warning.
+  That includes one on the song's first beat.
+- A grace note outranks every ornament but an opening or final crash.
 - If no grace note can be played, the song has the same pattern and sticking as with `X` for `f`.
 - The drummer is right-handed, and has one kick pedal.
 - When main beats compete, the drums and the crash outrank the hat and the ride. Within each of

@@ -48,7 +48,8 @@ triplet, since it may be a beat that's missing a dot.
 | 5 | also moves to the ride if there's time, with a kick on every beat and a crash every four bars |
 
 In a bar that has both hat and ride, the eighths go on the one with more marks, or on the ride if
-it's a tie, and never on a step where the other has a mark.
+it's a tie, and never on a step where the other has a mark. If the hat is busier than eighths in any
+bar of a groove, even by a ghost note, that whole groove stays on the hat at energy 5.
 
 A fill replaces the groove for its beats. At very fast tempos or with slow hands, no hand may have
 time for it. The hands then rest there, and that short stop tells you that a change is coming.
@@ -161,9 +162,9 @@ Any of those notes may still be dropped, so being kept or given doesn't prove th
   accent is. It isn't proved that no other sticking would keep the note, or which of two ornaments
   gives way.
 - A main beat is only dropped if it's also dropped when the song is played plainly, with every main
-  beat on the drum that it was written for. This is checked on every song that drops one. If nothing
-  else passes, the whole song is played plainly, and no hat moves to the ride or the crash. That
-  ornaments have no say in the plain version's sticking is only tested.
+  beat on the drum that it was written for. This is checked on every song that drops one, and the
+  program would stop with a panic if it didn't hold. That ornaments have no say in which main beats
+  are dropped, on those drums or on another cymbal, is only tested.
 - The mixer is given each stroke that a limb plays, once and in order, and no dropped note.
 
 ## What's only tested
@@ -180,20 +181,24 @@ Any of those notes may still be dropped, so being kept or given doesn't prove th
   volume settings is proved, and not that the strokes get them. The click is as loud as energy 4.
 - The click of energy 0, the rest of what thinning keeps, the other ornaments that each energy adds,
   and each fill's length, notes and swell.
+- That a groove with a busy hat stays on it, with a stroke or a ghost note on each step of three bars.
 - That the crash and the kick that open a section or end the song are played whenever the main beats
-  leave time for them, on generated songs at the usual hand limit. That a section keeps its ride when
-  it costs nothing, and that an opening crash outranks a grace note, on examples. These don't always
-  hold: one hard passage can cost other sections their crashes or their ride, even at the usual limits
-  and with every main beat played. REVIEWS.md has two such songs.
+  leave time for them, that a section keeps its ride when it costs nothing, and that an easy section
+  keeps both however hard the rest is, on generated songs. A main beat just across the bar line can
+  still cost it either. That an opening crash outranks a grace note, on examples.
+- That no ornament costs a main beat, on any cymbal. Generated songs lose the same main beats without
+  their flams, and their ghost notes other than the hat's and the ride's. A model that tries every
+  sticking finds no room for one that's dropped, even if a section gives up its crash or its ride.
 - That if two hands and two feet can play all the main beats, the chart does. Generated songs are
   compared with a model that tries every sticking, up to the fastest tempo that's possible. Where
   they can't, the chart loses only main beats that are also lost with nothing else to play.
 - That the sticking loses as little as possible, and never a main beat for strokes that it outranks
   (NOTES.md has the order), against trying every sticking of short phrases. In very dense grooves or
   with very slow hands the search is cut short, so it may drop more, or the wrong stroke.
-- That a song is composed as if each `f` were an `X`, on generated songs. That the sticking keeps as
-  many grace notes as it can, against trying every sticking of short phrases, for hand limits from 31
-  to 200. That a flam's accent has the hand that an `X` would, on examples.
+- That a song is composed as if each `f` were an `X`, and has that sticking too if no grace note is
+  heard, on generated songs. That the sticking keeps as many grace notes as it can, against trying
+  every sticking of short phrases, for hand limits from 31 to 200. That a flam's accent has the hand
+  that an `X` would, on examples.
 - That the chart shows the list, with an `f` just where a grace note is played: generated songs are
   printed, read back, and compared note by note.
 - That what you hear is what's printed. On generated songs, the saved WAV is compared with a slow mix

@@ -1,5 +1,7 @@
 # Reviews
 
+Bugs 1 to 3 below have since been fixed, and the owner has settled the gaps. NOTES.md has the rules.
+
 ## 2027-01-08, at 5a90caa
 
 I tried about 300,000 generated songs through the built program. For 40,000 of them I read the chart

@@ -208,8 +208,7 @@ fn Search.extend(self, candidate: Candidate, at: Size, move: Move) -> Candidate?
 }
 
 // Whether a candidate of this rank is kept. It always is if only required notes keep its limbs
-// busy. There are few of those, and one can play the rest, even if all the others come to a dead
-// end.
+// busy. There are few of those, and one of them can go on when all the others reach a dead end.
 fn Search.has_room(self, rank: Size, stance: Stance) -> Bool {
   if rank < max_candidates { return true }
   @has_required

@@ -1,16 +1,10 @@
 # Notes
 
-## Open questions
-- Should a ghost note keep the hat from the ride, even if a stroke is then out of reach? One on the
-  hat can make a groove busy, and one on the ride gives its bar a ride already. Here it does, as the
-  ticket asks, and I read rule 3 as being about the cymbals that the groove may use.
-- Which goes if a section's last main beats leave no hand time for the next one's crash or ride? That
-  takes very slow hands, over 320 bpm, or a `no cue`. Here the cymbal goes, since rule 3 comes first.
-
 ## Rules that must always hold
 1. No hand or foot plays two things at once.
 2. No hand or foot moves faster than its limit, counting the time to travel between drums.
-3. No ornament, written or added, costs me a main beat, whichever cymbal that beat is played on.
+3. No ornament, written or added, costs me a main beat, on any cymbal that its groove may use. A ghost
+   note on the hat or the ride has its say in which those are, even if a stroke is then out of reach.
 4. Every section has just the bars that I asked for, fill or no fill.
 5. However much I swing it, the first beat of each bar stays where a metronome puts it, rounded down
    to the microsecond. That metronome is only reset on the bar lines where the tempo changes.
@@ -24,7 +18,8 @@
 10. A flam's accent sounds just when an `X` there would.
 11. A song with no flam prints and sounds exactly as it did before there were flams, except as rules
     3 and 12, a groove with a busy hat and the message about triplets call for.
-12. An easy section keeps its opening crash and its ride, however hard the song is elsewhere.
+12. An easy section keeps its opening crash and its ride, however hard the song is elsewhere. Only
+    a main beat just across the bar line outranks them.
 
 ## Other rules
 - Main beats are the written strokes other than ghost notes, and the click. Ghost notes and all else

@@ -136,10 +136,12 @@ test "saves the song's bars and three seconds of ring as a WAV" with scenarios {
 }
 
 test "never saves over the song" with scenarios {
-  with_song(rock, () => {
+  text =
+    each(rock, "tempo 100\nhat   xx xx xx xo\nsnare . X . X\nsection Verse, 2 bars, energy 3\n")
+  with_song(text, () => {
     run = run_command("song -o ./song")
     expect run.exit_code == 2 and run.stderr.contains("the WAV would overwrite the song")
-    expect read_file("song") == rock
+    expect run.stdout == "" and read_file("song") == text
   })
 }
 

@@ -2,6 +2,87 @@
 import server/scenarios
 import /src/main { expect_output }
 
+test "a kick that can't keep up keeps its accent and its eighths, with a warning" with scenarios {
+  text = """
+    tempo 140
+    hat   xx xx xx xx
+    snare . X . X
+    kick  xxxx . ..xX .
+    section Verse, 2 bars, energy 3
+    """
+  expect_output(
+    text,
+    "140 bpm, 4 beats to the bar, straight",
+    """
+      Verse: 2 bars, energy 3
+        Bar 1
+                 1e&a 2e&a 3e&a 4e&a   1e&a 2e&a 3e&a 4e&a
+          hat    x.x. x.x. x.x. x.x.   R.R. R.R. R.R. R.R.
+          snare  .... X... .... X...   .... L... .... L...
+          kick   x!x! .... ..!X ....   R.R. .... ...R ....
+        Bar 2: ending
+                 1e&a 2e&a 3e&a 4e&a   1e&a 2e&a 3e&a 4e&a
+          crash  .... .... .... X...   .... .... .... R...
+          hat    x.x. x.x. .... ....   R.R. R.R. .... ....
+          snare  .... X... Xx.. ....   .... L... RL.. ....
+          floor  .... .... ..xx ....   .... .... ..RL ....
+          kick   x!x! .... x... X...   R.R. .... R... R...
+
+      2 bars in 0:03. Dropped: 0 ornaments and 5 main beats.
+      """,
+    lost: 5,
+  )
+}
+
+test "slow limbs get slower fills, and lose a ghost note" with scenarios {
+  text = """
+    # A slow drummer, in five.
+    tempo 100
+    hand-limit 280  # milliseconds
+    foot-limit 350
+    seed 7
+    hat   x x x x x
+    snare - - X - X
+    kick  x - - x -
+    section Riff in F#, 2 bars, energy 3
+    section Chorus, 2 bars, energy 4
+    """
+  expect_output(
+    text,
+    "100 bpm, 5 beats to the bar, straight",
+    """
+      Riff in F#: 2 bars, energy 3
+        Bar 1
+                 1e&a 2e&a 3e&a 4e&a 5e&a   1e&a 2e&a 3e&a 4e&a 5e&a
+          hat    x... x... x... x... x...   R... R... R... R... R...
+          snare  .... .... X... .... X...   .... .... L... .... L...
+          kick   x... .... .... x... ....   R... .... .... R... ....
+        Bar 2: fill into Chorus
+                 1e&a 2e&a 3e&a 4e&a 5e&a   1e&a 2e&a 3e&a 4e&a 5e&a
+          hat    x... x... x... .... ....   R... R... R... .... ....
+          snare  .... .... X... X.x. ....   .... .... L... R.L. ....
+          floor  .... .... .... .... X.x.   .... .... .... .... R.R.
+          kick   x... .... .... x... x...   R... .... .... R... R...
+
+      Chorus: 2 bars, energy 4
+        Bar 3
+                 1e&a 2e&a 3e&a 4e&a 5e&a   1e&a 2e&a 3e&a 4e&a 5e&a
+          crash  X... .... .... .... ....   L... .... .... .... ....
+          hat    ..x. x.x. x.x. x.x. x.x.   ..R. L.R. R.R. R.R. R.R.
+          snare  .... .... X..g .... X..g   .... .... L..L .... L..L
+          kick   x... ..x. .... x... ....   R... ..R. .... R... ....
+        Bar 4: ending
+                 1e&a 2e&a 3e&a 4e&a 5e&a   1e&a 2e&a 3e&a 4e&a 5e&a
+          crash  .... .... .... .... X...   .... .... .... .... R...
+          hat    x.x. x.x. x.x. .... ....   R.L. R.L. L.L. .... ....
+          snare  .... .... X..! X.x. ....   .... .... R... R.L. ....
+          kick   x... ..x. .... x... X...   R... ..R. .... R... R...
+
+      4 bars in 0:12. Dropped: 1 ornament and 0 main beats.
+      """,
+  )
+}
+
 test "a ghost note is dropped only where the tempo leaves no time for it" with scenarios {
   text = """
     tempo 80
@@ -380,6 +461,45 @@ test "slow sections keep their crashes and their ride after a fast passage" with
           pedal  .... x... .... x...   .... L... .... L...
 
       10 bars in 0:19. Dropped: 20 ornaments and 0 main beats.
+      """,
+  )
+}
+
+test "a main beat just across the bar line outranks an easy section's crash" with scenarios {
+  text = """
+    tempo 360
+    hand-limit 180
+    hat   ...x .
+    snare ...x .
+    groove slow
+    kick  x . x .
+    section Rush, 1 bar, energy 3
+    section Outro, 2 bars, energy 3, groove slow, tempo 60
+    """
+  expect_output(
+    text,
+    "360 bpm, 2 beats to the bar, straight",
+    """
+      Rush: 1 bar, energy 3 (360 bpm, 2 beats to the bar, straight)
+        Bar 1: fill into Outro
+                 1e&a 2e&a   1e&a 2e&a
+          hat    ...x ....   ...R ....
+          snare  ...x !...   ...L ....
+          kick   .... x...   .... R...
+
+      Outro: 2 bars, energy 3, groove slow (60 bpm, 4 beats to the bar, straight)
+        Bar 2
+                 1e&a 2e&a 3e&a 4e&a   1e&a 2e&a 3e&a 4e&a
+          crash  !... .... .... ....   .... .... .... ....
+          kick   x... .... x... ....   R... .... R... ....
+        Bar 3: ending
+                 1e&a 2e&a 3e&a 4e&a   1e&a 2e&a 3e&a 4e&a
+          crash  .... .... .... X...   .... .... .... L...
+          snare  .... .... Xx.. ....   .... .... RL.. ....
+          floor  .... .... ..xx ....   .... .... ..RR ....
+          kick   x... .... x... X...   R... .... R... R...
+
+      3 bars in 0:08. Dropped: 2 ornaments and 0 main beats.
       """,
   )
 }

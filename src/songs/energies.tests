@@ -2,6 +2,93 @@
 import server/scenarios
 import /src/main { expect_output }
 
+test "energy 0 is a click, with a fill into it and out of it" with scenarios {
+  text = """
+    tempo 90
+    hat   xx xx xx xx
+    snare . X . X
+    kick  x . x .
+    section Verse, 1 bar, energy 3
+    section Break, 2 bars, energy 0
+    section Chorus, 1 bar, energy 3
+    section Click, 2 bars, energy 0
+    """
+  expect_output(
+    text,
+    "90 bpm, 4 beats to the bar, straight",
+    """
+      Verse: 1 bar, energy 3
+        Bar 1: fill into Break
+                 1e&a 2e&a 3e&a 4e&a   1e&a 2e&a 3e&a 4e&a
+          hat    x.x. x.x. x.x. ....   R.R. R.R. R.R. ....
+          snare  .... X... .... Xx..   .... L... .... RL..
+          floor  .... .... .... ..xx   .... .... .... ..RR
+          kick   x... .... x... x...   R... .... R... R...
+
+      Break: 2 bars, energy 0
+        Bar 2
+                 1e&a 2e&a 3e&a 4e&a   1e&a 2e&a 3e&a 4e&a
+          hat    X... x... x... x...   L... R... R... R...
+        Bar 3: fill into Chorus
+                 1e&a 2e&a 3e&a 4e&a   1e&a 2e&a 3e&a 4e&a
+          hat    X... .... .... ....   R... .... .... ....
+          snare  .... Xxx. X.xx Xx..   .... RLR. L.RL RL..
+          floor  .... .... .... ..xx   .... .... .... ..RR
+          kick   .... x... x... x...   .... R... R... R...
+
+      Chorus: 1 bar, energy 3
+        Bar 4: fill into Click
+                 1e&a 2e&a 3e&a 4e&a   1e&a 2e&a 3e&a 4e&a
+          crash  X... .... .... ....   L... .... .... ....
+          hat    ..x. x.x. x.x. ....   ..R. R.R. R.R. ....
+          tom1   .... .... .... .x..   .... .... .... .L..
+          tom2   .... .... .... ..x.   .... .... .... ..L.
+          snare  .... X... .... X...   .... L... .... R...
+          floor  .... .... .... ...x   .... .... .... ...R
+          kick   x... .... x... x...   R... .... R... R...
+
+      Click: 2 bars, energy 0
+        Bar 5
+                 1e&a 2e&a 3e&a 4e&a   1e&a 2e&a 3e&a 4e&a
+          hat    X... x... x... x...   L... R... R... R...
+        Bar 6
+                 1e&a 2e&a 3e&a 4e&a   1e&a 2e&a 3e&a 4e&a
+          hat    X... x... x... x...   R... R... R... R...
+
+      6 bars in 0:16. Dropped: 0 ornaments and 0 main beats.
+      """,
+  )
+}
+
+test "energy 1 keeps a hat that's only off the beat" with scenarios {
+  text = """
+    tempo 110
+    hat   .x .x
+    snare . X..g
+    kick  x..x .x
+    section Skank, 3 bars, energy 1
+    """
+  expect_output(
+    text,
+    "110 bpm, 2 beats to the bar, straight",
+    """
+      Skank: 3 bars, energy 1
+        Bars 1-2
+                 1e&a 2e&a   1e&a 2e&a
+          hat    ..x. ..x.   ..R. ..R.
+          snare  .... X...   .... L...
+          kick   x... ....   R... ....
+        Bar 3: ending
+                 1e&a 2e&a   1e&a 2e&a
+          crash  .... X...   .... R...
+          hat    ..x. ....   ..R. ....
+          kick   x... X...   R... R...
+
+      3 bars in 0:03. Dropped: 0 ornaments and 0 main beats.
+      """,
+  )
+}
+
 test "thinning leaves an open hat open" with scenarios {
   text = """
     tempo 100
@@ -295,6 +382,46 @@ test "a ghost note that's never reached keeps its own groove on the hat, and no 
           pedal  .... x... .... x...   .... L... .... L...
 
       4 bars in 0:10. Dropped: 0 ornaments and 0 main beats.
+      """,
+  )
+}
+
+test "a ghost note on the ride keeps its own bar on the hat" with scenarios {
+  text = """
+    tempo 100
+    hat   xx xx xx xx
+    ride  . . . . | . .g . .
+    snare . X . X
+    kick  x . x .
+    section Chorus, 3 bars, energy 5
+    """
+  expect_output(
+    text,
+    "100 bpm, 4 beats to the bar, straight",
+    """
+      Chorus: 3 bars, energy 5
+        Bar 1
+                 1e&a 2e&a 3e&a 4e&a   1e&a 2e&a 3e&a 4e&a
+          ride   x.x. x.x. x.x. x.x.   R.R. R.R. R.R. R.R.
+          snare  .... X..g .... X..g   .... L..L .... L..L
+          kick   x... x.x. x... x...   R... R.R. R... R...
+          pedal  .... x... .... x...   .... L... .... L...
+        Bar 2
+                 1e&a 2e&a 3e&a 4e&a   1e&a 2e&a 3e&a 4e&a
+          ride   .... ..g. .... ....   .... ..R. .... ....
+          hat    x.x. x.x. x.x. x.o.   R.R. R.L. R.R. R.R.
+          snare  .... X..g .... X..g   .... L..L .... L..L
+          kick   x... x.x. x... x...   R... R.R. R... R...
+        Bar 3: ending
+                 1e&a 2e&a 3e&a 4e&a   1e&a 2e&a 3e&a 4e&a
+          crash  .... .... .... X...   .... .... .... L...
+          ride   x.x. x.x. .... ....   R.R. R.R. .... ....
+          snare  .... X..g Xx.. ....   .... L..L RL.. ....
+          floor  .... .... ..xx ....   .... .... ..RR ....
+          kick   x... x.x. x... x...   R... R.R. R... R...
+          pedal  .... x... .... x...   .... L... .... L...
+
+      3 bars in 0:07. Dropped: 0 ornaments and 0 main beats.
       """,
   )
 }

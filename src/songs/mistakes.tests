@@ -22,6 +22,17 @@ test "a flam on the kick is a mistake" with scenarios {
   expect_mistake(text, ":3: a flam (f) can only go on snare, tom1, tom2 or floor")
 }
 
+test "the pedal can't close an open hat, even from a row after the sections" with scenarios {
+  text = """
+    tempo 100
+    hat   xx xx xx xo
+    snare . X . X
+    section Verse, 2 bars, energy 3
+    pedal . . . .x
+    """
+  expect_mistake(text, ":5: the hat can't be open while the pedal closes it")
+}
+
 test "a dot that's left out is named beside the row that it clashes with" with scenarios {
   text = """
     tempo 100

@@ -17,6 +17,9 @@ pub table Drum | right: Centimeters | forward: Centimeters {
   pedal        | -30                | 10
 }
 
+// Whether it's one of the cymbals that keep time behind the drums.
+pub fn Drum.keeps_time(self) -> Bool { self is :hat | :ride | :pedal }
+
 pub table can_reach(limb: Limb, drum: Drum) -> Bool {
   :right_foot               | :kick           => true
   :left_foot                | :pedal          => true

@@ -4,34 +4,17 @@
 import ./flam { grace_lead, grace_of }
 import ./kit { Drum, Limb, Limits, can_reach, longest_travel, travel_time }
 import ./note { Note }
-
-// When main beats compete, no number of a later rank is worth one of an earlier rank. A strong
-// stroke is on the beat or has an accent.
-type Rank = strong_drum | weak_drum | strong_cymbal | weak_cymbal
-
-// The importance of the main beats that were dropped, by rank.
-type Losses = [Int; Rank.all.size]
-const no_losses: Losses = [0; Rank.all.size]
+import ./priority { Losses, Tier, no_main_losses, tier_of }
 
 // Costs are compared field by field, so no amount of comfort is worth a note.
 data Cost {
-  lost_main: Losses = no_losses,
-  lost_arrivals: Int = 0,
-  lost_graces: Int = 0,
-  lost_ornament: Int = 0,
+  lost: Losses = Losses {},
   // When versions are chosen, this is the candidate's rank at the start of the section.
   origin: Size = 0,
   effort: Int = 0,
 }
 
 Cost is Ordered
-
-// The notes that have first call on the limbs, those that have the next, and the rest.
-type Tier = main | arrival | other
-
-fn tier_of(note: Note) -> Tier {
-  if note.hit.role == :main { :main } else if note.hit.is_arrival { :arrival } else { :other }
-}
 
 data Grace { at: Size, hand: Limb }
 
@@ -82,25 +65,6 @@ const effort_of_crossed_arms = 30
 
 // From each drum to each drum, worked out ahead of the search's inner loop.
 const travel_times: List<Int> = Drum.all.flat_map(from => Drum.all.map(to => travel_time(from, to)))
-
-// It goes by what was written, so that a hat doesn't outrank the snare by becoming a crash.
-fn rank_of(note: Note) -> Rank {
-  written = note.hit.as_written(note.drum)
-  is_strong = written.touch.is_accented or note.step_of_beat == 0
-  if written.drum is :hat | :ride | :pedal {
-    if is_strong { :strong_cymbal } else { :weak_cymbal }
-  } else {
-    if is_strong { :strong_drum } else { :weak_drum }
-  }
-}
-
-// How much a note would be missed, compared with other ornaments or main beats of its rank.
-fn importance(note: Note) -> Int {
-  written = note.hit.as_written(note.drum)
-  is_background = written.drum is :hat | :ride | :pedal or written.touch == :ghost
-  place = if note.step_of_beat == 0 { 4 } else if note.step_of_beat == 2 { 2 } else { 1 }
-  place * (if is_background { 1 } else { 8 }) * (if written.touch.is_accented { 2 } else { 1 })
-}
 
 // The drummer is right-handed.
 table usual_limb(drum: Drum) -> Limb {
@@ -169,7 +133,7 @@ fn Search.extend(self, candidate: Candidate, at: Size, move: Move) -> Candidate?
       if @is_in_the_way(grace, limb, note) { return none }
     } else if grace_of(note) == @notes[grace.at] {
       // To play a grace note and drop its accent is worse than to drop both.
-      cost.lost_graces += 2
+      cost.lost.graces += 2
     }
   }
 
@@ -178,7 +142,7 @@ fn Search.extend(self, candidate: Candidate, at: Size, move: Move) -> Candidate?
       _ = try @effort(hand, if move.choice == :right { stance.right } else { stance.left }, note)
       stance.grace = Grace { at, hand }
     } else {
-      cost.lost_graces += 1
+      cost.lost.add(note)
     }
 
     return Candidate { stance, cost, move }
@@ -193,9 +157,7 @@ fn Search.extend(self, candidate: Candidate, at: Size, move: Move) -> Candidate?
       cost.effort += try @effort(@pair.left, stance.left, note)
       stance.left = at
     }
-    :drop if note.hit.role == :main => { cost.lost_main[Int(rank_of(note))] += importance(note) }
-    :drop if note.hit.is_arrival => cost.lost_arrivals += 1
-    :drop => cost.lost_ornament += importance(note)
+    :drop => cost.lost.add(note)
   }
 
   if stance.right is some(right)
@@ -295,20 +257,20 @@ fn Search.run(self, edit proposal: List<Limb?>) {
 
   // In a dense groove, ways to play the ornaments can crowd out the candidate that would have saved
   // a main beat. Then the main beats are chosen alone, and the ornaments are planned around them.
-  if route.cost.lost_main != no_losses
+  if route.cost.lost.main != no_main_losses
       and route.choices.any(((at, _)) => @notes[at].hit.role == :ornament) {
     bare = @best_route(down_to: :main)
-    if bare.cost.lost_main < route.cost.lost_main {
+    if bare.cost.lost.main < route.cost.lost.main {
       route = @with_needs(@settled(bare, :main)).best_route()
     }
   }
 
   // The other ornaments can do the same to an arrival.
-  if route.cost.lost_arrivals > 0 {
+  if route.cost.lost.arrivals > 0 {
     needs = @settled(route, :main)
     around = @with_needs(needs)
     bare = around.best_route(down_to: :arrival)
-    if bare.cost.lost_arrivals < route.cost.lost_arrivals {
+    if bare.cost.lost.arrivals < route.cost.lost.arrivals {
       route = @with_needs(around.settled(bare, :arrival)).best_route()
     }
   }
@@ -358,14 +320,14 @@ pub fn choose_versions(
     }
 
     // The best way to reach each stance goes on to the next section.
-    ends.sort_by(((number, end)) => (end.cost.lost_main, number, end.cost))
+    ends.sort_by(((number, end)) => (end.cost.lost.main, number, end.cost))
     candidates.clear()
     var links = List<(Size, Size)>(), seen = Set<StanceKey>()
     for (number, end) in ends {
       if seen.has(end.stance.key()) or not search.has_room(candidates.size, end.stance) { continue }
       seen.add(end.stance.key())
       links.push((number, end.cost.origin))
-      cost = Cost { lost_main: end.cost.lost_main, origin: candidates.size }
+      cost = Cost { lost: Losses { main: end.cost.lost.main }, origin: candidates.size }
       candidates.push(Candidate { ..end, cost })
     }
 

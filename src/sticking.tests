@@ -1,6 +1,7 @@
 import random
 import ./note { Hit, Role }
 import ./performance { perform }
+import ./priority { MainLosses, importance, rank_of }
 import ./rehearsal
 import ./song
 import ./timing { Meter, Tempo }
@@ -77,8 +78,8 @@ test "it looks ahead to keep the nearer hand for each drum" {
 }
 
 // Returns the importance of the main beats, by rank, and of the ornaments that a sticking loses.
-fn losses(notes: [Note], limbs: [Limb?]) -> (Losses, Int) {
-  var main = no_losses, ornament = 0
+fn losses(notes: [Note], limbs: [Limb?]) -> (MainLosses, Int) {
+  var main = no_main_losses, ornament = 0
   for at, note in notes {
     if limbs[at] is not none { continue }
     if note.hit.role == :main {
@@ -92,7 +93,7 @@ fn losses(notes: [Note], limbs: [Limb?]) -> (Losses, Int) {
 }
 
 // Tries every playable way to carry on from the limbs that have been chosen so far.
-fn least_losses(notes: [Note], chosen: List<Limb?>) -> (Losses, Int) {
+fn least_losses(notes: [Note], chosen: List<Limb?>) -> (MainLosses, Int) {
   note = notes.get(chosen.size) else return losses(notes, chosen)
   var least = least_losses(notes, chosen + [none])
   for limb in Limb.all {
@@ -123,7 +124,7 @@ test "no sticking loses less, and the proposal is played as it stands" (
 }
 
 // Returns what a sticking loses of the main beats, of the grace notes, and of all the ornaments.
-fn flam_losses(notes: [Note], limbs: [Limb?]) -> (Losses, Int, Int) {
+fn flam_losses(notes: [Note], limbs: [Limb?]) -> (MainLosses, Int, Int) {
   var graces = 0
   for at, note in notes {
     if note.is_grace and limbs[at] is none { graces += 1 }
@@ -134,7 +135,11 @@ fn flam_losses(notes: [Note], limbs: [Limb?]) -> (Losses, Int, Int) {
 }
 
 // Tries every sticking in which each grace note that's played has its accent in the other hand.
-fn least_flam_losses(limits: Limits, notes: [Note], chosen: List<Limb?>) -> (Losses, Int, Int)? {
+fn least_flam_losses(
+  limits: Limits,
+  notes: [Note],
+  chosen: List<Limb?>,
+) -> (MainLosses, Int, Int)? {
   note = notes.get(chosen.size) else return flam_losses(notes, chosen)
   var hands: List<Limb?> = [none, :right_hand, :left_hand]
   for at, other in chosen {
@@ -189,7 +194,7 @@ fn standing(note: Note) -> (Bool, Bool) {
   (note.drum is not :hat | :ride, note.step % 4 == 0 or note.hit.touch == :accent)
 }
 
-fn can_all_be_played(notes: [Note]) -> Bool { least_losses(notes, []) == (no_losses, 0) }
+fn can_all_be_played(notes: [Note]) -> Bool { least_losses(notes, []) == (no_main_losses, 0) }
 
 // Half of the strokes are on these, so that they often compete.
 type Staple = Drum where it is :hat | :snare | :kick

@@ -7,7 +7,8 @@ import ./kit { Drum }
 import ./note { Note, in_time_order }
 import ./performance { Performance }
 import ./song { Section, Song, is_count_in, meters_of }
-import ./sticking { Need }
+import ./stance { Need }
+import ./sticking
 import ./timeline { Measure, Timeline }
 import ./timing { Meter, steps_stay_in_order }
 

@@ -6,7 +6,8 @@ import ./kit { Drum, can_reach }
 import ./note { Note }
 import ./performance { Performance }
 import ./song { Song }
-import ./sticking { Need, Version }
+import ./stance { Need }
+import ./sticking { Version }
 
 // A song's drum part: what was composed, and how it's played.
 pub data Part { passages: List<Passage>, played: Performance }

@@ -1,4 +1,6 @@
 import random
+import ./flam
+import ./kit { Drum, can_reach }
 import ./note { Hit, Role }
 import ./performance { perform }
 import ./priority { MainLosses, importance, rank_of }
@@ -141,20 +143,20 @@ fn least_flam_losses(
   chosen: List<Limb?>,
 ) -> (MainLosses, Int, Int)? {
   note = notes.get(chosen.size) else return flam_losses(notes, chosen)
-  var hands: List<Limb?> = [none, :right_hand, :left_hand]
+  var free: List<Limb?> = [none, :right_hand, :left_hand]
   for at, other in chosen {
     busy = other else continue
     earlier = notes[at]
     if note.time - earlier.time < limits.time_needed(busy, earlier.drum, note.drum) {
-      hands.retain(hand => hand != busy)
+      free.retain(hand => hand != busy)
     }
 
     if earlier.is_grace and earlier.step == note.step and earlier.drum == note.drum {
-      hands.retain(hand => hand is not none and hand != busy)
+      free.retain(hand => hand is not none and hand != busy)
     }
   }
 
-  hands.filter_map(hand => least_flam_losses(limits, notes, chosen + [hand])).min()
+  free.filter_map(hand => least_flam_losses(limits, notes, chosen + [hand])).min()
 }
 
 // Quicker hands could play two flams at once, which the search doesn't plan for.

@@ -1,13 +1,13 @@
 // Plays the song through, and takes back whatever the drummer did that cost a written stroke. A
 // crash or a ride in place of the hat is a longer reach, and an ornament can change the sticking.
 import ./arrangement { Freedom, Passage, are_notes_of, bars_of, follows_the_groove }
+import ./cymbals
 import ./flam { has_its_graces, without_graces }
-import ./kit { Drum, can_reach }
+import ./kit { Drum }
 import ./note { Note }
 import ./performance { Performance }
 import ./song { Song }
 import ./stance { Need }
-import ./sticking { Version }
 
 // A song's drum part: what was composed, and how it's played.
 pub data Part { passages: List<Passage>, played: Performance }
@@ -94,44 +94,6 @@ fn attempt(song: Song, freedoms: [Freedom], need_of: fn(Note) -> Need) -> Part {
   Part { passages, played }
 }
 
-// Returns the hands' main beats and arrivals, if every section has the same freedom.
-fn outline(song: Song, freedom: Freedom) -> List<Note> {
-  passages = arrangement.compose(song, List.filled(song.sections.size, freedom))
-  var notes = arrangement.notes_of_song(song, passages)
-  notes.retain(note => {
-    can_reach(:right_hand, note.drum) and (note.hit.role == :main or note.hit.is_arrival)
-  })
-
-  notes
-}
-
-// Returns the most freedom for each section that costs no main beat. They're chosen together, since
-// one section's cymbal can be out of reach of the next one's.
-fn choose_freedoms(song: Song, unplayable: Set<Place>) -> List<Freedom> {
-  var notes = List<Note>(), sections = List.filled(song.sections.size, List<Version>())
-  for freedom in Freedom.all {
-    whole = outline(song, freedom)
-    var start = 0, bars = 0
-    for at, edit versions in sections {
-      bars += song.sections[at].bars
-      own = whole[start..whole.partition_point(note => note.bar < bars)]
-      start += own.size
-      if versions.first_where(other => notes[other.from..other.to] == own) is some(same) {
-        versions.push(same)
-      } else {
-        versions.push(Version { from: notes.size, to: notes.size + own.size })
-        notes.extend(own)
-      }
-    }
-  }
-
-  chosen = sticking.choose_versions(song.limits, notes, sections, note => {
-    if note.hit.role == :ornament or unplayable.has(place_of(note)) { :optional } else { :required }
-  })
-
-  chosen.map(number => Freedom.all[number])
-}
-
 // Returns the main beats that are lost with no ornament to play. One that's unplayable as it was
 // written may be within reach once the hat has moved.
 fn lost_when_alone(song: Song, freedoms: [Freedom], unplayable: Set<Place>) -> Set<Place> {
@@ -164,7 +126,10 @@ fn play_through(song: Song, graces: Need) -> Part {
 
   // The main beats are settled first, so that the ornaments have no say in which are lost.
   unplayable = play_plainly(song).lost_beats()
-  freedoms = choose_freedoms(song, unplayable)
+  freedoms = cymbals.choose(song, note => {
+    if note.hit.role == :ornament or unplayable.has(place_of(note)) { :optional } else { :required }
+  })
+
   lost = lost_when_alone(song, freedoms, unplayable)
   if freedoms != free or part.lost_beats() != lost {
     part = attempt(song, freedoms, note => match note.hit.role {

@@ -106,6 +106,12 @@ pub fn Phrase.wait_for(self, stance: Stance, at: Size) -> Stance {
   now
 }
 
+// Returns the microseconds that a limb has to spare between two notes. Below 0, it has no time.
+fn Phrase.slack(self, limb: Limb, last: Note, note: Note) -> Int {
+  travel = travel_times[Int(last.drum) * Drum.all.size + Int(note.drum)]
+  note.time - last.time - @limits.repeat_time(limb) - travel
+}
+
 // Whether a note is the accent of the grace note that was just played.
 pub fn Phrase.is_awaited(self, stance: Stance, note: Note) -> Bool {
   stance.grace is some(grace) and grace_of(note) == @notes[grace.at]
@@ -115,10 +121,8 @@ pub fn Phrase.is_awaited(self, stance: Stance, note: Note) -> Bool {
 fn Phrase.is_held_by_grace(self, stance: Stance, limb: Limb, note: Note) -> Bool {
   grace = stance.grace else return false
   played = @notes[grace.at]
-  elapsed = note.time - played.time
-  if note.is_grace and elapsed <= grace_lead { return true }
-  limb == grace.hand
-    and (@is_awaited(stance, note) or elapsed < @limits.time_needed(limb, played.drum, note.drum))
+  if note.is_grace and note.time - played.time <= grace_lead { return true }
+  limb == grace.hand and (@slack(limb, played, note) < 0 or @is_awaited(stance, note))
 }
 
 // Returns the effort for a limb to play a note, or none if it can't.
@@ -126,9 +130,7 @@ fn Phrase.effort(self, stance: Stance, limb: Limb, note: Note) -> Int? {
   if not can_reach(limb, note.drum) or @is_held_by_grace(stance, limb, note) { return none }
   habit = if limb == (note.hit.hand else usual_limb(note.drum)) { 0 } else { effort_of_other_hand }
   previous = if limb == @pair.right { stance.right } else { stance.left }
-  last = @notes[previous else return habit]
-  travel = travel_times[Int(last.drum) * Drum.all.size + Int(note.drum)]
-  slack = note.time - last.time - @limits.repeat_time(limb) - travel
+  slack = @slack(limb, @notes[previous else return habit], note)
   if slack < 0 { return none }
   habit + max(comfortable_slack - slack, 0) / 1000
 }
@@ -143,8 +145,8 @@ fn Phrase.effort_of_holding(self, stance: Stance) -> Int {
 pub data Move { stance: Stance, effort: Int }
 
 // Returns where a choice leads from a stance that has waited for the note, or none if the choice
-// can't be made.
-pub fn Phrase.move(self, stance: Stance, at: Size, choice: Choice) -> Move? {
+// can't be made. It's inline since the searches spend most of their time here.
+pub inline fn Phrase.move(self, stance: Stance, at: Size, choice: Choice) -> Move? {
   note = @notes[at]
   limb = @pair.limb(choice)
   if limb is none and @needs[at] == :required { return none }

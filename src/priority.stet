@@ -54,3 +54,12 @@ pub fn Losses.add(edit self, dropped: Note) {
     :other => @ornaments += importance(dropped)
   }
 }
+
+// Compares the losses of just one tier.
+pub fn Losses.is_less_in(self, tier: Tier, other: Losses) -> Bool {
+  match tier {
+    :main => @main < other.main
+    :arrival => @arrivals < other.arrivals
+    :other => (@graces, @ornaments) < (other.graces, other.ornaments)
+  }
+}

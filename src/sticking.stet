@@ -58,31 +58,28 @@ fn settled(phrase: Phrase, route: Route, tier: Tier) -> List<Need> {
   needs
 }
 
-// Fills in the proposal for the notes that this pair of limbs can reach.
-fn run(phrase: Phrase, edit proposal: List<Limb?>) {
-  var route = best_route(phrase)
+// In a dense groove, ways to play the lesser notes can crowd out the candidate that would have
+// saved one of some tier. So this searches without them. If that loses less of the tier than
+// `route` did, it plans them around what it found.
+fn retry(phrase: Phrase, route: Route, tier: Tier) -> Route? {
+  bare = best_route(phrase, down_to: tier)
+  if not bare.lost.is_less_in(tier, route.lost) { return none }
+  best_route(phrase.with_needs(settled(phrase, bare, tier)))
+}
 
-  // In a dense groove, ways to play the ornaments can crowd out the candidate that would have saved
-  // a main beat. Then the main beats are chosen alone, and the ornaments are planned around them.
+fn plan(phrase: Phrase) -> Route {
+  var route = best_route(phrase)
   if route.lost.main != no_main_losses
       and route.choices.any(((at, _)) => phrase.notes[at].hit.role == :ornament) {
-    bare = best_route(phrase, down_to: :main)
-    if bare.lost.main < route.lost.main {
-      route = best_route(phrase.with_needs(settled(phrase, bare, :main)))
-    }
+    if retry(phrase, route, :main) is some(better) { route = better }
   }
 
-  // The other ornaments can do the same to an arrival.
   if route.lost.arrivals > 0 {
     needs = settled(phrase, route, :main)
-    around = phrase.with_needs(needs)
-    bare = best_route(around, down_to: :arrival)
-    if bare.lost.arrivals < route.lost.arrivals {
-      route = best_route(phrase.with_needs(settled(around, bare, :arrival)))
-    }
+    if retry(phrase.with_needs(needs), route, :arrival) is some(better) { route = better }
   }
 
-  for (at, choice) in route.choices { proposal[at] = phrase.pair.limb(choice) }
+  route
 }
 
 pub fn all_optional(_note: Note) -> Need { :optional }
@@ -95,7 +92,10 @@ pub fn propose(
 ) -> List<Limb?> {
   needs = notes.map(need_of)
   var proposal: List<Limb?> = List.filled(notes.size, none)
-  for pair in [hands, feet] { run(Phrase(limits, pair, notes, needs), edit proposal) }
+  for pair in [hands, feet] {
+    route = plan(Phrase(limits, pair, notes, needs))
+    for (at, choice) in route.choices { proposal[at] = pair.limb(choice) }
+  }
 
   proposal
 }

@@ -1,5 +1,14 @@
-// Plays the song through, and takes back whatever the drummer did that cost a written stroke. A
-// crash or a ride in place of the hat is a longer reach, and an ornament can change the sticking.
+// Plans a song in passes, so that nothing that the drummer adds or moves costs a main beat.
+//
+// 1. `first_try` plays it all with full freedom. Most songs drop no main beat and no arrival, and
+//    are then done. The rest have their main beats settled before any ornament is planned:
+// 2. `plain` plays just the main beats, as they were written, to find those that are unplayable.
+// 3. `cymbals` gives each section as much freedom as costs none of the others.
+// 4. `alone` plays just the main beats again, on those cymbals, to settle which are lost. One that
+//    was unplayable may be within reach now that the hat has moved.
+// 5. `final` plans the ornaments around the main beats that are left.
+//
+// If no grace note is heard in the end, it's all done once more without them.
 import ./arrangement { Freedom, Passage, are_notes_of, bars_of, follows_the_groove }
 import ./cymbals
 import ./flam { has_its_graces, without_graces }
@@ -74,35 +83,45 @@ fn Part.loses_only(self, excused: Set<Place>) -> Bool {
   true
 }
 
+// What each pass needs of a note. `lost_before` is for a main beat that an earlier pass lost.
+table Pass  | main_beat: Need | lost_before: Need | ornament: Need {
+  first_try | :optional       | :optional         | :optional
+  plain     | :optional       | :optional         | :skipped
+  cymbals   | :required       | :optional         | :optional
+  alone     | :required       | :optional         | :skipped
+  final     | :required       | :skipped          | :optional
+}
+
+fn Pass.need_of(self, note: Note, lost: Set<Place>, with_graces: Bool) -> Need {
+  match note.hit.role {
+    :main => if lost.has(place_of(note)) { @lost_before } else { @main_beat }
+    :ornament => if note.is_grace and not with_graces { :skipped } else { @ornament }
+  }
+}
+
 // Leaves each main beat on its own drum, and plans the sticking as if there were no ornaments.
 pub fn play_plainly(song: Song) -> Part {
   claim result.is_true_to(song, :as_written) and result.is_true_to(song, :full)
 
   passages = arrangement.compose(song, List.filled(song.sections.size, Freedom.as_written))
-  played = arrangement.play(song, passages, note => {
-    if note.hit.role == :main { :optional } else { :skipped }
-  })
-
+  lost = Set<Place>()
+  played =
+    arrangement.play(song, passages, note => Pass.plain.need_of(note, lost, with_graces: false))
   Part { passages, played }
 }
 
-fn attempt(song: Song, freedoms: [Freedom], need_of: fn(Note) -> Need) -> Part {
+fn attempt(
+  song: Song,
+  pass: Pass,
+  freedoms: [Freedom],
+  lost: Set<Place>,
+  with_graces: Bool,
+) -> Part {
   claim result.is_true_to(song, :full)
 
   passages = arrangement.compose(song, freedoms)
-  played = arrangement.play(song, passages, need_of)
+  played = arrangement.play(song, passages, note => pass.need_of(note, lost, with_graces))
   Part { passages, played }
-}
-
-// Returns the main beats that are lost with no ornament to play. One that's unplayable as it was
-// written may be within reach once the hat has moved.
-fn lost_when_alone(song: Song, freedoms: [Freedom], unplayable: Set<Place>) -> Set<Place> {
-  alone = attempt(song, freedoms, note => {
-    if note.hit.role == :ornament { return :skipped }
-    if unplayable.has(place_of(note)) { :optional } else { :required }
-  })
-
-  alone.lost_beats()
 }
 
 fn Part.drops_an_arrival(self) -> Bool {
@@ -113,31 +132,30 @@ fn Part.drops_an_arrival(self) -> Bool {
   false
 }
 
-// `graces` says whether the grace notes are optional or skipped.
-fn play_through(song: Song, graces: Need) -> Part {
+// Without `with_graces`, no hand is kept free for a grace note, though it may get one that's spare.
+fn play_through(song: Song, with_graces: Bool) -> Part {
   claim result.is_true_to(song, :full)
   claim every place: Place {
     if result.drops(place) { play_plainly(song).drops(place) }
   }
 
   free = List.filled(song.sections.size, Freedom.full)
-  var part = attempt(song, free, note => if note.is_grace { graces } else { :optional })
+  var part = attempt(song, :first_try, free, Set(), with_graces)
   if part.loses_only(Set()) and not part.drops_an_arrival() { return part }
 
-  // The main beats are settled first, so that the ornaments have no say in which are lost.
   unplayable = play_plainly(song).lost_beats()
-  freedoms = cymbals.choose(song, note => {
-    if note.hit.role == :ornament or unplayable.has(place_of(note)) { :optional } else { :required }
-  })
+  freedoms = cymbals.choose(song, note => Pass.cymbals.need_of(note, unplayable, with_graces))
+  lost = attempt(song, :alone, freedoms, unplayable, with_graces).lost_beats()
 
-  lost = lost_when_alone(song, freedoms, unplayable)
+  // The first try stands if it had those cymbals, and lost just those main beats.
   if freedoms != free or part.lost_beats() != lost {
-    part = attempt(song, freedoms, note => match note.hit.role {
-      :main => if lost.has(place_of(note)) { :skipped } else { :required }
-      :ornament => if note.is_grace { graces } else { :optional }
-    })
+    part = attempt(song, :final, freedoms, lost, with_graces)
   }
 
+  // This can't happen, though that's only tested. From `cymbals` on, each pass requires every main
+  // beat that `plain` played, and the pass before has shown a way to play all that it requires. For
+  // `cymbals`, that's to leave every section as written. A search never prunes such a way (see
+  // `is_lifeline`), and a performance follows the proposal for its main beats before all else.
   if not part.loses_only(unplayable) { panic("the sticking dropped a required note") }
   part
 }
@@ -159,6 +177,6 @@ pub fn rehearse(song: Song) -> Part {
   }
 
   // Even a grace note that's dropped takes up room in the search, and can change the sticking.
-  part = play_through(song, graces: :optional)
-  if part.drops_every_grace() { play_through(song, graces: :skipped) } else { part }
+  part = play_through(song, with_graces: true)
+  if part.drops_every_grace() { play_through(song, with_graces: false) } else { part }
 }

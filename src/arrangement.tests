@@ -1,8 +1,5 @@
+import ./helpers { compose_freely }
 import ./song
-
-fn compose_freely(tune: Song) -> List<Passage> {
-  compose(tune, List.filled(tune.sections.size, Freedom.full))
-}
 
 const two_bar_groove = """
   tempo 60

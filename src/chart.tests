@@ -1,17 +1,11 @@
 // Checks the spec's rules on generated songs, by reading the printed chart as a drummer would.
+import ./helpers { Printout, chart_of, places_of_graces, print_song }
 import ./note { Note }
-import ./plans { Plan, Reading, Stroke, places_of_graces, read_chart }
-import ./rehearsal { Part }
-import ./song
-
-fn printed(plan: Plan) -> Reading {
-  tune = song.read(plan.text())
-  part = rehearsal.rehearse(tune)
-  read_chart(plan, draw(tune, part.passages, part.played))
-}
+import ./plans { Plan }
+import ./reader { Stroke, read_chart, reading_of }
 
 test "each section has its own bars, once each" (plan: Plan) {
-  reading = printed(plan)
+  reading = reading_of(plan)
   var first = 1
   for at, (bars, _) in plan.sections {
     expect reading.bars_by_section[at].sorted() == List.filled_by(bars, offset => first + offset)
@@ -21,14 +15,14 @@ test "each section has its own bars, once each" (plan: Plan) {
 
 test "no limb in the chart plays two things at once, or moves too fast" (plan: Plan) {
   var last_by_limb = Map<(Bool, u8), Stroke>()
-  for stroke in printed(plan).played(plan) {
+  for stroke in reading_of(plan).played(plan) {
     is_foot = stroke.drum is :kick | :pedal
     if is_foot {
       expect stroke.side == if stroke.drum == :kick { 'R' } else { 'L' }
     }
 
     if last_by_limb.get((is_foot, stroke.side)) is some(last) {
-      gap = plan.time_of(stroke) - plan.time_of(last)
+      gap = stroke.time_in(plan) - last.time_in(plan)
       expect gap >= plan.time_between(last.drum, stroke.drum)
     }
 
@@ -56,9 +50,7 @@ fn as_printed(note: Note, limb: Limb?, has_grace: Bool) -> Stroke {
 }
 
 test "the chart shows every note, with its drum, mark and limb, and nothing else" (plan: Plan) {
-  tune = song.read(plan.text())
-  Part { passages, played } = rehearsal.rehearse(tune)
-  chart = draw(tune, passages, played)
+  Printout { chart, played } = print_song(plan.text())
   graced = places_of_graces(played)
   strokes = List.filled_by(played.notes.size, at => {
     note = played.notes[at]
@@ -68,7 +60,7 @@ test "the chart shows every note, with its drum, mark and limb, and nothing else
   reading = read_chart(plan, chart)
   expect reading.strokes == strokes.filter(stroke => not stroke.is_grace)
   expect reading.played(plan) == strokes.filter(stroke => stroke.mark != '!')
-  expect strokes.map(stroke => plan.time_of(stroke)) == played.notes.map(note => note.time)
+  expect strokes.map(stroke => stroke.time_in(plan)) == played.notes.map(note => note.time)
 
   // The last line owns up to each "!", and to each flam that isn't an "f".
   flams = played.notes.count(note => note.hit.touch == :flam)
@@ -80,9 +72,7 @@ test "the chart shows every note, with its drum, mark and limb, and nothing else
 }
 
 fn headings(text: Str) -> List<Text> {
-  tune = song.read("tempo 100\nhat x x\nsection A, 1 bar, energy 3\n{text}")
-  Part { passages, played } = rehearsal.rehearse(tune)
-  chart = draw(tune, passages, played)
+  chart = chart_of("tempo 100\nhat x x\nsection A, 1 bar, energy 3\n{text}")
   chart.lines().filter(row => row.contains(", energy")).map(row => copy row)
 }
 

@@ -1,7 +1,8 @@
-import ./chart
-import ./arrangement { Freedom }
-import ./plans { Plan, read_chart, rushed_plans }
-import ./rehearsal { Part, rehearse }
+import ./arrangement
+import ./helpers { chart_of, compose_freely }
+import ./plans { Plan, rushed_plans }
+import ./reader { reading_of }
+import ./rehearsal { rehearse }
 import ./song
 
 // Returns the time, hand, mark and volume of each stroke that's played on the snare.
@@ -15,12 +16,6 @@ fn snare_strokes(text: Str) -> List<Text> {
   }
 
   strokes
-}
-
-fn printed(text: Str) -> Text {
-  tune = song.read(text)
-  Part { passages, played } = rehearse(tune)
-  chart.draw(tune, passages, played)
 }
 
 // With this last, a song has no ending to take the place of its groove.
@@ -46,16 +41,16 @@ test "a grace note that sounds in the section before belongs to its own" {
     {click}
     """
   expect snare_strokes(text) == ["1970000 right_hand g 80", "2000000 left_hand f 80"]
-  expect printed(text).count("snare") == 1
-    and printed(text).contains("snare  f... ....   L... ....")
+  expect chart_of(text).count("snare") == 1
+    and chart_of(text).contains("snare  f... ....   L... ....")
 }
 
 test "a flam on the song's first beat is on time, and only has its grace note after a count-in" {
   text = "tempo 60\nsnare f .\n{one_bar}"
   expect snare_strokes(text) == ["0 left_hand f 80"]
-  expect printed(text).contains("snare  X... ....   L... ....")
-  expect printed(text).ends_with("Dropped: 1 ornament and 0 main beats.\n")
-  expect printed("section In, 1 bar, energy 0\n{text.replace("energy 3", "energy 3, no cue")}")
+  expect chart_of(text).contains("snare  X... ....   L... ....")
+  expect chart_of(text).ends_with("Dropped: 1 ornament and 0 main beats.\n")
+  expect chart_of("section In, 1 bar, energy 0\n{text.replace("energy 3", "energy 3, no cue")}")
     .contains("snare  f... ....   L... ....")
 }
 
@@ -63,9 +58,9 @@ test "a flam under a written hat loses its grace note, and prints as the accent 
   text = "tempo 60\nhat x x .\nsnare . f f\n{one_bar}"
   expect snare_strokes(text)
     == ["1000000 left_hand f 80", "1970000 right_hand g 80", "2000000 left_hand f 80"]
-  expect printed(text).contains("hat    x... x... ....   R... R... ....")
-  expect printed(text).contains("snare  .... X... f...   .... L... L...")
-  expect printed(text).ends_with("Dropped: 1 ornament and 0 main beats.\n")
+  expect chart_of(text).contains("hat    x... x... ....   R... R... ....")
+  expect chart_of(text).contains("snare  .... X... f...   .... L... L...")
+  expect chart_of(text).ends_with("Dropped: 1 ornament and 0 main beats.\n")
 }
 
 test "a hand that's quick enough for both notes still leaves the grace note to the other" {
@@ -77,14 +72,14 @@ test "a hand that's quick enough for both notes still leaves the grace note to t
 test "a fill or an ending that replaces a flam takes its grace note too" {
   text = "tempo 60\nsnare . . f f\nsection A, 1 bar, energy 3\nsection B, 1 bar, energy 3"
   expect snare_strokes(text) == snare_strokes(text.replace("f f", ". ."))
-  expect printed(text).ends_with("Dropped: 0 ornaments and 0 main beats.\n")
+  expect chart_of(text).ends_with("Dropped: 0 ornaments and 0 main beats.\n")
 }
 
 test "the hands swap if only that leaves time for the grace note" {
   text = "tempo 100\nhat ...x .\nsnare . f\n{one_bar}"
-  expect printed(text.replace(". f", ". X")).contains("snare  .... X...   .... L...")
-  expect printed(text).contains("hat    ...x ....   ...R ....")
-  expect printed(text).contains("snare  .... f...   .... R...")
+  expect chart_of(text.replace(". f", ". X")).contains("snare  .... X...   .... L...")
+  expect chart_of(text).contains("hat    ...x ....   ...R ....")
+  expect chart_of(text).contains("snare  .... f...   .... R...")
 }
 
 test "the accent has the hand that an X would, however little time the grace note has to spare" {
@@ -101,21 +96,21 @@ test "the accent has the hand that an X would, however little time the grace not
 }
 
 test "a grace note outranks the hat that energy 4 adds, and the crash that energy 5 does" {
-  thick = printed("tempo 90\nhat xx .x\nsnare . f\nsection A, 1 bar, energy 4\n{click}")
+  thick = chart_of("tempo 90\nhat xx .x\nsnare . f\nsection A, 1 bar, energy 4\n{click}")
   expect thick.contains("hat    x.x. !.x.") and thick.contains("snare  .... f..g")
-  driven = printed("tempo 90\nsnare f .\nsection A, 5 bars, energy 5\n{click}")
+  driven = chart_of("tempo 90\nsnare f .\nsection A, 5 bars, energy 5\n{click}")
   expect driven.contains("crash  !... ....   .... ....\n    snare  f..g ....")
 }
 
 test "a section's opening crash outranks a grace note" {
   text = "tempo 90\nsnare f .\nsection In, 1 bar, energy 0\n{one_bar}"
-  expect printed(text).contains("crash  X... ....   R... ....\n    snare  X... ....   L... ....")
+  expect chart_of(text).contains("crash  X... ....   R... ....\n    snare  X... ....   L... ....")
 }
 
 test "a flam whose accent is dropped is silent, and both of its notes are counted" {
   text = "tempo 160\ntom1 . X\nfloor . X\nsnare ...f .\n{one_bar}"
-  expect snare_strokes(text) == [] and printed(text).contains("snare  ...! ....")
-  expect printed(text).ends_with("Dropped: 1 ornament and 1 main beat.\n")
+  expect snare_strokes(text) == [] and chart_of(text).contains("snare  ...! ....")
+  expect chart_of(text).ends_with("Dropped: 1 ornament and 1 main beat.\n")
 }
 
 test "a grace note may come before the last stroke of the bar before" {
@@ -129,13 +124,12 @@ test "a grace note may come before the last stroke of the bar before" {
     """
   expect snare_strokes(text)
     == ["270000 left_hand g 80", "281250 left_hand x 80", "300000 right_hand f 80"]
-  expect printed(text).contains("snare  .... ...x") and printed(text).contains("snare  f... ....")
+  expect chart_of(text).contains("snare  .... ...x") and chart_of(text).contains("snare  f... ....")
 }
 
 fn composed(plan: Plan) -> List<Note> {
   tune = song.read(plan.text())
-  passages = arrangement.compose(tune, List.filled(tune.sections.size, Freedom.full))
-  arrangement.play(tune, passages, _ => :skipped).notes
+  arrangement.play(tune, compose_freely(tune), _ => :skipped).notes
 }
 
 test "apart from its grace notes, a song is composed and timed as if each f were an X" (
@@ -155,8 +149,8 @@ test "if no grace note is heard, the pattern and sticking are as if each f were 
 ) {
   set_time_limit(120s)
   for plan in rushed_plans(seed) + [any_plan] {
-    with_flams = read_chart(plan, printed(Plan { ..plan, has_flams: true }.text()))
+    with_flams = reading_of(Plan { ..plan, has_flams: true })
     if with_flams.strokes.any(stroke => stroke.mark == 'f') { continue }
-    expect with_flams == read_chart(plan, printed(Plan { ..plan, has_flams: false }.text()))
+    expect with_flams == reading_of(Plan { ..plan, has_flams: false })
   }
 }

@@ -1,6 +1,7 @@
 // Works out what a chart should sound like, one sample at a time, to compare with a WAV.
 import ./kit { Drum }
-import ./plans { Plan, Stroke }
+import ./plans { Plan }
+import ./reader { Stroke }
 import ./voice
 
 const rate = 44_100
@@ -14,7 +15,7 @@ table loudness(mark: u8) -> F64 {
   else       => 0.72
 }
 
-fn start_of(plan: Plan, stroke: Stroke) -> Int { plan.time_of(stroke) * rate / 1_000_000 }
+fn start_of(plan: Plan, stroke: Stroke) -> Int { stroke.time_in(plan) * rate / 1_000_000 }
 
 fn sounds_of(plan: Plan, strokes: [Stroke], volume: fn(Stroke) -> Int) -> List<Sound> {
   var voices = Map<(Drum, Bool, Int), Frozen<List<F32>>>(), sounds = List<Sound>()

@@ -3,7 +3,8 @@
 import server/scenarios { CommandResult, read_file, read_file_bytes, run_command }
 import ./kit { Drum }
 import ./listener
-import ./plans { Plan, read_chart }
+import ./plans { Plan }
+import ./reader { read_chart }
 
 pub fn with_song(text: Str, scene: fn()) {
   scenarios.run(main, autostart: false, files: [("song", text)], scene)

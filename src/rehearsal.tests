@@ -1,9 +1,10 @@
 import ./bar { Bar }
-import ./chart
+import ./helpers { Printout, compose_freely, places_of_graces, print_song }
 import ./note { Hit, Touch }
 import ./kit { Limits }
 import ./performance
-import ./plans { Change, OwnGroove, Plan, places_of_graces, read_chart, rushed_plans }
+import ./plans { Change, OwnGroove, Plan, rushed_plans }
+import ./reader { read_chart }
 import ./song { Energy }
 import ./sticking
 import ./timing { Tempo }
@@ -212,7 +213,7 @@ test "a section with no cue is composed as the first is, and the one before it r
   plan: Plan,
 ) {
   tune = song.read(plan.text())
-  passages = arrangement.compose(tune, List.filled(tune.sections.size, Freedom.full))
+  passages = compose_freely(tune)
   for at in 1..tune.sections.size {
     if not plan.change(at).no_cue { continue }
     expect passages[at].bars[0].steps[0] == played_alone(plan, at)[0].steps[0]
@@ -227,7 +228,7 @@ test "a section with no cue is composed as the first is, and the one before it r
 fn played_alone(plan: Plan, section: Int) -> List<Bar> {
   (bars, energy) = plan.sections[section]
   tune = song.read("section A, {bars + 1} bars, energy {energy}\n{plan.in_section(section).text()}")
-  arrangement.compose(tune, List.filled(tune.sections.size, Freedom.full))[0].bars
+  compose_freely(tune)[0].bars
 }
 
 type LongSection = Int where 5 <= it <= 40
@@ -263,9 +264,8 @@ test "inside a section, the only crash that's added is energy 5's, every four ba
 // Returns the song's main beats that its chart doesn't play. Each has to be shown, either as
 // dropped or with its own mark. That's an X for a flam whose grace note isn't played.
 fn missing_from_chart(plan: Plan) -> List<Beat> {
-  tune = song.read(plan.text())
-  Part { passages, played } = rehearse(tune)
-  strokes = read_chart(plan, chart.draw(tune, passages, played)).strokes
+  Printout { chart, played } = print_song(plan.text())
+  strokes = read_chart(plan, chart).strokes
   shown = Map.of(strokes, stroke => ((stroke.bar, stroke.step, stroke.drum), stroke.mark))
   beats = main_beats(plan)
   expect played.notes.count(note => note.hit.role == :main) == beats.size

@@ -2,9 +2,28 @@
 import ./arrangement { Freedom, Passage }
 import ./chart
 import ./kit { Drum }
+import ./note { Hit, Note, Role, Touch }
 import ./performance { Performance }
 import ./rehearsal { Part }
 import ./song { Song }
+import ./timing { Meter, Microseconds }
+
+// Returns a note that's on the song's first step, whatever its time.
+pub fn note_at(time: Microseconds, drum: Drum, role: Role = :main, touch: Touch = :normal) -> Note {
+  Note { time, bar: 0, step: 0, step_of_beat: 0, drum, hit: Hit { touch, role } }
+}
+
+// Returns a note on a step of the song's first bar.
+pub fn note_on(
+  meter: Meter,
+  step: Size,
+  drum: Drum,
+  role: Role = :main,
+  touch: Touch = :normal,
+) -> Note {
+  note = note_at(meter.time_of(0, step), drum, role, touch)
+  Note { ..note, step, step_of_beat: step % meter.steps_per_beat() }
+}
 
 pub fn compose_freely(tune: Song) -> List<Passage> {
   arrangement.compose(tune, List.filled(tune.sections.size, Freedom.full))

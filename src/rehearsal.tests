@@ -1,6 +1,6 @@
 import ./bar { Bar }
-import ./helpers { Printout, compose_freely, places_of_graces, print_song }
-import ./note { Hit, Touch }
+import ./helpers { Printout, compose_freely, note_at, places_of_graces, print_song }
+import ./note { Touch }
 import ./kit { Limits }
 import ./performance
 import ./plans { Change, OwnGroove, Plan, rushed_plans }
@@ -314,6 +314,17 @@ test "if the written strokes can all be played, they all are" (plan: Plan) {
   if at_full_stretch(plan) is some(stretched) { expect missing_from_chart(stretched) == [] }
 }
 
+fn as_beat(note: Note, drum: Drum) -> Beat {
+  Beat {
+    bar: note.bar,
+    step: note.step,
+    drum,
+    mark: note.hit.touch.mark[0],
+    may_ride: false,
+    may_crash: false,
+  }
+}
+
 // Expects a crash and a kick at each arrival, and not as ghost notes. One may only be dropped if
 // there's no way to play it with the main beats and the other arrivals, even in a cymbal's place.
 fn check_arrivals(plan: Plan) {
@@ -326,11 +337,7 @@ fn check_arrivals(plan: Plan) {
     if is_arrival { found += 1 } else if note.hit.role == :ornament { continue }
     expect note.hit.touch != :ghost
     beat = Beat {
-      bar: note.bar,
-      step: note.step,
-      drum: note.drum,
-      mark: note.hit.touch.mark[0],
-      may_ride: false,
+      ..as_beat(note, note.drum),
       may_crash: cymbals.any(cymbal => {
         place_of(note) == Place { bar: cymbal.bar, step: cymbal.step, drum: cymbal.drum }
       }),
@@ -401,14 +408,11 @@ fn missing_when_alone(plan: Plan) -> List<Beat> {
   beats = main_beats(plan)
   notes = beats.map(beat => {
     touch = Touch.all.first_where(touch => touch.mark[0] == beat.mark) else panic("not a mark")
-    time = plan.due(beat.bar, beat.step)
     Note {
-      time,
+      ..note_at(plan.due(beat.bar, beat.step), beat.drum, :main, touch),
       bar: beat.bar,
       step: beat.step,
       step_of_beat: beat.step % plan.in_bar(beat.bar).marks_per_beat(),
-      drum: beat.drum,
-      hit: Hit { touch, role: :main },
     }
   })
 
@@ -443,17 +447,6 @@ test "hands so slow that one section's crash costs a stroke of the section befor
     seed: 2,
     sections: [(1, 0), (1, 1), (1, 1)],
   })
-}
-
-fn as_beat(note: Note, drum: Drum) -> Beat {
-  Beat {
-    bar: note.bar,
-    step: note.step,
-    drum,
-    mark: note.hit.touch.mark[0],
-    may_ride: false,
-    may_crash: false,
-  }
 }
 
 // Expects that no sticking has room for a dropped main beat beside those that are played, if each

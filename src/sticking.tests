@@ -1,7 +1,8 @@
 import random
 import ./flam
+import ./helpers { note_on }
 import ./kit { Drum, can_reach }
-import ./note { Hit, Role }
+import ./note { Role }
 import ./performance { perform }
 import ./priority { MainLosses, importance, rank_of }
 import ./rehearsal
@@ -11,16 +12,7 @@ import ./timing { Meter, Tempo }
 fn straight(tempo: Tempo) -> Meter { Meter { tempo, beats: 4, feel: :eighths(50) } }
 
 fn notes_of(meter: Meter, hits: [(Size, Drum, Role)]) -> List<Note> {
-  hits.map(((step, drum, role)) => {
-    Note {
-      time: meter.time_of(0, step),
-      bar: 0,
-      step,
-      step_of_beat: step % 4,
-      drum,
-      hit: Hit { touch: :normal, role },
-    }
-  })
+  hits.map(((step, drum, role)) => note_on(meter, step, drum, role))
 }
 
 table letter(limb: Limb?) -> Str {
@@ -212,8 +204,7 @@ test "a main beat is never dropped for strokes that it outranks" (
 
   notes = hits
     .map(((step, drum, is_accent)) => {
-      hit = Hit { touch: if is_accent { :accent } else { :normal }, role: :main }
-      Note { time: meter.time_of(0, step), bar: 0, step, step_of_beat: step % 4, drum, hit }
+      note_on(meter, step, drum, touch: if is_accent { :accent } else { :normal })
     })
     .sorted_by(note => note.time)
   limbs = propose(Limits {}, notes)

@@ -1,20 +1,10 @@
+import ./helpers { note_at }
 import ./kit { Limits }
-import ./note { Hit }
 import ./performance
 
 // Returns the WAV of one second in which these strokes are attempted.
 fn record(strokes: [(Int, Drum, Touch)]) -> List<u8> {
-  notes = strokes.map(((ms, drum, touch)) => {
-    Note {
-      time: ms * 1000,
-      bar: 0,
-      step: 0,
-      step_of_beat: 0,
-      drum,
-      hit: Hit { touch, role: :main },
-    }
-  })
-
+  notes = strokes.map(((ms, drum, touch)) => note_at(ms * 1000, drum, :main, touch))
   played = performance.perform(Limits {}, notes, List.filled(notes.size, none))
   var bytes = List<u8>()
   write(played, 1_000_000, piece => bytes.extend(piece))

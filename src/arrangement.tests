@@ -1,5 +1,9 @@
 import ./helpers { compose_freely }
-import ./song
+import ./note { Touch }
+import ./plans { Plan }
+import ./rehearsal { rehearse }
+import ./song { Energy }
+import ./written { added_eighths }
 
 const two_bar_groove = """
   tempo 60
@@ -118,4 +122,68 @@ test "at energy 5, a hat moves to the ride unless its bar has one or its groove 
   }
 
   expect passages[1].bars.all(bar => bar.plays(:ride) and not bar.plays(:hat))
+}
+
+test "eighths are added on a bar's busier cymbal, wherever neither has a mark" (plan: Plan) {
+  var added = List<(Int, Int, Drum)>()
+  for note in rehearse(song.read(plan.text())).played.notes {
+    own = note.hit.as_written(note.drum)
+    if note.hit.role == :ornament and own.drum is :hat | :ride and own.touch != :ghost {
+      added.push((note.bar, note.step, own.drum))
+    }
+  }
+
+  expect added == added_eighths(plan)
+}
+
+test "a section with no cue is composed as the first is, and the one before it runs to its end" (
+  plan: Plan,
+) {
+  tune = song.read(plan.text())
+  passages = compose_freely(tune)
+  for at in 1..tune.sections.size {
+    if not plan.change(at).no_cue { continue }
+    expect passages[at].bars[0].steps[0] == played_alone(plan, at)[0].steps[0]
+
+    // The first step is left out, since the section before may have its own arrival there.
+    last = passages[at - 1].bars.size - 1
+    expect passages[at - 1].bars[last].steps[1..] == played_alone(plan, at - 1)[last].steps[1..]
+  }
+}
+
+// Returns a section's bars from a song that has its groove and settings, and goes on for longer.
+fn played_alone(plan: Plan, section: Int) -> List<Bar> {
+  (bars, energy) = plan.sections[section]
+  tune = song.read("section A, {bars + 1} bars, energy {energy}\n{plan.in_section(section).text()}")
+  compose_freely(tune)[0].bars
+}
+
+type LongSection = Int where 5 <= it <= 40
+
+test "inside a section, the only crash that's added is energy 5's, every four bars" (
+  plan: Plan,
+  bars: LongSection,
+) {
+  level: Energy = each(1..=5)
+  first = "section Intro, {plan.sections[0].0} bars, energy {plan.sections[0].1}"
+  tune = song.read("{first}\nsection Long, {bars} bars, energy {level}\n{plan.text()}")
+  groove = tune.sections[1].groove.bars
+
+  var added = List<(Int, Int, Touch)>()
+  for note in rehearse(tune).played.notes {
+    position = note.bar - tune.sections[0].bars
+    if note.drum != :crash or not 0 < position < bars { continue }
+    if not groove[position % groove.size].has(note.step, :crash) {
+      added.push((position, note.step, note.hit.touch))
+    }
+  }
+
+  var due = List<(Int, Int, Touch)>()
+  for position in 4..bars by 4 {
+    if level == 5 and not groove[position % groove.size].has(0, :crash) {
+      due.push((position, 0, :normal))
+    }
+  }
+
+  expect added == due
 }

@@ -41,9 +41,12 @@ pub type Song {
 }
   claim @timeline.meters() == meters_of(@sections)
 
+// What a line gives, with that line's number, for a mistake that only shows once the file is read.
+data Given<T> { line: Int, value: T }
+
 // What a section's line gives after its energy.
 data Extras {
-  groove: Text? = none,
+  groove: Given<Text>? = none,
   tempo: Tempo? = none,
   swing: Feel? = none,
   is_cued: Bool = true,
@@ -112,7 +115,7 @@ fn Line.read_extras(self, parts: [Str]) -> Extras {
 
     seen.add(keyword)
     match keyword {
-      "groove" => extras.groove = extra.read_groove_name()
+      "groove" => extras.groove = Given { line: @number, value: extra.read_groove_name() }
       "tempo" => extras.tempo = extra.read_tempo()
       "swing" => extras.swing = extra.read_swing()
       "no" if extra.rest == "cue" => extras.is_cued = false
@@ -204,10 +207,8 @@ fn complete(outlines: [Outline], song: Setup, grooves: Map<Text, Frozen<Groove>>
     }
 
     if extras.groove is some(wanted) {
-      // An unknown name that a count-in only shares is reported on the line that gives it.
-      if not grooves.has(wanted) and own.groove is none { continue }
-      setup.groove = grooves.get(wanted)
-        else fail Mistake { line, message: "there's no groove named {wanted}" }
+      setup.groove = grooves.get(wanted.value)
+        else fail Mistake { line: wanted.line, message: "there's no groove named {wanted.value}" }
     }
 
     if own.swing is some(swing) { check_swing(setup.groove, swing, line) }
@@ -216,7 +217,7 @@ fn complete(outlines: [Outline], song: Setup, grooves: Map<Text, Frozen<Groove>>
       bars,
       energy,
       groove: setup.groove,
-      groove_name: own.groove,
+      groove_name: own.groove?.value,
       meter: setup.meter(),
       is_cued: own.is_cued,
     })

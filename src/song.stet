@@ -1,6 +1,6 @@
 // Reads a song file. README.md describes the format.
 import ./groove { Groove, Mistake, Row }
-import ./kit { Drum, Limits }
+import ./kit { Drum, Limits, Milliseconds }
 import ./timeline { Timeline }
 import ./timing { Feel, Meter, Swing, Tempo }
 
@@ -73,9 +73,15 @@ fn check_swing(written: Groove, swing: Feel, line: Int) {
 // A WAV file can't pass 4 GiB, which is a little over six and a half hours.
 const max_hours = 6
 
+fn song_mistake(message: Str) -> Mistake { Mistake { line: none, message } }
+
 data Line { number: Int, keyword: Str, rest: Str }
 
 fn Line.mistake(self, message: Str) -> Mistake { Mistake { line: @number, message } }
+
+fn Line.repeats(self, what: Str, earlier: Int) -> Mistake {
+  @mistake("{what} was already given on line {earlier}")
+}
 
 fn Line.number_in(self, text: Str, what: Str, low: Int, high: Int) -> Int {
   claim if succeeds { low <= result <= high }
@@ -85,6 +91,8 @@ fn Line.number_in(self, text: Str, what: Str, low: Int, high: Int) -> Int {
 }
 
 fn Line.read_tempo(self) -> Tempo { @number_in(@rest, "the tempo", 20, 400) }
+
+fn Line.read_limit(self) -> Milliseconds { @number_in(@rest, "a limit in milliseconds", 1, 1000) }
 
 fn Line.read_swing(self) -> Feel {
   words = @rest.words().list()
@@ -161,21 +169,92 @@ fn meaningful_lines(text: Str) -> List<Line> {
   lines
 }
 
-// A groove's rows, and the line where it starts. The unnamed groove has an empty name.
-data Draft { line: Int, name: Text, rows: List<Row> = [] }
+data Settings {
+  tempo: Tempo? = none,
+  swing: Given<Feel>? = none,
+  limits: Limits = Limits {},
+  seed: Int = 1,
+  // The line of each setting so far, by its keyword.
+  lines: Map<Text, Int> = Map(),
+}
 
-// Returns the grooves by name, in the file's order.
-fn read_grooves(drafts: [Draft]) -> Map<Text, Frozen<Groove>> {
+fn Settings.add(edit self, line: Line) {
+  if @lines.get(line.keyword) is some(earlier) { fail line.repeats(line.keyword, earlier) }
+  @lines[line.keyword] = line.number
+  match line.keyword {
+    "tempo" => @tempo = line.read_tempo()
+    "swing" => @swing = Given { line: line.number, value: line.read_swing() }
+    "hand-limit" => @limits.hand = line.read_limit()
+    "foot-limit" => @limits.foot = line.read_limit()
+    "seed" => @seed = line.rest.to_int() else fail line.mistake("the seed must be a whole number")
+    else => {
+      drums = Drum.all.map(drum => drum.name).join(", ")
+      fail line.mistake("'{line.keyword}' isn't a setting, a section or a drum ({drums})")
+    }
+  }
+}
+
+fn Settings.setup(self, main_groove: Frozen<Groove>) -> Setup {
+  if @swing is some(given) { check_swing(main_groove, given.value, given.line) }
+  Setup {
+    groove: main_groove,
+    tempo: @tempo else fail song_mistake("there's no tempo: add 'tempo 120'"),
+    swing: @swing?.value else :eighths(50),
+  }
+}
+
+// A groove's rows, and the line where it starts.
+data Draft { line: Int, rows: List<Row> = [] }
+
+// The grooves so far, by name and in the file's order. The unnamed groove has an empty name.
+data Drafts { by_name: Map<Text, Draft> = Map(), latest: Text = "" }
+
+fn Drafts.start(edit self, line: Line) {
+  name = line.read_groove_name()
+  if @by_name.get(name) is some(earlier) { fail line.repeats("groove {name}", earlier.line) }
+  @by_name[name] = Draft { line: line.number }
+  @latest = name
+}
+
+fn Drafts.add_row(edit self, line: Line, drum: Drum) {
+  from line
+
+  edit draft = @by_name.get_or_insert(@latest, Draft { line: line.number })
+  if draft.rows.first_where(row => row.drum == drum) is some(earlier) {
+    fail line.repeats(drum.name, earlier.line)
+  }
+
+  draft.rows.push(Row { line: line.number, drum, marks: line.rest })
+}
+
+fn Drafts.read(self) -> Map<Text, Frozen<Groove>> {
   var grooves = Map<Text, Frozen<Groove>>()
-  for draft in drafts {
+  for name, draft in @by_name {
     if draft.rows.is_empty() {
-      fail Mistake { line: draft.line, message: "groove {draft.name} has no rows" }
+      fail Mistake { line: draft.line, message: "groove {name} has no rows" }
     }
 
-    grooves[draft.name] = Frozen.of(groove.read(draft.rows))
+    grooves[name] = Frozen.of(groove.read(draft.rows))
   }
 
   grooves
+}
+
+// What a file's lines say, before they're put together.
+data Contents { settings: Settings, drafts: Drafts, outlines: List<Outline> }
+
+fn read_lines(text: Str) -> Contents {
+  var settings = Settings {}, drafts = Drafts {}, outlines = List<Outline>()
+  for line in meaningful_lines(text) {
+    match line.keyword {
+      "section" => outlines.push(line.read_section())
+      "groove" => drafts.start(line)
+      _ if Drum.from_name(line.keyword) is some(drum) => drafts.add_row(line, drum)
+      else => settings.add(line)
+    }
+  }
+
+  Contents { settings, drafts, outlines }
 }
 
 // Returns each section's extras, with those that a count-in shares with the next section.
@@ -238,10 +317,7 @@ fn lay_out(sections: [Section]) -> Timeline {
 
       timeline.add_bar(section.meter)
       if timeline.length() > max_hours * 3600 * 1_000_000 {
-        fail Mistake {
-          line: none,
-          message: "the song is over {max_hours} hours, too long for a WAV",
-        }
+        fail song_mistake("the song is over {max_hours} hours, too long for a WAV")
       }
     }
   }
@@ -250,59 +326,23 @@ fn lay_out(sections: [Section]) -> Timeline {
 }
 
 pub fn read(text: Str) -> Song {
-  var tempo: Tempo? = none, swing = Feel.eighths(50), limits = Limits {}, seed = 1
-  var drafts = List<Draft>(), outlines = List<Outline>(), seen = Map<Text, Int>()
-  for line in meaningful_lines(text) {
-    given: Text = if line.keyword == "groove" { "groove {line.rest}" } else { line.keyword }
-    if given != "section" and seen.get(given) is some(earlier) {
-      fail line.mistake("{given} was already given on line {earlier}")
-    }
-
-    seen[given] = line.number
-    match line.keyword {
-      "tempo" => tempo = line.read_tempo()
-      "swing" => swing = line.read_swing()
-      "hand-limit" => limits.hand = line.number_in(line.rest, "a limit in milliseconds", 1, 1000)
-      "foot-limit" => limits.foot = line.number_in(line.rest, "a limit in milliseconds", 1, 1000)
-      "seed" => seed = line.rest.to_int() else fail line.mistake("the seed must be a whole number")
-      "section" => outlines.push(line.read_section())
-      "groove" => {
-        drafts.push(Draft { line: line.number, name: line.read_groove_name() })
-        for drum in Drum.all { _ = seen.swap_remove(drum.name) }
-      }
-      else => {
-        drums = Drum.all.map(drum => drum.name).join(", ")
-        drum = Drum.from_name(line.keyword)
-          else fail line.mistake("'{line.keyword}' isn't a setting, a section or a drum ({drums})")
-        if drafts.is_empty() { drafts.push(Draft { line: line.number, name: "" }) }
-        drafts[drafts.size - 1].rows.push(Row { line: line.number, drum, marks: line.rest })
-      }
-    }
-  }
-
-  first = drafts.first() else fail Mistake {
-    line: none,
-    message: "there's no groove: add a row such as 'kick x. .. x. ..'",
-  }
-
-  grooves = read_grooves(drafts)
-  main_groove = grooves[first.name]
-  if seen.get("swing") is some(line) { check_swing(main_groove, swing, line) }
-  setup = Setup {
-    groove: main_groove,
-    tempo: tempo else fail Mistake { line: none, message: "there's no tempo: add 'tempo 120'" },
-    swing,
-  }
-
+  Contents { settings, drafts, outlines } = read_lines(text)
+  grooves = drafts.read()
+  main_groove = grooves.values().first()
+    else fail song_mistake("there's no groove: add a row such as 'kick x. .. x. ..'")
+  setup = settings.setup(main_groove)
   if outlines.is_empty() {
-    fail Mistake {
-      line: none,
-      message: "there are no sections: add 'section Verse, 8 bars, energy 2'",
-    }
+    fail song_mistake("there are no sections: add 'section Verse, 8 bars, energy 2'")
   }
 
   sections = complete(outlines, setup, grooves)
   timeline = lay_out(sections)
-  has_flam = grooves.any((_, written) => written.has_flam())
-  Song { meter: setup.meter(), limits, seed, has_flam, sections, timeline }
+  Song {
+    meter: setup.meter(),
+    limits: settings.limits,
+    seed: settings.seed,
+    has_flam: grooves.any((_, written) => written.has_flam()),
+    sections,
+    timeline,
+  }
 }

@@ -58,6 +58,12 @@ test "each mistake names its line" {
     == "4: a groove in triplets can't also be swung"
 }
 
+test "a setting may be given once, even across grooves, and that's checked before its value" {
+  setting = each("tempo", "swing", "hand-limit", "foot-limit", "seed")
+  expect complaint("{setting} 60\ngroove a\nkick x x\n{setting} {each("60", "x")}")
+    == "4: {setting} was already given on line 1"
+}
+
 test "a song needs a groove, a tempo and a section" {
   expect complaint("") == "0: there's no groove: add a row such as 'kick x. .. x. ..'"
   expect complaint("kick x x") == "0: there's no tempo: add 'tempo 120'"

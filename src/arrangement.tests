@@ -1,4 +1,4 @@
-import ./helpers { compose_freely }
+import ./helpers { compose_freely, marks_of }
 import ./note { Touch }
 import ./plans { Plan }
 import ./rehearsal { rehearse }
@@ -15,7 +15,7 @@ const two_bar_groove = """
 
 test "each section starts the groove again" {
   rows = compose_freely(song.read(two_bar_groove))
-    .map(passage => passage.bars.map(bar => bar.row(:kick, 4)).join("|"))
+    .map(passage => passage.bars.map(bar => marks_of(bar, :kick, 4)).join("|"))
   expect rows == ["x... ....|..x. ....|x... x...", "x... ....|..x. X..."]
 }
 
@@ -54,7 +54,7 @@ test "a single bar of energy 0 is a count-in in mid-song too" {
     section Chorus, 1 bar, energy 4
     """))
   bar = passages[1].bars[0]
-  expect passages[1].cue == :groove and bar.row(:hat, 4) == "X... x... x... x..."
+  expect passages[1].cue == :groove and marks_of(bar, :hat, 4) == "X... x... x... x..."
   expect Drum.all.filter(drum => bar.plays(drum)) == [:hat]
 }
 
@@ -73,7 +73,7 @@ test "a section with no cue has no fill before it and no arrival, and keeps all 
   expect passages.map(passage => passage.cue)
     == [:groove, :groove, :fill_into("Count-in"), :groove, :ending]
   expect Drum.all.filter(drum => passages[1].bars[0].plays(drum)) == [:hat]
-  expect passages[2].bars[0].row(:kick, 4) == "x... x.x. x... x..."
+  expect marks_of(passages[2].bars[0], :kick, 4) == "x... x.x. x... x..."
   expect passages[2].bars.map(bar => bar.has(0, :crash)) == [false, false, false, false, true]
 }
 

@@ -132,9 +132,3 @@ pub fn Bar.set_volume(edit self, volume: Volume) {
     }
   }
 }
-
-// Returns one drum's marks as a song file has them, such as "x.x. X..g".
-pub fn Bar.row(self, drum: Drum, steps_per_beat: Int) -> Text {
-  marks = List.filled_by(@steps.size, step => @get(step, drum)?.touch.mark else ".")
-  marks.chunks(steps_per_beat).map(beat => beat.join("")).join(" ")
-}

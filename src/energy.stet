@@ -236,13 +236,7 @@ pub spec fn crashes_when_due(bar: Bar, energy: Int, position: Int) -> Bool {
 }
 
 // Returns a bar of the groove at some energy. `position` is the bar's place in its section.
-pub fn shape(
-  meter: Meter,
-  written: Bar,
-  energy: Energy,
-  position: Size,
-  may_ride: Bool = true,
-) -> Bar {
+pub fn shape(meter: Meter, written: Bar, energy: Energy, position: Size, may_ride: Bool) -> Bar {
   proved require meter.fits(written.steps.size)
   claim meter.fits(result.steps.size)
   claim doubles_no_cymbal(written, result)

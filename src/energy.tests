@@ -1,3 +1,4 @@
+import ./helpers { marks_of }
 import ./song
 
 // Returns the rows of a groove's bar at some energy.
@@ -7,7 +8,7 @@ fn shaped(groove: Str, energy: Energy, position: Size = 0) -> List<Text> {
   bar = shape(tune.meter, written.bars[0], energy, position, may_ride: not written.has_busy_hat)
   Drum.all
     .filter(drum => bar.plays(drum))
-    .map(drum => "{drum.name} {bar.row(drum, tune.meter.steps_per_beat())}")
+    .map(drum => "{drum.name} {marks_of(bar, drum, tune.meter.steps_per_beat())}")
 }
 
 const rock = "hat xx xx xx xx\nsnare . X .g.. X\nkick x..x . xx ."
@@ -91,8 +92,8 @@ test "more energy never loses a stroke, and all that it adds are ornaments" (
   var written = Bar.silent(12)
   for (step, drum, hit) in hits { written.set(step, drum, hit) }
 
-  less = shape(meter, written, level, position)
-  more = shape(meter, written, level + 1, position)
+  less = shape(meter, written, level, position, may_ride: true)
+  more = shape(meter, written, level + 1, position, may_ride: true)
   hat_moved = less.plays(:hat) and not more.plays(:hat)
   for step in 0..12 {
     for drum in Drum.all {

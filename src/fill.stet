@@ -236,7 +236,7 @@ fn has_at_most_a_ghost(bar: Bar, step: Int, drum: Drum) -> Bool {
 
 // Marks an arrival with a crash and a kick, unless the bar has its own. If the crash may stand in
 // for the hat or the ride, it takes over that stroke's role. Otherwise it's an ornament beside it.
-pub fn land(edit bar: Bar, step: Int, level: Energy, may_stand_in: Bool = true) {
+pub fn land(edit bar: Bar, step: Int, level: Energy, may_stand_in: Bool) {
   claim bar.steps.size == old bar.steps.size and adds_no_cymbal(old bar, bar)
   claim if not may_stand_in { same_main_beats(old bar, bar) }
   claim only_moves(old bar, bar, step, :hat, :crash, :accent)

@@ -1,3 +1,4 @@
+import ./helpers { marks_of }
 import ./rehearsal
 import ./song
 import ./timing { Tempo }
@@ -20,9 +21,10 @@ fn filled(tune: Song) -> Bar {
 }
 
 test "a bigger lift has a longer fill" {
-  expect filled(rock("tempo 100", from: 2, to: 4)).row(:hat, 4) == "x.x. .... .... ...."
-  expect filled(rock("tempo 100", from: 3, to: each(3, 4))).row(:hat, 4) == "x.x. x.x. .... ...."
-  expect filled(rock("tempo 100", from: 3, to: 2)).row(:hat, 4) == "x.x. x.x. x.x. ...."
+  expect marks_of(filled(rock("tempo 100", from: 2, to: 4)), :hat, 4) == "x.x. .... .... ...."
+  expect marks_of(filled(rock("tempo 100", from: 3, to: each(3, 4))), :hat, 4)
+    == "x.x. x.x. .... ...."
+  expect marks_of(filled(rock("tempo 100", from: 3, to: 2)), :hat, 4) == "x.x. x.x. x.x. ...."
 }
 
 // Returns the volumes of the hands' strokes in a fill, in order.
@@ -83,7 +85,7 @@ test "the seed chooses among many fills" {
   var seen = Set<Text>()
   for seed in 0..40 {
     bar = filled(rock("tempo 100\nseed {seed}"))
-    seen.add(Drum.all.map(drum => bar.row(drum, 4)).join("\n"))
+    seen.add(Drum.all.map(drum => marks_of(bar, drum, 4)).join("\n"))
   }
 
   expect seen.size >= 12
@@ -111,8 +113,8 @@ test "fills suit the tempo, so that they aren't left with holes" {
 
 test "a crash takes over the hat's role, and is an ornament where there was no hat" {
   var bar = copy rock("tempo 100").sections[0].groove.bars[0]
-  land(edit bar, 0, 3)
-  land(edit bar, 1, 3)
+  land(edit bar, 0, 3, may_stand_in: true)
+  land(edit bar, 1, 3, may_stand_in: true)
   expect not bar.has(0, :hat) and bar.get(0, :crash)?.role == :main
   expect bar.get(1, :crash)?.role == :ornament and bar.get(1, :kick)?.role == :ornament
 }

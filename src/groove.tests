@@ -1,3 +1,5 @@
+import ./helpers { marks_of }
+
 fn read_rows(rows: [(Drum, Str)]) -> Groove {
   read(List.filled_by(rows.size, at => Row { line: at + 1, drum: rows[at].0, marks: rows[at].1 }))
 }
@@ -10,19 +12,19 @@ fn complaint(rows: [(Drum, Str)]) -> Text {
 test "quarters and eighths are spread over the grid" {
   groove = read_rows([(:hat, "x xo X-g. .")])
   expect groove.beats == 4 and not groove.has_triplets
-  expect groove.bars[0].row(:hat, 4) == "x... x.o. X.g. ...."
+  expect marks_of(groove.bars[0], :hat, 4) == "x... x.o. X.g. ...."
 }
 
 test "three marks make triplets" {
   groove = read_rows([(:kick, "x . x"), (:ride, "x x.x x.x")])
   expect groove.beats == 3 and groove.has_triplets
-  expect groove.bars[0].row(:kick, 3) == "x.. ... x.."
+  expect marks_of(groove.bars[0], :kick, 3) == "x.. ... x.."
 }
 
 test "a short row repeats under a long one" {
   groove = read_rows([(:hat, "x x"), (:kick, "| x . | . x |")])
-  expect groove.bars.map(bar => bar.row(:hat, 4)) == ["x... x...", "x... x..."]
-  expect groove.bars.map(bar => bar.row(:kick, 4)) == ["x... ....", ".... x..."]
+  expect groove.bars.map(bar => marks_of(bar, :hat, 4)) == ["x... x...", "x... x..."]
+  expect groove.bars.map(bar => marks_of(bar, :kick, 4)) == ["x... ....", ".... x..."]
 }
 
 test "only ghost notes are ornaments" {

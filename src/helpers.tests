@@ -1,11 +1,13 @@
 // What the tests of several modules share.
 import ./arrangement { Freedom, Passage }
+import ./bar { Bar }
 import ./chart
-import ./kit { Drum }
+import ./kit { Drum, Limb, Limits }
 import ./note { Hit, Note, Role, Touch }
 import ./performance { Performance }
 import ./rehearsal { Part }
 import ./song { Song }
+import ./sticking
 import ./timing { Meter, Microseconds }
 
 // Returns a note that's on the song's first step, whatever its time.
@@ -25,8 +27,19 @@ pub fn note_on(
   Note { ..note, step, step_of_beat: step % meter.steps_per_beat() }
 }
 
+// Returns one drum's marks as a song file has them, such as "x.x. X..g".
+pub fn marks_of(bar: Bar, drum: Drum, steps_per_beat: Int) -> Text {
+  marks = List.filled_by(bar.steps.size, step => bar.get(step, drum)?.touch.mark else ".")
+  marks.chunks(steps_per_beat).map(beat => beat.join("")).join(" ")
+}
+
 pub fn compose_freely(tune: Song) -> List<Passage> {
   arrangement.compose(tune, List.filled(tune.sections.size, Freedom.full))
+}
+
+// Returns the sticking that's proposed if any note may be dropped.
+pub fn propose_freely(limits: Limits, notes: [Note]) -> List<Limb?> {
+  sticking.propose(limits, notes, _ => :optional)
 }
 
 // A song's chart, and the performance that it shows.

@@ -1,11 +1,10 @@
 // Checks what gives way when the limbs can't play all that was composed.
-import ./helpers { Printout, note_at, places_of_graces, print_song }
+import ./helpers { Printout, note_at, places_of_graces, print_song, propose_freely }
 import ./note { Touch }
 import ./kit { Limits }
 import ./performance
 import ./plans { Change, OwnGroove, Plan, rushed_plans }
 import ./reader { read_chart }
-import ./sticking
 import ./timing { Tempo }
 import ./written { Beat, arrivals, can_all_be_played, main_beats }
 
@@ -351,7 +350,7 @@ fn missing_when_alone(plan: Plan) -> List<Beat> {
     }
   })
 
-  alone = performance.perform(tune.limits, notes, sticking.propose(tune.limits, notes))
+  alone = performance.perform(tune.limits, notes, propose_freely(tune.limits, notes))
   var missing = List<Beat>()
   for at, beat in beats {
     if alone.limbs[at] is none { missing.push(beat) }

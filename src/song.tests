@@ -1,3 +1,5 @@
+import ./helpers { marks_of }
+
 const smallest = "tempo 120\nkick x x x x\nsection A, 1 bar, energy 3\n"
 
 fn complaint(text: Str) -> Text {
@@ -22,7 +24,7 @@ test "reads every setting, whatever the line endings" {
   song = read(each(full, "\u{feff}" + full.replace("\n", "\r\n")))
   expect song.meter == Meter { tempo: 96, beats: 3, feel: :sixteenths(58) }
   expect song.limits == Limits { hand: 120, foot: 200 } and song.seed == -4
-  expect song.sections[0].groove.bars.map(bar => bar.row(:kick, 4)) == ["x... ..x. x..."]
+  expect song.sections[0].groove.bars.map(bar => marks_of(bar, :kick, 4)) == ["x... ..x. x..."]
   expect song.sections.map(section => (copy section.name, section.bars, section.energy))
     == [("Riff in F#", 8, 2), ("Verse 2", 1, 0)]
   expect song.sections.all(section => section.meter == song.meter)
@@ -127,8 +129,8 @@ test "a groove owns the rows until the next, whatever stands between them" {
   expect song.meter == Meter { tempo: 90, beats: 3, feel: :eighths(60) }
   expect song.sections.map(section => section.meter)
     == [Meter { tempo: 90, beats: 2, feel: :triplets }, song.meter]
-  expect song.sections[0].groove.bars.map(bar => bar.row(:hat, 3)) == ["... x.."]
-  expect song.sections[1].groove.bars.map(bar => bar.row(:hat, 4))
+  expect song.sections[0].groove.bars.map(bar => marks_of(bar, :hat, 3)) == ["... x.."]
+  expect song.sections[1].groove.bars.map(bar => marks_of(bar, :hat, 4))
     == ["x... .... ....", ".... x... ...."]
 }
 

@@ -82,14 +82,8 @@ fn plan(phrase: Phrase) -> Route {
   route
 }
 
-pub fn all_optional(_note: Note) -> Need { :optional }
-
 // Returns a limb for each note, or none for one that's skipped or that it found no room for.
-pub fn propose(
-  limits: Limits,
-  notes: [Note],
-  need_of: fn(Note) -> Need = all_optional,
-) -> List<Limb?> {
+pub fn propose(limits: Limits, notes: [Note], need_of: fn(Note) -> Need) -> List<Limb?> {
   needs = notes.map(need_of)
   var proposal: List<Limb?> = List.filled(notes.size, none)
   for pair in [hands, feet] {

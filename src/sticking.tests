@@ -1,6 +1,6 @@
 import random
 import ./flam
-import ./helpers { note_on }
+import ./helpers { note_on, propose_freely }
 import ./kit { Drum, can_reach }
 import ./note { Role }
 import ./performance { perform }
@@ -23,7 +23,7 @@ table letter(limb: Limb?) -> Str {
 
 fn sticking(tempo: Tempo, hits: [(Size, Drum)]) -> Text {
   notes = notes_of(straight(tempo), hits.map(((step, drum)) => (step, drum, Role.main)))
-  propose(Limits {}, notes).map(limb => letter(limb)).join("")
+  propose_freely(Limits {}, notes).map(limb => letter(limb)).join("")
 }
 
 // Returns the sticking of a groove's first bar, as it's written.
@@ -112,7 +112,7 @@ test "no sticking loses less, and the proposal is played as it stands" (
   meter = straight(tempo)
   notes = notes_of(meter, hits.map(((step, drum, role)) => (step, drum, role)))
     .sorted_by(note => note.time)
-  proposal = propose(Limits {}, notes)
+  proposal = propose_freely(Limits {}, notes)
   expect losses(notes, proposal) == least_losses(notes, [])
   expect perform(Limits {}, notes, proposal).limbs == proposal
 }
@@ -172,7 +172,7 @@ fn check_flams(tempo: Tempo, hand: OneFlamAtATime, seed: u16) {
 
   limits = Limits { hand }
   notes = flam.with_grace_notes(written)
-  proposal = propose(limits, notes)
+  proposal = propose_freely(limits, notes)
   expect flam_losses(notes, proposal) == least_flam_losses(limits, notes, [])
   expect perform(limits, notes, proposal).limbs == proposal
 }
@@ -207,7 +207,7 @@ test "a main beat is never dropped for strokes that it outranks" (
       note_on(meter, step, drum, touch: if is_accent { :accent } else { :normal })
     })
     .sorted_by(note => note.time)
-  limbs = propose(Limits {}, notes)
+  limbs = propose_freely(Limits {}, notes)
   for lost, dropped in notes {
     if limbs[lost] is not none { continue }
     var rivals = List<Note>()
@@ -236,7 +236,8 @@ fn crowd(tempo: Tempo, seed: u16) -> List<Note> {
 fn check_crowd(tempo: Tempo, seed: u16) {
   notes = crowd(tempo, seed)
   alone = notes.filter(note => note.hit.role == :main)
-  expect losses(notes, propose(Limits {}, notes)).0 <= losses(alone, propose(Limits {}, alone)).0
+  expect losses(notes, propose_freely(Limits {}, notes)).0
+    <= losses(alone, propose_freely(Limits {}, alone)).0
 }
 
 test "even in a crowd, the ornaments cost no main beat" (tempo: Tempo, seed: u16) {
@@ -251,7 +252,7 @@ test "nor do the other ornaments of a crowd cost an arrival" (tempo: Tempo, seed
     note.hit.is_arrival = note.drum == :crash and note.step_of_beat == 0
   }
 
-  limbs = propose(Limits {}, notes)
+  limbs = propose_freely(Limits {}, notes)
   for lost, dropped in notes {
     if not dropped.hit.is_arrival or limbs[lost] is not none { continue }
     var rivals = List<Note>()
@@ -260,6 +261,6 @@ test "nor do the other ornaments of a crowd cost an arrival" (tempo: Tempo, seed
       if is_rival or at == lost { rivals.push(note) }
     }
 
-    expect propose(Limits {}, rivals).has(none)
+    expect propose_freely(Limits {}, rivals).has(none)
   }
 }

@@ -3,7 +3,7 @@ import ./bar { Bar, adds_no_cymbal, only_loses_from, only_moves, same_main_beats
 import ./kit { Drum }
 import ./note { Hit, Touch, Volume }
 import ./song { Energy }
-import ./timing { Meter }
+import ./timing { Meter, off_beat }
 
 pub table volume(energy: Energy) -> Volume {
   0 => 45
@@ -20,9 +20,6 @@ claim every less: Energy {
     if less < more { volume(less) < volume(more) }
   }
 }
-
-// The step of a beat that's counted "and", or the last of a triplet.
-const off_beat = 2
 
 // The click is louder than its energy, since a lone hi-hat has to be heard over the guitar.
 const click_volume = 90

@@ -6,7 +6,7 @@ import ./energy
 import ./kit { Drum, Limb, Limits, can_reach }
 import ./note { Hit, Touch }
 import ./song { Energy, Section, Song }
-import ./timing { Meter }
+import ./timing { Meter, off_beat }
 
 type Shape =
   | tumble  // from the snare down the toms
@@ -46,7 +46,7 @@ fn rhythms(context: Context) -> List<List<Size>> {
   // Leaving the ride for the snare is the longest move that a fill can't avoid.
   busy = if context.meter.feel.is_shuffle() { in_threes } else { in_fours }
   if has_time(context, busy[0], :ride, :snare) { return busy }
-  if has_time(context, [0, 2], :ride, :snare) { [[0, 2]] } else { [[0]] }
+  if has_time(context, [0, off_beat], :ride, :snare) { [[0, off_beat]] } else { [[0]] }
 }
 
 spec fn has_no_cymbal(drums: [Drum]) -> Bool {
@@ -73,7 +73,7 @@ fn shapes_for(context: Context, is_lift: Bool) -> List<Shape> {
   if not is_lift { return shapes }
 
   // In a build, each hand plays every eighth.
-  if time_to_next_beat(context.meter, 2) >= context.limits.repeat_time(:right_hand) {
+  if time_to_next_beat(context.meter, off_beat) >= context.limits.repeat_time(:right_hand) {
     shapes.push(:build)
   }
 
@@ -109,7 +109,7 @@ fn invent(
     start = beat * context.meter.steps_per_beat()
     is_last = beat == end - 1
     if shape == :build and not is_last {
-      for step in [0, 2] {
+      for step in [0, off_beat] {
         strokes.push(Stroke { step: start + step, drums: [:snare, lowest] })
       }
 

@@ -3,7 +3,7 @@
 import ./bar { Bar }
 import ./kit { Drum }
 import ./note { Hit, Touch }
-import ./timing { Beats }
+import ./timing { Beats, steps_in_a_beat }
 
 // Something wrong in a song file. It has no line if it's about the file as a whole.
 pub data Mistake { line: Int?, message: Text }
@@ -60,10 +60,6 @@ fn first_triplet(rows: [Row]) -> Triplet? {
   none
 }
 
-fn steps_in_a_beat(triplet: Triplet?) -> Int {
-  if triplet is none { 4 } else { 3 }
-}
-
 // Returns a hit or a rest for each step of a beat.
 fn Row.read_beat(self, marks: Str, triplet: Triplet?) -> List<Hit?> {
   hits = marks.char_list().map(mark => @read_mark(mark))
@@ -77,7 +73,7 @@ fn Row.read_beat(self, marks: Str, triplet: Triplet?) -> List<Hit?> {
     fail @mistake("a groove with triplets can't have a beat of {hits.size} marks ({hint})")
   }
 
-  steps_per_beat = steps_in_a_beat(triplet)
+  steps_per_beat = steps_in_a_beat(triplet is not none)
   stride = steps_per_beat / hits.size
   List.filled_by(steps_per_beat, step => if step % stride == 0 {
     hits[step / stride]
@@ -126,7 +122,7 @@ pub fn read(rows: [Row]) -> Groove {
   var length = 1
   for row in rows { length = max(length, row.bars().size) }
 
-  steps_per_beat = steps_in_a_beat(triplet)
+  steps_per_beat = steps_in_a_beat(triplet is not none)
   var bars = List.filled(length, Bar.silent(beats * steps_per_beat))
   for row in rows { add_row(edit bars, beats, triplet, row) }
 

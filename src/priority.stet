@@ -1,5 +1,6 @@
 // Says which notes matter most, for when the limbs can't play them all.
 import ./note { Note }
+import ./timing { off_beat }
 
 // The notes that have first call on the limbs, those that have the next, and the rest.
 pub type Tier = main | arrival | other
@@ -27,7 +28,7 @@ pub fn rank_of(note: Note) -> Rank {
 pub fn importance(note: Note) -> Int {
   written = note.hit.as_written(note.drum)
   is_background = written.drum.keeps_time() or written.touch == :ghost
-  place = if note.step_of_beat == 0 { 4 } else if note.step_of_beat == 2 { 2 } else { 1 }
+  place = if note.step_of_beat == 0 { 4 } else if note.step_of_beat == off_beat { 2 } else { 1 }
   place * (if is_background { 1 } else { 8 }) * (if written.touch.is_accented { 2 } else { 1 })
 }
 

@@ -17,9 +17,14 @@ pub data Meter { tempo: Tempo, beats: Beats, feel: Feel }
 const ticks_per_beat = 600
 const microseconds_per_minute = 60_000_000
 
-pub fn Feel.steps_per_beat(self) -> Int {
-  if self is :triplets { 3 } else { 4 }
+// The step of a beat that's counted "and", or the last of a triplet.
+pub const off_beat = 2
+
+pub fn steps_in_a_beat(has_triplets: Bool) -> Int {
+  if has_triplets { 3 } else { 4 }
 }
+
+pub fn Feel.steps_per_beat(self) -> Int { steps_in_a_beat(self is :triplets) }
 
 // Whether the feel is in threes. With eighths swung this far, the first three steps of a beat are
 // close to triplets, and the fourth is too cramped to add anything on.
